@@ -1,0 +1,152 @@
+"""The Python side of reader.stet."""
+import email
+import email.errors
+import email.header
+import email.message
+import html
+import re
+import urllib.parse
+
+from stet import Outline, Part, Span
+
+# The email module ends a line at CR, LF or both, so these do too.
+LINE = re.compile(rb"[^\r\n]*(?:\r\n|\r|\n|\Z)")
+UNENCODED = ("7bit", "8bit", "binary")
+
+
+def outline(message):
+    root = email.message_from_bytes(message)
+    parts, defects = [], []
+
+    def visit(part, parent_type, bounds):
+        span = bounds and split_headers(message, *bounds)
+        parts.append(describe(part, parent_type, message, span))
+        # Decoding finds more defects, so this has to come after `describe`.
+        defects.extend(type(defect).__name__ for defect in part.defects)
+        if part.is_multipart():
+            for child, child_bounds in zip(part.get_payload(), bounds_of_children(part, message, span)):
+                visit(child, part.get_content_type(), child_bounds)
+
+    visit(root, "", (LINE.match(message).end(), len(message)))
+    return Outline(parts, defects)
+
+
+# The email module doesn't say where a part was, and doesn't write one back exactly as it read it.
+# So we find the positions here, and `describe` checks them against what the module read.
+def split_headers(message, start, end):
+    for line in LINE.finditer(message, start, end):
+        if not line.group().strip(b"\r\n"):
+            return Span(start, line.start(), line.end(), end)
+
+
+def bounds_of_children(part, message, span):
+    """Returns each child's start and end, or None for each if they can't be told."""
+    count = len(part.get_payload())
+    bounds = []
+    if span and transfer_encoding(part) in UNENCODED:
+        if part.get_content_type() in ("message/rfc822", "message/global"):
+            bounds = [(span.body, span.end)]
+        elif part.get_content_maintype() == "multipart":
+            bounds = between_boundaries(message, span, part.get_boundary())
+    return bounds if len(bounds) == count else [None] * count
+
+
+def between_boundaries(message, span, boundary):
+    delimiter = re.compile(re.escape(b"--" + as_read(boundary)) + rb"(--)?[ \t]*(?:\r\n|\r|\n|\Z)")
+    bounds, start = [], None
+    for line in delimiter.finditer(message, span.body, span.end):
+        at = line.start()
+        if message[at - 1] not in b"\r\n":
+            continue
+        # Two boundaries in a row have no part between them.
+        if start is not None and start < at:
+            # The line break before a boundary belongs to the boundary.
+            bounds.append((start, at - (2 if message.endswith(b"\r\n", start, at) else 1)))
+        if line.group(1):
+            break
+        start = line.end()
+    return bounds
+
+
+def describe(part, parent_type, message, span):
+    headers = readable_headers(part)
+    encoding = transfer_encoding(part)
+    content, text = b"", ""
+    if part.is_multipart():
+        span = None
+    else:
+        # With no transfer encoding, the module gives the body's bytes just as it read them.
+        del part["Content-Transfer-Encoding"]
+        if span and message[span.body:span.end] != part.get_payload(decode=True):
+            span = None
+        part["Content-Transfer-Encoding"] = encoding
+        content = part.get_payload(decode=True)
+        if part.get_content_maintype() == "text":
+            text = searchable(decode(content, part.get_content_charset()))
+
+    return Part(
+        media_type=headers.get_content_type() if "Content-Type" in headers else part.get_default_type(),
+        parent_type=guess_text(as_read(parent_type)),
+        is_marked_attachment=headers.get_content_disposition() == "attachment",
+        name=decode_words(headers.get_filename("")),
+        content_id=headers.get("Content-ID", "").strip("<> \t"),
+        location=decode_words(headers.get("Content-Location", "")).strip(),
+        transfer_encoding=encoding,
+        content=content,
+        text=text,
+        span=span,
+    )
+
+
+def transfer_encoding(part):
+    return str(part.get("Content-Transfer-Encoding", "")).strip().lower() or "7bit"
+
+
+def readable_headers(part):
+    """Returns the part's Content headers, decoding the 8-bit bytes that old programs put in them."""
+    headers = email.message.Message()
+    for name, value in part.raw_items():
+        if name.lower().startswith("content-"):
+            headers[name] = re.sub(r"[\r\n]", "", guess_text(as_read(value)))
+    return headers
+
+
+def as_read(text):
+    """Returns the bytes that the email module read as this text."""
+    return text.encode("utf-8", "surrogateescape")
+
+
+def decode(data, charset):
+    """Returns text even if the charset is missing, unknown or wrong."""
+    try:
+        return without_surrogates(data.decode(charset or "utf-8", "replace"))
+    except (LookupError, ValueError):
+        return guess_text(data)
+
+
+def guess_text(data):
+    try:
+        return data.decode("utf-8")
+    except UnicodeDecodeError:
+        return data.decode("cp1252", "replace")
+
+
+def without_surrogates(text):
+    return text.encode("utf-8", "replace").decode("utf-8")
+
+
+def decode_words(value):
+    """Undoes RFC 2047's =?charset?…?=, which isn't allowed in a file's name but is common there."""
+    if not value.isascii():
+        return without_surrogates(value)
+    try:
+        words = email.header.decode_header(value)
+    except email.errors.HeaderParseError:
+        return value
+    return "".join(word if isinstance(word, str) else decode(word, charset) for word, charset in words)
+
+
+def searchable(text):
+    unescaped = urllib.parse.unquote(html.unescape(text))
+    both = text if unescaped == text else text + "\n" + unescaped
+    return both.encode("utf-8").lower().decode("utf-8")

@@ -1,0 +1,33 @@
+// Asks Python's email module what a message is made of. reader.py answers the port, and only
+// reports facts. What to do about them is decided in Stet.
+import glue
+
+// Where a part lies in its message: its headers, the blank line after them, and its body.
+pub data Span { headers: Size, blank: Size, body: Size, end: Size }
+  where headers <= blank <= body <= end
+
+pub data Part {
+  media_type: Text,                    // in lower case, such as "image/png"
+  parent_type: Text = "",              // the media type of the part that holds it, if any does
+  is_marked_attachment: Bool = false,  // by its Content-Disposition
+  name: Text = "",
+  content_id: Text = "",             // without its angle brackets
+  location: Text = "",               // its Content-Location
+  transfer_encoding: Text = "7bit",  // in lower case
+  content: List<u8> = [],            // the decoded body
+  // For a text part, its words with ASCII in lower case. If they have HTML or URL escapes, they're
+  // given twice: as written, and with the escapes undone.
+  text: Text = "",
+  // This is none for a part that holds others, and for one whose bytes can't be pointed to.
+  span: Span? = none,
+}
+
+pub data Outline {
+  parts: List<Part>,  // in the message's order, with each container before what it holds
+  defects: List<Text> = [],
+}
+
+pub port Reader {
+  // `message` begins with its "From " line.
+  outline(message: [u8]) readonly -> Outline fails glue.LibraryError
+}
