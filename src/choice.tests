@@ -1,0 +1,85 @@
+import ./reader { Reader }
+import ./samples { attachment, base64_part, forwarded, message, multipart, words }
+
+// Returns the contents of the parts that would be moved.
+fn moved(part: Str, min_size: Size = 1) -> List<Text> {
+  parts = Reader.outline(message(part)).parts
+  parts
+    .filter(each_part => should_move(parts, each_part, min_size))
+    .map(each_part => each_part.content.utf8_lossy())
+}
+
+fn page(html: Str) -> Text { "Content-Type: text/html\n\n{html}" }
+
+fn logo(headers: Str) -> Text {
+  base64_part(
+    "Content-Type: image/png\nContent-Disposition: attachment; filename=Logo.png\n{headers}",
+    "PNG",
+  )
+}
+
+test "attachments move from any depth, and bodies stay" {
+  body = multipart("alternative", [words, page("<p>Hello</p>")])
+  old_mail = forwarded(multipart("mixed", [words, attachment("old.pdf", "OLD")]))
+  expect moved(multipart("mixed", [body, attachment("new.pdf", "NEW"), old_mail])) == ["NEW", "OLD"]
+}
+
+test "a message may be nothing but an attachment" {
+  expect moved(attachment("scan.pdf", "SCAN")) == ["SCAN"]
+}
+
+test "an attachment moves if it has at least the least size" {
+  mail = multipart("mixed", [words, attachment("a", "1234"), attachment("b", "12345")])
+  expect moved(mail, min_size: 5) == ["12345"]
+}
+
+test "text moves only if it's plainly a file" {
+  expect moved(multipart("mixed", [
+    "Content-Type: text/plain; name=message.txt\n\nnamed body",
+    "\nbody with no headers",
+    "Content-Type: text/calendar\n\ninvitation",
+    "Content-Type: text/plain\nContent-Disposition: attachment\n\nlog",
+    "Content-Type: text/csv; name=a.csv\n\n1,2",
+  ])) == ["log", "1,2"]
+}
+
+test "a picture that the body refers to stays, even if it's marked as an attachment" {
+  (body, headers) = each(
+    (page("<img src=\"cid:logo@x\">"), "Content-ID: <logo@x>"),
+    (page("<IMG SRC=CID:LOGO%40X>"), "Content-ID:\n <Logo@x>"),
+    (page("<td style=\"background: url(cid:logo&#64;x)\">"), "Content-ID: logo@x"),
+    ("\nOur logo: [cid:logo@x]", "Content-ID: <logo@x>"),
+    (page("<img src='art/1.png'>"), "Content-Location: http://example.org/art/1.png"),
+    (page("<img src=\"logo.png\">"), "Content-ID: <other>"),
+    (page("<img src=\"cid:logo.png\">"), "X-Nothing: more"),
+  )
+  expect moved(multipart("mixed", [body, logo(headers)])).is_empty()
+  expect moved(multipart("mixed", [logo(headers), body])).is_empty()
+}
+
+test "a picture that nothing refers to moves, even if it has an id or is named in passing" {
+  body = page("See Logo.png <img src=\"cid:other@x\">")
+  expect moved(multipart(each("mixed", "related"), [body, logo("Content-ID: <logo@x>")])) == ["PNG"]
+}
+
+test "an inline photo moves, unless it's packed with the body" {
+  photo = base64_part("Content-Type: image/jpeg\nContent-Disposition: inline", "JPEG")
+  expect moved(multipart("mixed", [words, photo])) == ["JPEG"]
+  expect moved(multipart(each("related", "alternative"), [words, photo])).is_empty()
+}
+
+test "a signature is found at any depth" {
+  signed = each(
+    multipart("signed", [words, "Content-Type: application/x-other\n\nSIG"]),
+    multipart("encrypted", [words]),
+    base64_part("Content-Type: Application/PKCS7-MIME", "DER"),
+    attachment("SMIME.P7M", "DER"),
+    copy "\n-----BEGIN PGP SIGNED MESSAGE-----\nHello",
+  )
+  expect is_signed(Reader.outline(message(signed)).parts)
+  expect is_signed(Reader.outline(message(multipart("mixed", [words, forwarded(signed)]))).parts)
+}
+
+test "a server's DKIM header isn't a signature" {
+  expect not is_signed(Reader.outline(message("DKIM-Signature: v=1\n{words}")).parts)
+}
