@@ -1,0 +1,111 @@
+// Puts notes in place of a message's attachments.
+//
+// A slim message is the original with three kinds of edit, and is otherwise the same bytes:
+// - A header at the top counts its notes. A message without one is never changed by restoring.
+// - Headers that are no longer true, such as the attachment's Content-Type, get a prefix.
+// - An attachment's body gives way to a note: a recipe, two plain headers and one line of text.
+//
+// The edits are found by their lines and not by offsets, so that a mail program may add headers.
+import bytes { Bytes }
+import codec
+import printf
+import sha256
+import ./attachment { Attachment, Digest }
+import ./layout { Encoding, Layout }
+import ./reader { Span }
+
+const count_header = "X-Detacher-Notes:"
+const recipe_header = "X-Detacher-Recipe:"
+const hidden_prefix = "X-Detacher-Was-"
+const line_breaks = ascii_set("\r\n")
+const max_shown_name_bytes = 200  // This keeps the note within mail's limit on a line.
+
+// All that it takes to turn a file back into the body that it came from.
+pub data Recipe { file_name: Text, digest: Digest, layout: Layout, body_digest: Digest }
+
+Recipe is Bytes { is_saved = true }
+
+// The text that takes the place of a message's bytes from `start` to `end`.
+pub data Note { start: Size, end: Size, text: List<u8> }
+
+pub fn Note.of(message: [u8], span: Span, file: Attachment, encoding: Encoding) -> Note {
+  // The line breaks at the end stay, since a boundary or the next message may need them.
+  body = message[span.body..span.end].trim_end_chars(line_breaks)
+  recipe = Recipe {
+    file_name: file.file_name(),
+    digest: file.digest,
+    layout: Layout.of(body, file.content, encoding),
+    body_digest: sha256.sha256(body),
+  }
+
+  line_end = if message[span.blank..span.body] == "\r\n".bytes { "\r\n" } else { "\n" }
+  folded = codec.base64_wrapped(bytes.encode(recipe), 76, "{line_end} ").trim_end()
+  name = printf.replace_control_chars(file.name).first_bytes(max_shown_name_bytes)
+  quoted_name = if name.is_empty() { "" } else { " \"{name}\"" }
+  lines: List<Text> = [
+    recipe_header,
+    " {folded}",
+    "Content-Type: text/plain; charset=utf-8",
+    "Content-Transfer-Encoding: 8bit",
+    "",
+    "[The attachment{quoted_name} ({file.content.size.with_commas()} bytes) was moved to {recipe.file_name}]",
+  ]
+  headers = hide_headers(message[span.headers..span.blank], "content-")
+  Note {
+    start: span.headers,
+    end: span.body + body.size,
+    text: concat([headers, lines.join(line_end)]),
+  }
+}
+
+// Hides the headers at the start of `text` that begin with `prefix`, and any count of its lines.
+fn hide_headers(text: [u8], prefix: Str) -> List<u8> {
+  var out = List<u8>()
+  headers = header_lines(text)
+  for line in headers {
+    if line.starts_with_no_case_ascii(prefix) or line.starts_with_no_case_ascii("lines:") {
+      out.extend(hidden_prefix)
+    }
+
+    out.extend(line)
+  }
+
+  out.extend(text[headers.sum(line => line.size)..])
+  out
+}
+
+fn first_line(text: [u8]) -> [u8] { text.first_items(text.find_or_end('\n') + 1) }
+fn is_blank(line: [u8]) -> Bool { line.trim_end_chars(line_breaks).is_empty() }
+
+// Returns the lines before the first blank one.
+fn header_lines(text: [u8]) -> List<[u8]> {
+  var lines = List<[u8]>(), rest = text
+  while not is_blank(first_line(rest)) {
+    line = first_line(rest)
+    lines.push(line)
+    rest = rest[line.size..]
+  }
+
+  lines
+}
+
+// Returns the slim message. The notes have to be in order, and after the "From " line.
+pub fn put_in(message: [u8], notes: [Note]) -> List<u8> {
+  from_line = first_line(message)
+  line_end = if from_line.ends_with("\r\n") { "\r\n" } else { "\n" }
+  var slim = concat([from_line, "{count_header} {notes.size}{line_end}"]), at = from_line.size
+  for index, note in notes {
+    between = message[at..note.start]
+    if index == 0 {
+      slim.extend(hide_headers(between, "content-length:"))
+    } else {
+      slim.extend(between)
+    }
+
+    slim.extend(note.text)
+    at = note.end
+  }
+
+  slim.extend(message[at..])
+  slim
+}
