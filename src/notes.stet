@@ -1,4 +1,4 @@
-// Puts notes in place of a message's attachments.
+// Puts notes in place of a message's attachments, and puts the attachments back.
 //
 // A slim message is the original with three kinds of edit, and is otherwise the same bytes:
 // - A header at the top counts its notes. A message without one is never changed by restoring.
@@ -108,4 +108,96 @@ pub fn put_in(message: [u8], notes: [Note]) -> List<u8> {
 
   slim.extend(message[at..])
   slim
+}
+
+// Why a slim message can't be restored. A case that holds text has the file's name.
+pub type Problem = damaged_note | missing_file(Text) | altered_file(Text)
+
+// The contents of files, by their digests.
+pub type Files = Map<Digest, List<u8>>
+
+type Piece = kept(List<u8>) | detached(Recipe)
+
+// Where a line stands in relation to a note.
+type Place = outside | in_recipe | in_note_headers | at_note_text
+
+pub fn is_slim(message: [u8]) -> Bool {
+  header_lines(message).any(line => line.starts_with(count_header))
+}
+
+// Undoes every edit to a slim message, apart from the removal of its attachments' bodies.
+fn pieces_of(slim: [u8]) -> List<Piece> {
+  var pieces = List<Piece>(), kept = List<u8>(), recipe = List<u8>()
+  var place = Place.outside, note_count: Int? = none
+  for line in slim.split_inclusive('\n') {
+    if place is :in_recipe and not (line.starts_with(" ") or line.starts_with("\t")) {
+      place = :in_note_headers
+    }
+
+    match place {
+      :outside => if note_count is none and line.strip_prefix(count_header) is some(digits) {
+        note_count = digits.trim().parse_digits(10)
+      } else if line.strip_prefix(recipe_header) is some(start) {
+        recipe = copy start.trim()
+        place = :in_recipe
+      } else {
+        kept.extend(line.strip_prefix(hidden_prefix) else line)
+      }
+      :in_recipe => recipe.extend(line.trim())
+      :in_note_headers => {
+        if not line.starts_with_no_case_ascii("content-") { kept.extend(line) }
+        if is_blank(line) { place = :at_note_text }
+      }
+      :at_note_text => {
+        text = line.trim_end_chars(line_breaks)
+        if not (text.starts_with("[") and text.ends_with("]")) { fail Problem.damaged_note }
+        pieces.push(:kept(replace(edit kept, copy line[text.size..])))
+        pieces.push(:detached(read_recipe(recipe) else fail Problem.damaged_note))
+        place = :outside
+      }
+    }
+  }
+
+  if place is not :outside or note_count != pieces.count(piece => piece is :detached(_)) {
+    fail Problem.damaged_note
+  }
+
+  pieces.push(:kept(kept))
+  pieces
+}
+
+fn read_recipe(base64: [u8]) -> Recipe? { bytes.try_decode<Recipe>(try codec.from_base64(base64)) }
+
+// Returns the digests of the files that `restore` needs for this message.
+pub fn files_needed(slim: [u8]) -> List<Digest> {
+  if not is_slim(slim) { return [] }
+  pieces_of(slim).filter_map(piece => if piece is :detached(recipe) { recipe.digest } else { none })
+}
+
+fn Recipe.body(self, files: Files) -> List<u8> {
+  // What goes back into a message has the checksum of what was taken out, whatever the folder
+  // holds.
+  claim if succeeds { sha256.sha256(result) == @body_digest }
+
+  content = files.get(@digest) else fail Problem.missing_file(@file_name)
+  if sha256.sha256(content) != @digest { fail Problem.altered_file(@file_name) }
+  body = @layout.write(content) else fail Problem.damaged_note
+  if sha256.sha256(body) != @body_digest { fail Problem.damaged_note }
+  body
+}
+
+// Returns the message that `slim` was made from.
+pub fn restore(slim: [u8], files: Files) -> List<u8> {
+  claim if not is_slim(slim) { succeeds and result == slim }
+
+  if not is_slim(slim) { return copy slim }
+  var message = List<u8>()
+  for piece in pieces_of(slim) {
+    match piece {
+      :kept(text) => message.extend(text)
+      :detached(recipe) => message.extend(recipe.body(files))
+    }
+  }
+
+  message
 }

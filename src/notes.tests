@@ -43,3 +43,69 @@ test "a name can't add lines to its note" {
   part = "Content-Disposition: attachment; filename*=utf-8''a%0AFrom%20me\n\nYWJj"
   expect slim_of(message(part)).contains("\"a\u{fffd}From me\"")
 }
+
+fn abc_files(content: Str = "abc") -> Files {
+  Map.of_pairs([(sha256.sha256("abc"), copy content.bytes)])
+}
+
+fn two_attachments() -> Text {
+  message(multipart("mixed", [
+    samples.attachment("a.pdf", "abc"),
+    words,
+    samples.attachment("b.pdf", "abc"),
+  ]))
+}
+
+test "restoring gives back the same bytes" {
+  mail = each(
+    two_attachments(),
+    message("Content-Length: 5\n" + samples.attachment("a.pdf", "abc")),
+  ).replace("\n", each("\n", "\r\n"))
+  slim = slim_of(mail)
+  expect is_slim(slim) and not is_slim(mail)
+  expect restore(slim, abc_files()) == mail.bytes
+}
+
+test "headers that a mail program adds to a slim message are kept" {
+  mail = message(samples.attachment("a.pdf", "abc"))
+  expect restore(mark_as_read(slim_of(mail)), abc_files()) == mark_as_read(mail).bytes
+}
+
+fn mark_as_read(mail: Str) -> Text {
+  mail.replace_first("\n", "\nX-Mozilla-Status: 0001\n").replace_first("\n\n", "\nStatus: RO\n\n")
+}
+
+test "a missing or altered file is reported by name" {
+  slim = slim_of(two_attachments())
+  expect files_needed(slim) == [sha256.sha256("abc"), sha256.sha256("abc")]
+  expect restore(slim, Map()) fails Problem.missing_file(abc_file)
+  expect restore(slim, abc_files("abd")) fails Problem.altered_file(abc_file)
+}
+
+test "a note that is lost or cut short is reported" {
+  slim = slim_of(two_attachments())
+  damaged = each(
+    slim.replace_first("X-Detacher-Recipe:", "X-Other:"),
+    slim.replace_first("X-Detacher-Recipe:", "X-Detacher-Recipe: AAAA"),
+    slim.replace_first("[The attachment", "Edited\n[The attachment"),
+    slim.cut_last_bytes("[The attachment").0.utf8_lossy(),
+  )
+  expect restore(damaged, abc_files()) fails Problem.damaged_note
+}
+
+test "no damage to a recipe restores a wrong attachment" (position: u16, byte: u8) {
+  mail = two_attachments()
+  slim = slim_of(mail)
+  folded =
+    slim.bytes.cut_bytes(recipe_header).1?.cut_bytes("Content-Type").0 else panic("it has a note")
+  var recipe = codec.from_base64(folded.words().list().join("")) else panic("it's base64")
+  recipe[Int(position) % recipe.size] = byte
+  damaged = slim.bytes.replace_first(folded, " {codec.base64(recipe)}\n")
+  restored = restore(damaged, abc_files()) catch _ { return }
+  expect restored == mail.bytes
+}
+
+test "a message that only quotes a slim one is left as it is" {
+  mail = message("\n" + slim_of(two_attachments()).trim_prefix("From "))
+  expect files_needed(mail).is_empty() and restore(mail, abc_files()) == mail.bytes
+}
