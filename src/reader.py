@@ -27,7 +27,8 @@ def outline(message):
             for child, child_bounds in zip(part.get_payload(), bounds_of_children(part, message, span)):
                 visit(child, part.get_content_type(), child_bounds)
 
-    visit(root, "", (LINE.match(message).end(), len(message)))
+    _from_line, _, rest = message.partition(b"\n")
+    visit(root, "", (len(message) - len(rest), len(message)))
     return Outline(parts, defects)
 
 

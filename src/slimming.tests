@@ -1,0 +1,114 @@
+import ./samples { base64_part, forwarded, message, multipart, noise, words }
+
+fn report() -> Text { samples.attachment("report.pdf", noise(3000)) }
+fn outcome_of(mail: Str) -> Outcome { slim(mail, 0).outcome }
+
+test "signed and defective messages are untouched" {
+  expect outcome_of(message(multipart("signed", [report(), words]))) == :signed
+  expect outcome_of(message(multipart("mixed", [report(), "no headers here"]))) == :defective
+}
+
+test "a message that nests too deeply for the reader is untouched" {
+  var part = report()
+  for _ in 0..2000 { part = forwarded(part) }
+  expect outcome_of(message(part)) == :defective
+}
+
+test "an attachment stays if its note would be longer, or its encoding is unknown" {
+  expect outcome_of(message(samples.attachment("a.pdf", "tiny"))) == :nothing_to_move
+  expect outcome_of(message(report().replace("base64", "x-unknown"))) == :nothing_to_move
+}
+
+test "a slim message isn't slimmed again" {
+  mail = message(multipart("mixed", [report(), samples.attachment("big.pdf", noise(9000))]))
+  once = slim(mail, 5000)
+  expect once.attachments.size == 1 and slim(once.message, 0).outcome == :already_slim
+}
+
+test "a message whose own text looks like our edits is untouched" {
+  quote = each("\nX-Detacher-Was-Here: yes", "\nX-Detacher-Recipe: AAAA")
+  expect outcome_of(message(multipart("mixed", [quote, report()]))) == :not_restorable
+}
+
+test "wrong decoded bytes from the reader don't reach the folder" {
+  mail = message(report())
+  var outline = Reader.outline(mail)
+  outline.parts[0].content = noise(3001)
+  Reader.outline.answer_next(outline)
+  expect outcome_of(mail) == :nothing_to_move
+}
+
+test "the check rejects a missing file and a changed message" {
+  mail = message(report())
+  made = slim(mail, 0)
+  expect restores_to(mail, made.message, made.attachments)
+  expect not restores_to(mail, made.message, [])
+  expect not restores_to(mail, made.message.replace("Hi", "Ho"), made.attachments)
+}
+
+type Shape = text | picture | file(Form, extra_bytes: u8) | forward(Shape) | mixed(Shape, Shape)
+
+type Form = base64 | quoted_printable | plain
+
+// Returns the part, and adds the contents of its true attachments to `files`.
+fn build(shape: Shape, edit files: List<List<u8>>) -> Text {
+  match shape {
+    :text => words
+    :picture => multipart("related", [
+      "Content-Type: text/html\n\n<img src=cid:logo>",
+      base64_part(
+        "Content-Type: image/png\nContent-ID: <logo>\nContent-Disposition: attachment",
+        noise(2000),
+      ),
+    ])
+    :file(form, extra_bytes) => {
+      content = "x".repeat(3000 + Int(extra_bytes)) + "é"
+      files.push(copy content.bytes)
+      headers = "Content-Disposition: attachment\nContent-Transfer-Encoding:"
+      match form {
+        :base64 => samples.attachment("a.pdf", content)
+        :quoted_printable => "{headers} quoted-printable\n\n{content.replace("x".repeat(75), "x".repeat(75) + "=\n").replace("é", "=C3=A9")}"
+        :plain => "{headers} 8bit\n\n{content}"
+      }
+    }
+    :forward(inner) => forwarded(build(inner, edit files))
+    :mixed(first, second) =>
+      multipart("mixed", [build(first, edit files), build(second, edit files)])
+  }
+}
+
+test "every attachment moves and every picture stays, in any nesting" (
+  shape: Shape,
+  is_crlf: Bool,
+) {
+  var files = List<List<u8>>()
+  mail = message(multipart("mixed", [build(shape, edit files)]))
+    .replace("\n", if is_crlf { "\r\n" } else { "\n" })
+  made = slim(mail, 0)
+  expect made.outcome == if files.is_empty() { :nothing_to_move } else { :slimmed }
+  expect made.attachments.map(file => copy file.content) == files
+
+  (before, after) = (Reader.outline(mail), Reader.outline(made.message))
+  expect after.defects.is_empty() and after.parts.size == before.parts.size
+  for at, part in before.parts {
+    if part.content.starts_with("xxx") {
+      expect after.parts[at].content.starts_with("[The attachment")
+    } else {
+      expect Part { ..after.parts[at], span: none } == Part { ..part, span: none }
+    }
+  }
+}
+
+test "a damaged message is still either restorable or untouched" (position: u16, byte: u8) {
+  var mail = message(multipart("mixed", [
+    words,
+    forwarded(samples.attachment("a.pdf", noise(700))),
+  ])).into_bytes()
+  mail[5 + Int(position) % (mail.size - 5)] = byte
+  made = slim(mail, 0)
+  expect restores_to(mail, made.message, made.attachments)
+}
+
+test "a message whose lines end in a bare CR is untouched" {
+  expect outcome_of(message(report()).replace("\n", "\r")) == :nothing_to_move
+}
