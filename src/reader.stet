@@ -1,5 +1,5 @@
-// Asks Python's email module what a message is made of. reader.py answers the port, and only
-// reports facts. What to do about them is decided in Stet.
+// Asks Python's mailbox and email modules what mail is made of. reader.py answers the port, and
+// only reports facts. What to do about them is decided in Stet.
 import glue
 
 // Where a part lies in its message: its headers, the blank line after them, and its body.
@@ -27,7 +27,13 @@ pub data Outline {
   defects: List<Text> = [],
 }
 
+// Where a message lies in its mailbox, without the blank line that follows it.
+pub data Extent { start: Size, end: Size } where start <= end
+
 pub port Reader {
+  // Python can't open any file, so it calls `read` with an offset and the most bytes that it wants.
+  find_messages(read: fn(Size, Size) -> List<u8> fails glue.Stopped) readonly -> List<Extent>
+
   // `message` begins with its "From " line.
   outline(message: [u8]) readonly -> Outline fails glue.LibraryError
 }

@@ -1,0 +1,37 @@
+import system { FakeDisk }
+
+with Fs, Disk, FileInfo, FileControl = FakeDisk.new()
+
+fn rewritten(mailbox: Mbox, change: fn([u8]) -> List<u8> fails io.Error) -> Text {
+  var out = List<u8>()
+  mailbox.rewrite(piece => out.extend(piece), change)
+  out.utf8_lossy()
+}
+
+fn bracketed(text: Str) -> Text {
+  io.save("in", text)
+  rewritten(Mbox.open("in"), message => concat(["<", message, ">"]))
+}
+
+test "each message is changed, and what lies between them is kept" {
+  expect bracketed("junk\nFrom a\n\n>From b\n\nFrom c\nx\nFrom d\ny")
+    == "junk\n<From a\n\n>From b\n>\n<From c\nx\n><From d\ny>"
+}
+
+test "an empty file is a mailbox, and other text isn't" {
+  expect bracketed("") == ""
+  expect bracketed("Subject: Hi\n\nHello\n") fails NotAMailbox { .. }
+}
+
+test "a mailbox larger than Python's buffer is read whole" {
+  body = "line\n".repeat(300_000)
+  expect bracketed("From a\n{body}\nFrom b\n{body}\n") == "<From a\n{body}>\n<From b\n{body}>\n"
+}
+
+test "mail that is delivered meanwhile is noticed" {
+  io.save("in", "From a\n\n")
+  expect rewritten(Mbox.open("in"), message => {
+    io.append_lines("in", "From b\n\n")
+    copy message
+  }) fails io.Error { reason: :changed, .. }
+}
