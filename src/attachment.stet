@@ -9,25 +9,30 @@ const max_extension_bytes = 10
 // A SHA-256 sum. Files are told apart by this alone.
 pub type Digest = [u8; 32]
 
+// The name of each file in a folder.
+pub type FileNames = Map<Digest, Text>
+
 pub type Attachment {
   pub readonly name: Text,  // as the sender gave it
   pub readonly content: List<u8>,
   pub readonly digest: Digest,
+  pub file_name: Text,  // in the folder
 }
 
 pub fn Attachment.new(take name: Text, take content: List<u8>) -> Attachment {
   digest = sha256.sha256(content)
-  Attachment { name, content, digest }
+  file_name = file_name_for(name, digest)
+  Attachment { name, content, digest, file_name }
 }
 
 // Returns STEM.DIGEST.EXTENSION, so that a person can find the file and open it.
-pub fn Attachment.file_name(self) -> Text {
-  (stem, extension) = @name.cut_last('.')
+fn file_name_for(name: Str, digest: Digest) -> Text {
+  (stem, extension) = name.cut_last('.')
   safe_stem = safe_word(stem, max_stem_bytes)
   safe_extension = safe_word(extension else "", max_extension_bytes)
   var words: List<Text> = [
     if safe_stem.is_empty() { "attachment" } else { safe_stem },
-    codec.hex(@digest),
+    codec.hex(digest),
   ]
   if not safe_extension.is_empty() { words.push(safe_extension) }
   words.join(".")
@@ -47,7 +52,8 @@ fn safe_word(text: Str, max_bytes: Size) -> Text {
   word.first_bytes(max_bytes).trim_suffix("-")
 }
 
-// Returns the digest in a name that `file_name` made. A hidden file is a save that didn't finish.
+// Returns the digest in a name that `file_name_for` made. A hidden file is a save that didn't
+// finish.
 pub fn digest_in(file_name: Str) -> Digest? {
   if file_name.starts_with(".") { return none }
   sum = try codec.from_hex(try file_name.split('.').get(1))

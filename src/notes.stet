@@ -32,7 +32,7 @@ pub fn Note.of(message: [u8], span: Span, file: Attachment, encoding: Encoding) 
   // The line breaks at the end stay, since a boundary or the next message may need them.
   body = message[span.body..span.end].trim_end_chars(line_breaks)
   recipe = Recipe {
-    file_name: file.file_name(),
+    file_name: file.file_name,
     digest: file.digest,
     layout: Layout.of(body, file.content, encoding),
     body_digest: sha256.sha256(body),

@@ -1,5 +1,5 @@
 // Slims one message, but only if restoring the result has been seen to give the message back.
-import ./attachment { Attachment }
+import ./attachment { Attachment, FileNames }
 import ./choice
 import ./layout
 import ./notes { Note }
@@ -21,7 +21,8 @@ pub type Slimming {
   pub readonly attachments: List<Attachment> = [],  // what goes in the folder
 }
 
-pub fn slim(message: [u8], min_size: Size) -> Slimming {
+// `stored` is what the folder already has, so that a note can name the file that's really there.
+pub fn slim(message: [u8], min_size: Size, stored: FileNames = Map()) -> Slimming {
   // Whatever Python answers, the message can be put back together.
   claim if result.outcome is :slimmed {
     restores_to(message, result.message, result.attachments) and result.message.size < message.size
@@ -42,7 +43,7 @@ pub fn slim(message: [u8], min_size: Size) -> Slimming {
   if choice.is_signed(outline.parts) { return untouched(message, :signed) }
   if not outline.defects.is_empty() { return untouched(message, :defective) }
 
-  (slim_message, attachments) = take_out(message, outline.parts, min_size)
+  (slim_message, attachments) = take_out(message, outline.parts, min_size, stored)
   if attachments.is_empty() or slim_message.size >= message.size {
     return untouched(message, :nothing_to_move)
   }
@@ -56,21 +57,31 @@ pub fn slim(message: [u8], min_size: Size) -> Slimming {
 
 fn untouched(message: [u8], outcome: Outcome) -> Slimming { Slimming { outcome, message } }
 
-fn take_out(message: [u8], parts: [Part], min_size: Size) -> (List<u8>, List<Attachment>) {
+fn take_out(
+  message: [u8],
+  parts: [Part],
+  min_size: Size,
+  stored: FileNames,
+) -> (List<u8>, List<Attachment>) {
   // No note is made for a part that has to stay.
   claim before Note.of(_, span, _, _) {
     any choice.should_move(among, part, _) returned true { among == parts and part.span == span }
   }
 
-  var made = List<Note>(), attachments = List<Attachment>()
+  var made = List<Note>(), attachments = List<Attachment>(), planned: FileNames = Map()
   for part in parts {
     if not choice.should_move(parts, part, min_size) { continue }
     span = part.span else panic("a part that should move has a span")
     encoding = layout.encoding_named(part.transfer_encoding) else continue
-    attachment = Attachment(part.name, part.content)
+    var attachment = Attachment(part.name, part.content)
+    if (stored.get(attachment.digest) else planned.get(attachment.digest)) is some(name) {
+      attachment.file_name = name
+    }
+
     note = Note.of(message, span, attachment, encoding)
     if note.text.size < note.end - note.start {
       made.push(note)
+      planned[attachment.digest] = attachment.file_name
       attachments.push(attachment)
     }
   }

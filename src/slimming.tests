@@ -112,3 +112,11 @@ test "a damaged message is still either restorable or untouched" (position: u16,
 test "a message whose lines end in a bare CR is untouched" {
   expect outcome_of(message(report()).replace("\n", "\r")) == :nothing_to_move
 }
+
+test "every note for the same contents names the same file" {
+  mail = message(multipart("mixed", [report(), samples.attachment("copy.pdf", noise(3000))]))
+  first = Attachment("report.pdf", noise(3000))
+  expect slim(mail, 0).message.utf8_lossy().count(first.file_name) == 2
+  stored = Map.of_pairs([(first.digest, copy "earlier.pdf")])
+  expect slim(mail, 0, stored).message.utf8_lossy().count("moved to earlier.pdf]") == 2
+}
