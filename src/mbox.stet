@@ -22,7 +22,7 @@ fn read_range(file: io.File, start: Size, end: Size) -> List<u8> {
 
 // Passes the whole mailbox to `add`, with what `change` returns in place of each message. Fails if
 // the file has changed since it was opened, as it would if mail were delivered.
-pub fn Mbox.rewrite<E>(
+fn Mbox.rewrite<E>(
   self,
   add: fn([u8]) fails io.Error,
   change: fn([u8]) -> List<u8> fails E | io.Error,
@@ -36,4 +36,17 @@ pub fn Mbox.rewrite<E>(
 
   add(read_range(@file, at, @size))
   if @file.stat() != @stat { fail @file.error(:changed) }
+}
+
+// Saves the rewritten mailbox under a name that has to be free. It appears whole or not at all.
+pub fn Mbox.save_rewritten<E>(self, path: Path, change: fn([u8]) -> List<u8> fails E | io.Error) {
+  fail_if_taken(path)
+  io.save_with(path, add => {
+    @rewrite(add, change)
+    fail_if_taken(path)  // A large mailbox takes minutes, so look again.
+  })
+}
+
+fn fail_if_taken(path: Path) {
+  if io.stat_no_follow(path) is not none { fail io.error(path, :exists) }
 }

@@ -35,3 +35,13 @@ test "mail that is delivered meanwhile is noticed" {
     copy message
   }) fails io.Error { reason: :changed, .. }
 }
+
+test "a file that takes the output's name meanwhile isn't replaced" {
+  io.save("in", "From a\n\n")
+  expect Mbox.open("in").save_rewritten("out", message => {
+    io.save("out", "mine")
+    copy message
+  }) fails io.Error { reason: :exists, .. }
+
+  expect io.read("out") == "mine".bytes
+}

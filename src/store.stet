@@ -46,6 +46,9 @@ pub fn Store.keep(edit self, file: Attachment) -> Kept {
   // Contents that the folder has are never saved again.
   claim if (old @names).has(file.digest) { io.Folder.save_new never called }
   claim if succeeds { @names.has(file.digest) }
+  claim every digest: Digest {
+    if (old @names).has(digest) { @names.has(digest) }
+  }
 
   name = @names.get(file.digest) else {
     @folder.save_new(file.file_name, file.content, mode: read_only)

@@ -1,0 +1,37 @@
+// The detach command.
+import ./mbox { Mbox }
+import ./report { Report }
+import ./slimming { Slimming }
+import ./store { Store }
+
+pub fn detach(original: Path, slim: Path, folder: Path, min_size: Size) -> Report {
+  mailbox = Mbox.open(original)
+  var store = Store.open_to_add(folder), report = Report(mailbox.size)
+  mailbox.save_rewritten(slim, message => {
+    copy slim_and_store(message, min_size, edit store, edit report).message
+  })
+
+  report
+}
+
+fn slim_and_store(
+  message: [u8],
+  min_size: Size,
+  edit store: Store,
+  edit report: Report,
+) -> Slimming {
+  // A message's files are in the folder before its notes are written anywhere.
+  claim if succeeds {
+    every file in result.attachments { store.names.has(file.digest) }
+  }
+
+  made = slimming.slim(message, min_size, store.names)
+  for at, file in made.attachments {
+    invariant every earlier in made.attachments[..at] { store.names.has(earlier.digest) }
+
+    report.add_attachment(store.keep(file), file.content.size)
+  }
+
+  report.add_message(made.outcome, message.size, made.message.size)
+  made
+}
