@@ -1,15 +1,21 @@
 // detacher detach MAILBOX SLIM FOLDER [--min-size BYTES]
+// detacher restore SLIM RESTORED FOLDER
+//
+// Exits with 1 if some messages couldn't be restored, and with 2 for any other failure.
 import cli
 import io
 import system
 import ./detach
 import ./mbox
+import ./restore
 import ./store
 
 // Moves bulky attachments out of an mbox file into a folder, and puts them back.
 type Command =
   // write a slim copy of MAILBOX, and store its attachments in FOLDER
   | detach(mailbox: cli.File, slim: cli.File, folder: cli.File, DetachOptions)
+  // write a copy of SLIM that has its attachments back from FOLDER
+  | restore(slim: cli.File, restored: cli.File, folder: cli.File)
 
 data DetachOptions {
   min_size: Size = 10_000,  // leave attachments that are smaller than this
@@ -24,6 +30,15 @@ fn run(command: Command) -> u8 {
       report = detach.detach(mailbox.path(), slim.path(), folder.path(), options.min_size)
       io.write_stdout(report.text())
       0
+    }
+    :restore(slim, restored, folder) => {
+      summary = restore.restore(slim.path(), restored.path(), folder.path())
+      for message in summary.unrestored { _ = io.report(1, "detacher: {message.complaint()}") }
+      slim_count = summary.restored + summary.unrestored.size
+      io.write_stdout(
+        "Restored {summary.restored} of {slim_count.with_noun("slim message", "slim messages")}.\n"
+      )
+      if summary.unrestored.is_empty() { 0 } else { 1 }
     }
   }
 }

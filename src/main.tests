@@ -1,13 +1,14 @@
 // These tests run the real main, and the real Python, on a simulated machine.
 import server/scenarios { CommandResult, check_concurrent, read_file, run_command, write_file }
-import ./samples { attachment, message, multipart, noise, words }
+import ./attachment { Attachment }
+import ./samples { message, multipart, noise, words }
 
 fn mail_with(name: Str, size: Size) -> Text {
-  message(multipart("mixed", [words, attachment(name, noise(size))])) + "\n"
+  message(multipart("mixed", [words, samples.attachment(name, noise(size))])) + "\n"
 }
 
 fn signed_mail() -> Text {
-  message(multipart("signed", [attachment("deal.pdf", noise(12_000)), words])) + "\n"
+  message(multipart("signed", [samples.attachment("deal.pdf", noise(12_000)), words])) + "\n"
 }
 
 fn broken_mail() -> Text { mail_with("cut.pdf", 13_000).replace("--\n", "\n") }
@@ -64,12 +65,56 @@ test "mistakes are refused, and nothing is overwritten" with scenarios {
     (command, complaint) = each(
       ("detach in in files", "\"in\": it already exists"),
       ("detach in other files", "\"other\": it already exists"),
+      ("restore in other .", "\"other\": it already exists"),
+      ("restore in slim gone", "\"gone\": no such file or folder"),
       ("detach gone slim files", "\"gone\": no such file or folder"),
       ("detach letter slim files", "letter isn't an mbox file"),
     )
     expect run_command(command) == CommandResult { exit_code: 2, stderr: "detacher: {complaint}\n" }
     expect read_file("in") == office() and read_file("other") == mail_with("renamed.pdf", 10_000)
     expect read_file("slim") is none
+  })
+}
+
+test "restoring gives back the whole mailbox, byte for byte" with scenarios {
+  with_office(() => {
+    expect run_command("detach other other-slim files").exit_code == 0
+    expect run_command("detach in slim files").exit_code == 0
+    expect run_command("restore slim out files")
+      == CommandResult { stdout: "Restored 3 of 3 slim messages.\n" }
+    expect read_file("out") == office()
+  })
+}
+
+test "new mail can be detached from a slim mailbox, and one restore brings back both"
+    with scenarios {
+  with_office(() => {
+    expect run_command("detach in slim files").exit_code == 0
+    new_mail = mail_with("new.pdf", 15_000)
+    write_file("grown", ((read_file("slim") else panic("it was written")).bytes) + new_mail)
+    expect run_command("detach grown slimmer files").stdout.contains("already slim")
+    expect run_command("restore slimmer out files").exit_code == 0
+    expect read_file("out") == office() + new_mail
+  })
+}
+
+test "a missing or altered file holds up only its own messages, until it's found" with scenarios {
+  with_office(() => {
+    expect run_command("detach in slim files").exit_code == 0
+    (kept, lost) = (Attachment("plan.pdf", noise(10_000)), Attachment("plan.pdf", noise(11_000)))
+    write_file("copies/{kept.file_name}", kept.content)
+    fault = each("is missing", "has been altered")
+    if fault == "has been altered" { write_file("copies/{lost.file_name}", "edited") }
+
+    expect run_command("restore slim partly copies") == CommandResult {
+      exit_code: 1,
+      stdout: "Restored 2 of 3 slim messages.\n",
+      stderr: "detacher: message 6 wasn't restored: \"{lost.file_name}\" {fault}\n",
+    }
+
+    expect run_command("restore partly out files")
+      == CommandResult { stdout: "Restored 1 of 1 slim message.\n" }
+    expect read_file("out") == office()
   })
 }
 

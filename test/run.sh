@@ -11,6 +11,8 @@ set -eu
 umask 022
 "$PROGRAM" detach in slim files > report
 seq 5000 | cmp - files/scan.*.pdf
+"$PROGRAM" restore slim out files > report
+cmp in out
 
 # Mail stays private, and a stored file is read-only.
 test "$(ls -ld files files/* slim | cut -c1-10 | paste -sd" " -)" = 'drwx------ -r-------- -rw-------'
