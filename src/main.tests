@@ -1,5 +1,7 @@
 // These tests run the real main, and the real Python, on a simulated machine.
-import server/scenarios { CommandResult, check_concurrent, read_file, run_command, write_file }
+import server/scenarios {
+  CommandResult, check_concurrent, power_loss, read_file, run_command, write_file,
+}
 import ./attachment { Attachment }
 import ./samples { message, multipart, noise, words }
 
@@ -115,6 +117,28 @@ test "a missing or altered file holds up only its own messages, until it's found
     expect run_command("restore partly out files")
       == CommandResult { stdout: "Restored 1 of 1 slim message.\n" }
     expect read_file("out") == office()
+  })
+}
+
+test "whatever fails, a slim mailbox can be restored, and a missing one can be made again"
+    with scenarios {
+  set_time_limit(120s)
+  with_office(() => {
+    simulate(() => { _ = run_command("detach in slim files") })
+    if read_file("slim") is none { expect run_command("detach in slim files").exit_code == 0 }
+    power_loss()
+    if read_file("slim") is none { expect run_command("detach in slim files").exit_code == 0 }
+    expect run_command("restore slim out files").exit_code == 0
+    expect read_file("out") == office() and read_file("in") == office()
+  })
+}
+
+test "whatever fails, the restored mailbox is whole or missing" with scenarios {
+  set_time_limit(120s)
+  with_office(() => {
+    expect run_command("detach in slim files").exit_code == 0
+    simulate(() => { _ = run_command("restore slim out files") })
+    if read_file("out") is some(restored) { expect restored == office() }
   })
 }
 
