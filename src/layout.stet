@@ -145,17 +145,21 @@ fn escaped_byte(rest: [u8]) -> u8? {
 }
 
 fn guess_habits(body: [u8], content: [u8], encoding: Encoding) -> Habits {
-  first_line = body.trim_start().cut('\n').0
-  is_crlf = first_line.ends_with("\r")
+  is_crlf = body.cut('\n').0.ends_with("\r")
   match encoding {
     :verbatim => Habits { encoding }
-    :base64 => Habits { encoding, width: first_line.trim_end().size, is_crlf }
+    :base64 => Habits { encoding, width: usual_width(body.words().list()), is_crlf }
     :quoted_printable => {
-      broken_lines = body.lines().filter_map(line => line.strip_suffix("="))
-      width = broken_lines.map(line => Size(line.size)).max()
+      width = usual_width(body.lines().filter_map(line => line.strip_suffix("=")))
       Habits { encoding, width, is_crlf, escaped: mostly_escaped(body, content) }
     }
   }
+}
+
+// This leaves out the longest tenth, since one long line would make every other an exception.
+fn usual_width(lines: [[u8]]) -> Size? {
+  sizes = lines.map(line => Size(line.size)).sorted()
+  sizes.get(sizes.size * 9 / 10)
 }
 
 fn mostly_escaped(body: [u8], content: [u8]) -> List<u8> {

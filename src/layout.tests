@@ -55,6 +55,11 @@ test "a byte that is spelled in two ways costs an exception" {
   expect exceptions_in(body, "café au lait\r\n1+1=2\nend", :quoted_printable) == 1
 }
 
+test "one long line doesn't spoil the guess at the width" {
+  body = "abcd=\n" + "abc=\n".repeat(20) + "abc"
+  expect exceptions_in(body, body.replace("=\n", ""), :quoted_printable) == 1
+}
+
 test "a layout doesn't fit a shorter file" {
   expect Layout.of("abc", "abc\n", :verbatim).write("abc") is none
 }
