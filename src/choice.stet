@@ -16,7 +16,7 @@ const signed_types: List<Text> = [
 const body_containers: List<Text> = ["multipart/alternative", "multipart/related"]
 
 // What comes before a file's name where HTML or CSS links to it.
-const link_openings: List<Text> = ["cid:", "=", "=\"", "='", "(", "(\"", "('", "/"]
+const link_openings: List<Text> = ["cid:", "=", "= ", "\"", "'", "(", "/", "\\"]
 
 pub fn is_signed(parts: [Part]) -> Bool { parts.any(part => shows_signature(part)) }
 
@@ -48,7 +48,7 @@ fn refers_to(source: Part, target: Part) -> Bool {
   if source.media_type != "text/html" and source.media_type != "text/css" { return false }
 
   // A link may be relative, so only the end of a location has to match.
-  (folder, leaf) = target.location.cut_last('/')
+  (folder, leaf) = target.location.trim_suffix("/").cut_last('/')
   links_to(source.text, leaf else folder)
     or (target.media_type.starts_with("image/") and links_to(source.text, target.name))
 }

@@ -48,6 +48,12 @@ test "a picture that the body refers to stays, even if it's marked as an attachm
     (page("<img src=\"cid:logo@x\">"), "Content-ID: <logo@x>"),
     (page("<IMG SRC=CID:LOGO%40X>"), "Content-ID:\n <Logo@x>"),
     (page("<td style=\"background: url(cid:logo&#64;x)\">"), "Content-ID: logo@x"),
+    (page("<img src=\"cid:logo@x\">"), "Content-ID: <logo@x> (our logo)"),
+    (page("<img src = \"chart.png\">"), "Content-Location: http://example.org/ch\n art.png"),
+    (
+      page("<img src=\"http://example.org/chart/\">"),
+      "Content-Location: http://example.org/chart/",
+    ),
     ("\nOur logo: [cid:logo@x]", "Content-ID: <logo@x>"),
     (page("<img src='art/1.png'>"), "Content-Location: http://example.org/art/1.png"),
     (page("<img src=\"logo.png\">"), "Content-ID: <other>"),

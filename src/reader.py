@@ -133,8 +133,8 @@ def describe(part, parent_type, message, span):
         parent_type=guess_text(as_read(parent_type)),
         is_marked_attachment=headers.get_content_disposition() == "attachment",
         name=decode_words(headers.get_filename("")),
-        content_id=headers.get("Content-ID", "").strip("<> \t"),
-        location=decode_words(headers.get("Content-Location", "")).strip(),
+        content_id=bare_id(headers.get("Content-ID", "")),
+        location=decode_words(headers.get("Content-Location", "").strip()),
         transfer_encoding=encoding,
         content=content,
         text=text,
@@ -151,8 +151,15 @@ def readable_headers(part):
     headers = email.message.Message()
     for name, value in part.raw_items():
         if name.lower().startswith("content-"):
-            headers[name] = re.sub(r"[\r\n]", "", guess_text(as_read(value)))
+            # A URL may be folded anywhere, so the spaces that indent its next line aren't part of it.
+            fold = r"[\r\n]\s*" if name.lower() == "content-location" else r"[\r\n]"
+            headers[name] = re.sub(fold, "", guess_text(as_read(value)))
     return headers
+
+
+def bare_id(value):
+    """Leaves out the angle brackets, and any comment outside them."""
+    return value.rpartition("<")[2].partition(">")[0].strip()
 
 
 def as_read(text):
