@@ -18,7 +18,11 @@ const body_containers: List<Text> = ["multipart/alternative", "multipart/related
 // What comes before a file's name where HTML or CSS links to it.
 const link_openings: List<Text> = ["cid:", "=", "= ", "\"", "'", "(", "/", "\\"]
 
-pub fn is_signed(parts: [Part]) -> Bool { parts.any(part => shows_signature(part)) }
+pub fn is_signed(parts: [Part]) -> Bool {
+  claim if parts.any(part => part.media_type == "multipart/signed") { result }
+
+  parts.any(part => shows_signature(part))
+}
 
 fn shows_signature(part: Part) -> Bool {
   signed_types.has(part.media_type)

@@ -10,6 +10,18 @@ import ./mbox
 import ./restore
 import ./store
 
+// Files are written in just two ways: a new one in the folder, and a mailbox whose name was free.
+claim never uses files except [
+  files.read,
+  io.Folder.open_or_create,
+  io.Folder.lock,
+  io.Folder.save_new,
+  io.Folder.sync,
+  io.save_with,
+]
+
+claim before io.save_with(path, _, _) { mbox.fail_if_taken(path) returned _ }
+
 // Moves bulky attachments out of an mbox file into a folder, and puts them back.
 type Command =
   // write a slim copy of MAILBOX, and store its attachments in FOLDER
