@@ -9,6 +9,7 @@ pub data NotAMailbox { path: Text }
 pub fn Mbox.open(path: Path) -> Mbox {
   file = io.open(path)
   stat = file.stat()
+  if stat.kind is :folder { fail file.error(:is_folder) }
   if stat.kind is not :file { fail file.error(:not_file) }
   size = file.size()
   messages = Reader.find_messages((at, most) => read_range(file, at, max(at, min(at + most, size))))

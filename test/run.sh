@@ -17,6 +17,9 @@ cmp in out
 # Mail stays private, and a stored file is read-only.
 test "$(ls -ld files files/* slim | cut -c1-10 | paste -sd" " -)" = 'drwx------ -r-------- -rw-------'
 
+# A Maildir is refused for what it is.
+"$PROGRAM" detach files other files 2>&1 | grep -q 'a folder'
+
 # A pipe has no size, and mustn't pass for an empty mailbox.
 code=0
 cat in | "$PROGRAM" detach /dev/stdin piped files 2> errors || code=$?
