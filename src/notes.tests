@@ -109,3 +109,29 @@ test "a message that only quotes a slim one is left as it is" {
   mail = message("\n" + slim_of(two_attachments()).trim_prefix("From "))
   expect files_needed(mail).is_empty() and restore(mail, abc_files()) == mail.bytes
 }
+
+// Slim mailboxes are kept for years, so never regenerate this one.
+const first_release_note = """
+  From ann
+  X-Detacher-Notes: 1
+  X-Detacher-Was-Content-Type: application/pdf; name=a.pdf
+  X-Detacher-Was-Content-Transfer-Encoding: base64
+  X-Detacher-Recipe:
+   hBpUKV35rD62WCDTOx9YRVyOtG5sWDA47z0cCl/2q0IOhaFtrG4Kc4VNvlhGYS4xMzE4NjQyY2I4
+   NTFjMjc3NzFmNzZiNjc0YjIyOWEzZTQ5YjU3N2Y2ZWQ3MjhlMmJlZWYwYzI3YzM4NjAyZDM1LnBk
+   ZlggExhkLLhRwndx92tnSyKaPkm1d/btco4r7vDCfDhgLTWDfErXn1qnoQKBQthpQgpZBIRqFrFX
+   C2+Y+0AAwPSeGDxA
+  Content-Type: text/plain; charset=utf-8
+  Content-Transfer-Encoding: 8bit
+
+  [The attachment "a.pdf" (600 bytes) was moved to a.1318642cb851c27771f76b674b229a3e49b577f6ed728e2beef0c27c38602d35.pdf]
+
+  """
+
+test "a note from the first release is still restored" {
+  content = "abc".repeat(200)
+  body = "YWJj\n" + codec.base64_wrapped(content[3..], 60, "\n")
+  headers = "Content-Type: application/pdf; name=a.pdf\nContent-Transfer-Encoding: base64"
+  files = Map.of_pairs([(sha256.sha256(content), copy content.bytes)])
+  expect restore(first_release_note, files).utf8_lossy() == "From ann\n{headers}\n\n{body}"
+}
