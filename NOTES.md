@@ -18,3 +18,31 @@
 5. There's never a slim mailbox whose files aren't safely in the folder, even after a power cut.
 6. Nothing that I already have is overwritten or removed.
 7. A missing or altered file is reported, and is never restored as if it were the original.
+
+## Other rules
+- Attachments move out of forwarded messages too. A forwarded message's own text stays.
+- Plain text and HTML count as the body unless they're marked as attachments. So do other text that
+  has no name, and the parts of a multipart/alternative or multipart/related.
+- A part stays if any text in the message has a `cid:` link to it, or if HTML or CSS seems to link
+  to its Content-Location or, for a picture, to its name. In doubt, it stays.
+- "Signed" means S/MIME or PGP, anywhere in the message. Encrypted mail counts, since it may hide a
+  signature.
+- "Defective" means that Python's email module, with its default policy (compat32), lists a defect
+  in any part, or gives up on the message.
+- An attachment stays if its note would be no shorter, or if it's in an encoding other than base64,
+  quoted-printable, 7bit, 8bit or binary, such as uuencode.
+- A message with an X-Detacher-Notes header is already slim. Detaching leaves it alone, and
+  restoring brings back the message from before it was first slimmed. That is the one exception to
+  rule 1.
+- A message whose own text has lines like our headers, as a forwarded slim message does, wouldn't
+  restore exactly, and so is copied untouched.
+- A mail program may delete or reorder slim messages, or add headers to them. They still restore.
+- A message that can't be restored is copied with all its notes, and is named by its number on
+  standard error. Restoring that copy later finishes the job.
+- A file is named STEM.SHA256.EXTENSION, from the first name that it was seen under. It's read-only,
+  and all that we write is private to its owner.
+- If a file that's needed in the folder has been altered, detaching stops and writes no mailbox.
+- A run fails if its mailbox changes while it's read. Files that a failed run stored stay in the
+  folder, and the next run uses them.
+- A run waits for any other that is adding to the same folder.
+- The space saved is what the mailbox lost, less what this run added to the folder.
