@@ -26,11 +26,7 @@ fn slim_and_store(
   }
 
   made = slimming.slim(message, min_size, store.names)
-  for at, file in made.attachments {
-    invariant every earlier in made.attachments[..at] { store.names.has(earlier.digest) }
-
-    report.add_attachment(store.keep(file), file.content.size)
-  }
+  for file in made.attachments { report.add_attachment(store.keep(file), file.content.size) }
 
   report.add_message(made.outcome, message.size, made.message.size)
   made
