@@ -41,6 +41,8 @@
   standard error. Restoring that copy later finishes the job.
 - A file is named STEM.SHA256.EXTENSION, from the first name that it was seen under. It's read-only,
   and all that we write is private to its owner.
+- People may keep things of their own in the folder. Folders and links there are ignored. If several
+  files have the same SHA256 in their names, one whose contents match it is used.
 - If a file that's needed in the folder has been altered, detaching stops and writes no mailbox.
 - A run fails if its mailbox changes while it's read. Files that a failed run stored stay in the
   folder, and the next run uses them.

@@ -120,6 +120,33 @@ test "a missing or altered file holds up only its own messages, until it's found
   })
 }
 
+test "the user's own files in the folder are left alone, and hold nothing up" with scenarios {
+  with_office(() => {
+    expect run_command("detach in slim files").exit_code == 0
+    plan = Attachment("plan.pdf", noise(10_000)).file_name
+    mine = ["notes.txt", "~${plan}", "{plan}.txt", "{plan}_pages/1.png"]
+    for name in mine { write_file("files/{name}", "my own") }
+
+    expect run_command("restore slim out files").exit_code == 0 and read_file("out") == office()
+    expect run_command("detach in again files").stdout.contains("already in the folder")
+    expect read_file("again") == read_file("slim")
+    expect mine.all(name => read_file("files/{name}") == "my own")
+  })
+}
+
+test "detaching stops at an altered file, and writes no mailbox" with scenarios {
+  with_office(() => {
+    path = "files/{Attachment("plan.pdf", noise(11_000)).file_name}"
+    write_file(path, "edited")
+    expect run_command("detach in slim files") == CommandResult {
+      exit_code: 2,
+      stderr: "detacher: \"{path}\" has been altered, so move it out of the folder and try again\n",
+    }
+
+    expect read_file("slim") is none and read_file(path) == "edited"
+  })
+}
+
 test "whatever fails, a slim mailbox can be restored, and a missing one can be made again"
     with scenarios {
   set_time_limit(120s)

@@ -1,5 +1,6 @@
 // The folder of distinct files. A file is only ever added to it, and is never changed or removed.
 import io
+import sha256
 import ./attachment { Attachment, Digest, FileNames }
 
 // A person who opens a file from the folder shouldn't be able to save over it by accident.
@@ -32,13 +33,24 @@ pub fn Store.open_to_read(path: Path) -> Store {
   Store { folder, _lock: lock, names }
 }
 
+// People save things of their own here, and programs name those after the file that they came from,
+// as in plan.DIGEST.pdf.txt or ~$plan.DIGEST.doc. So where names share a digest, contents decide.
 fn names_in(folder: io.Folder) -> FileNames {
   var names: FileNames = Map()
-  for name in folder.list_names() {
-    if attachment.digest_in(name) is some(digest) { names[digest] = name }
+  for entry in folder.list() {
+    digest = digest_of(entry) else continue
+    if not names.has(digest) or is_intact(folder, entry.name, digest) { names[digest] = entry.name }
   }
 
   names
+}
+
+fn digest_of(entry: io.Entry) -> Digest? {
+  if entry.stat.kind is :file { attachment.digest_in(entry.name) } else { none }
+}
+
+fn is_intact(folder: io.Folder, name: Str, digest: Digest) -> Bool {
+  sha256.sha256(folder.read(name)) == digest
 }
 
 // Once this returns, the folder has the attachment's contents, and will after a power cut.

@@ -26,3 +26,33 @@ test "a file that someone has edited is neither trusted nor replaced" {
   expect keep_all([file]) fails AlteredFile { .. }
   expect io.read("files/{file.file_name}") == "edited".bytes
 }
+
+test "something of the user's that is named after a file isn't taken for it" {
+  file = Attachment("plan.doc", "abc".bytes)
+  _ = keep_all([file])
+  name = file.file_name
+  mine = each("~${name}", "{name}.txt", "A copy of {name}", name.replace(".doc", ".csv"))
+  Fs.files["files/{mine}"] = "my own".bytes
+
+  expect keep_all([file]) == [:found]
+  store = Store.open_to_read("files")
+  expect store.names.get(file.digest) == name and store.read(file.digest) == file.content
+  expect Fs.files["files/{mine}"] == "my own".bytes
+}
+
+test "a folder that an archive was unpacked into isn't taken for the archive" {
+  file = Attachment("photos.zip", "abc".bytes)
+  io.make_folders("files/{file.file_name.replace(".zip", each("", ".zip_files"))}")
+  expect Store.open_to_read("files").read(file.digest) is none
+  expect keep_all([file]) == [:added]
+  expect Store.open_to_read("files").read(file.digest) == file.content
+}
+
+test "an intact copy stands in for a file that has been edited" {
+  file = Attachment("plan.doc", "abc".bytes)
+  _ = keep_all([file])
+  Fs.files["files/{file.file_name}"] = "edited".bytes
+  Fs.files["files/{each("Copy of ", "saved ")}{file.file_name}"] = "abc".bytes
+  expect keep_all([file]) == [:found]
+  expect Store.open_to_read("files").read(file.digest) == file.content
+}
