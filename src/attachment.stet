@@ -10,14 +10,26 @@ const max_extension_bytes = 10
 pub type Digest = [u8; 32]
 
 // The name of each file in a folder.
-pub type FileNames = Map<Digest, Text>
+pub type FileNames { pub readonly by_digest: Map<Digest, Text> = Map() }
+  claim every digest, name in @by_digest { digest_in(name) == digest }
+
+pub fn FileNames.new() -> FileNames { FileNames {} }
+pub fn FileNames.has(self, digest: Digest) -> Bool { @by_digest.has(digest) }
+
+// Lets `name` stand for the digest that it has in it, in place of any other name.
+pub fn FileNames.add(edit self, name: Str) {
+  if digest_in(name) is some(digest) { @by_digest[digest] = name }
+}
 
 pub type Attachment {
   pub readonly name: Text,  // as the sender gave it
   pub readonly content: List<u8>,
   pub readonly digest: Digest,
-  pub file_name: Text,  // in the folder
+  pub readonly file_name: Text,  // in the folder
 }
+  // Whatever the sender called it, a later run can tell from its file's name what it holds.
+  claim @digest == sha256.sha256(@content)
+  claim digest_in(@file_name) == @digest
 
 pub fn Attachment.new(take name: Text, take content: List<u8>) -> Attachment {
   digest = sha256.sha256(content)
@@ -25,23 +37,41 @@ pub fn Attachment.new(take name: Text, take content: List<u8>) -> Attachment {
   Attachment { name, content, digest, file_name }
 }
 
+// Takes the name that `names` has for the same contents, if it has one.
+pub fn Attachment.share_name(edit self, names: FileNames) {
+  if names.by_digest.get(@digest) is some(name) { @file_name = name }
+}
+
 // Returns STEM.DIGEST.EXTENSION, so that a person can find the file and open it.
 fn file_name_for(name: Str, digest: Digest) -> Text {
+  claim digest_in(result) == digest
+
   (stem, extension) = name.cut_last('.')
   safe_stem = safe_word(stem, max_stem_bytes)
   safe_extension = safe_word(extension else "", max_extension_bytes)
-  var words: List<Text> = [
-    if safe_stem.is_empty() { "attachment" } else { safe_stem },
-    codec.hex(digest),
-  ]
-  if not safe_extension.is_empty() { words.push(safe_extension) }
-  words.join(".")
+  first = if safe_stem.is_empty() { copy "attachment" } else { safe_stem }
+  sum = codec.hex(digest)
+  rest = if safe_extension.is_empty() { copy sum } else { "{sum}.{safe_extension}" }
+  prove not first.has('.') and not first.is_empty()
+  prove not sum.has('.')
+  proof cut_join(sum, '.', safe_extension)
+  prove rest.cut('.').0 == sum
+  proof cut_join(first, '.', rest)
+  file_name = "{first}.{rest}"
+  prove file_name.bytes == first.bytes + ['.'] + rest.bytes
+  prove not file_name.starts_with(".")
+  prove file_name.cut('.').1 == some(rest)
+  file_name
 }
 
 // Keeps letters and digits, and puts a dash for each run of anything else between them.
 fn safe_word(text: Str, max_bytes: Size) -> Text {
+  claim not result.has('.')
+
   var word = ""
   for char in text.chars {
+    invariant not word.has('.')
+
     if unicode.is_letter(char) or char.is_digit() {
       word.push_char(char)
     } else if not word.is_empty() and not word.ends_with("-") {
@@ -56,7 +86,13 @@ fn safe_word(text: Str, max_bytes: Size) -> Text {
 // finish.
 pub fn digest_in(file_name: Str) -> Digest? {
   if file_name.starts_with(".") { return none }
-  sum = try codec.from_hex(try file_name.split('.').get(1))
+  rest = try file_name.cut('.').1
+  as_digest(try codec.from_hex(rest.cut('.').0))
+}
+
+fn as_digest(sum: [u8]) -> Digest? {
+  claim if result is some(digest) { digest[..] == sum } else { sum.size != 32 }
+
   if sum.size != 32 { return none }
   var digest = [u8(0); 32]
   for at, byte in sum { digest[at] = byte }

@@ -4,7 +4,9 @@
 // Exits with 1 if some messages couldn't be restored, and with 2 for any other failure.
 import cli
 import io
+import sha256
 import system
+import ./attachment
 import ./detach
 import ./mbox
 import ./restore
@@ -19,6 +21,11 @@ claim never uses files except [
   io.Folder.sync,
   io.save_with,
 ]
+
+// Each file that's added to the folder has the SHA-256 of its contents in its name.
+claim before io.Folder.save_new(_, name, content, _, _) {
+  attachment.digest_in(name) == sha256.sha256(content)
+}
 
 claim before io.save_with(path, _, _) { mbox.fail_if_taken(path) returned _ }
 

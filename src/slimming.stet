@@ -22,7 +22,7 @@ pub type Slimming {
 }
 
 // `stored` is what the folder already has, so that a note can name the file that's really there.
-pub fn slim(message: [u8], min_size: Size, stored: FileNames = Map()) -> Slimming {
+pub fn slim(message: [u8], min_size: Size, stored: FileNames = FileNames()) -> Slimming {
   // Whatever Python answers, the message can be put back together.
   claim if result.outcome is :slimmed {
     restores_to(message, result.message, result.attachments) and result.message.size < message.size
@@ -68,20 +68,17 @@ fn take_out(
     any choice.should_move(among, part, _) returned true { among == parts and part.span == span }
   }
 
-  var made = List<Note>(), attachments = List<Attachment>(), planned: FileNames = Map()
+  var made = List<Note>(), attachments = List<Attachment>(), planned = FileNames()
   for part in parts {
     if not choice.should_move(parts, part, min_size) { continue }
     span = part.span else panic("a part that should move has a span")
     encoding = layout.encoding_named(part.transfer_encoding) else continue
     var attachment = Attachment(part.name, part.content)
-    if (stored.get(attachment.digest) else planned.get(attachment.digest)) is some(name) {
-      attachment.file_name = name
-    }
-
+    attachment.share_name(if stored.has(attachment.digest) { stored } else { planned })
     note = Note.of(message, span, attachment, encoding)
     if note.text.size < note.end - note.start {
       made.push(note)
-      planned[attachment.digest] = attachment.file_name
+      planned.add(attachment.file_name)
       attachments.push(attachment)
     }
   }

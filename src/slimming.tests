@@ -117,6 +117,8 @@ test "every note for the same contents names the same file" {
   mail = message(multipart("mixed", [report(), samples.attachment("copy.pdf", noise(3000))]))
   first = Attachment("report.pdf", noise(3000))
   expect slim(mail, 0).message.utf8_lossy().count(first.file_name) == 2
-  stored = Map.of_pairs([(first.digest, copy "earlier.pdf")])
-  expect slim(mail, 0, stored).message.utf8_lossy().count("moved to earlier.pdf]") == 2
+  earlier = Attachment("earlier.pdf", noise(3000)).file_name
+  var stored = FileNames()
+  stored.add(earlier)
+  expect slim(mail, 0, stored).message.utf8_lossy().count("moved to {earlier}]") == 2
 }

@@ -20,6 +20,12 @@ pub type Kept = added | found | repeated
 
 // Waits for any other run that has the folder, since both might add the same file under two names.
 pub fn Store.open_to_add(path: Path) -> Store {
+  claim before names_in(_) { io.Folder.lock(shared: false) returned _ }
+  claim if succeeds {
+    result.confirmed.is_empty()
+      and any names_in(_) returned names { identical(names, result.names) }
+  }
+
   folder = io.Folder.open_or_create(path)
   lock = folder.lock()
   names = names_in(folder)
@@ -27,6 +33,10 @@ pub fn Store.open_to_add(path: Path) -> Store {
 }
 
 pub fn Store.open_to_read(path: Path) -> Store {
+  claim if succeeds {
+    any names_in(_) returned names { identical(names, result.names) }
+  }
+
   folder = io.Folder.open_to_read(path)
   lock = folder.lock(shared: true)
   names = names_in(folder)
@@ -36,13 +46,65 @@ pub fn Store.open_to_read(path: Path) -> Store {
 // People save things of their own here, and programs name those after the file that they came from,
 // as in plan.DIGEST.pdf.txt or ~$plan.DIGEST.doc. So where names share a digest, contents decide.
 fn names_in(folder: io.Folder) -> FileNames {
-  var names: FileNames = Map()
-  for entry in folder.list() {
+  // Every file in the folder whose name has a digest is found, and nothing else is.
+  claim if succeeds {
+    any io.Folder.list(listed, below) returned entries {
+      listed.name == folder.name and below == "" and are_names_of(entries, result)
+    }
+  }
+
+  // If nothing changes meanwhile, an intact file is never passed over for one that isn't.
+  claim every disk: Map<Text, List<u8>> {
+    if succeeds and reads_agree_with(disk) {
+      any io.Folder.list(_, _) returned entries { prefers_intact(entries, result, disk) }
+    }
+  }
+
+  var names = FileNames()
+  entries = folder.list()
+  for at, entry in entries {
+    invariant are_names_of(entries[..at], names)
+    invariant every disk: Map<Text, List<u8>> {
+      if reads_agree_with(disk) { prefers_intact(entries[..at], names, disk) }
+    }
+
     digest = digest_of(entry) else continue
-    if not names.has(digest) or is_intact(folder, entry.name, digest) { names[digest] = entry.name }
+    if not names.has(digest) or is_intact(folder, entry.name, digest) { names.add(entry.name) }
   }
 
   names
+}
+
+spec fn stands_for(entry: io.Entry, digest: Digest) -> Bool {
+  entry.stat.kind is :file and attachment.digest_in(entry.name) == digest
+}
+
+spec fn are_names_of(entries: [io.Entry], names: FileNames) -> Bool {
+  (every entry in entries {
+    if entry.stat.kind is :file and attachment.digest_in(entry.name) is some(digest) {
+      names.has(digest)
+    }
+  })
+    and every digest, name in names.by_digest {
+      any entry in entries { entry.name == name and stands_for(entry, digest) }
+    }
+}
+
+// `disk` has the contents of each file, by its name.
+spec fn reads_agree_with(disk: Map<Text, List<u8>>) -> Bool {
+  every io.Folder.read(_, name, _) returned content { disk.get(name) == content }
+}
+
+spec fn holds(disk: Map<Text, List<u8>>, name: Str, digest: Digest) -> Bool {
+  disk.get(name) is some(content) and sha256.sha256(content) == digest
+}
+
+spec fn prefers_intact(entries: [io.Entry], names: FileNames, disk: Map<Text, List<u8>>) -> Bool {
+  every digest, name in names.by_digest {
+    every entry in entries {
+      if stands_for(entry, digest) and holds(disk, entry.name, digest) { holds(disk, name, digest) }
+    }
+  }
 }
 
 fn digest_of(entry: io.Entry) -> Digest? {
@@ -62,9 +124,18 @@ pub fn Store.keep(edit self, file: Attachment) -> Kept {
     if (old @names).has(digest) { @names.has(digest) }
   }
 
-  name = @names.get(file.digest) else {
+  // The first time that a run meets some contents, it saves them, or else compares and syncs them.
+  claim if succeeds and not (old @confirmed).has(file.digest) {
+    @names.by_digest.get(file.digest) is some(name) and is_safely_in(name, file.content)
+  }
+
+  claim every digest in @confirmed {
+    (old @confirmed).has(digest) or (succeeds and digest == file.digest)
+  }
+
+  name = @names.by_digest.get(file.digest) else {
     @folder.save_new(file.file_name, file.content, mode: read_only)
-    @names[file.digest] = file.file_name
+    @names.add(file.file_name)
     @confirmed.add(file.digest)
     return :added
   }
@@ -79,5 +150,25 @@ pub fn Store.keep(edit self, file: Attachment) -> Kept {
   :found
 }
 
+spec fn is_safely_in(name: Str, content: [u8]) -> Bool {
+  (any io.Folder.save_new(_, saved, data, _, durable) returned _ {
+    saved == name and data == content and durable
+  })
+    or ((any io.Folder.read(_, read_name, _) returned data {
+      read_name == name and data == content
+    })
+      and (any io.Folder.sync(_, synced) returned _ { synced == name })
+      and (any io.Folder.sync(_, synced) returned _ { synced == "" }))
+}
+
 // Returns none if the folder has no file by that digest.
-pub fn Store.read(self, digest: Digest) -> List<u8>? { @folder.read(try @names.get(digest)) }
+pub fn Store.read(self, digest: Digest) -> List<u8>? {
+  claim if succeeds { (result is not none) == @names.has(digest) }
+  claim if succeeds and result is some(content) {
+    any io.Folder.read(_, name, _) returned data {
+      @names.by_digest.get(digest) == name and data == content
+    }
+  }
+
+  @folder.read(try @names.by_digest.get(digest))
+}

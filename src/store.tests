@@ -36,7 +36,7 @@ test "something of the user's that is named after a file isn't taken for it" {
 
   expect keep_all([file]) == [:found]
   store = Store.open_to_read("files")
-  expect store.names.get(file.digest) == name and store.read(file.digest) == file.content
+  expect store.names.by_digest.get(file.digest) == name and store.read(file.digest) == file.content
   expect Fs.files["files/{mine}"] == "my own".bytes
 }
 
