@@ -39,6 +39,7 @@ fn is_body(part: Part) -> Bool {
   part.media_type == "text/plain"
     or part.media_type == "text/html"
     or (part.media_type.starts_with("text/") and part.name.is_empty())
+    or part.media_type.starts_with("multipart/")  // The reader couldn't see what it holds.
     or body_containers.has(part.parent_type)
 }
 

@@ -43,6 +43,10 @@ test "text moves only if it's plainly a file" {
   ])) == ["log", "1,2"]
 }
 
+test "a container that the reader can't open stays" {
+  expect moved(multipart("mixed", [words]).replace("multipart/", "(odd) multipart/")).is_empty()
+}
+
 test "a picture that the body refers to stays, even if it's marked as an attachment" {
   (body, headers) = each(
     (page("<img src=\"cid:logo@x\">"), "Content-ID: <logo@x>"),

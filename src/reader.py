@@ -14,6 +14,8 @@ from stet import Extent, Outline, Part, Span
 
 # The email module ends a line at CR, LF or both, so these do too.
 LINE = re.compile(rb"[^\r\n]*(?:\r\n|\r|\n|\Z)")
+COMMENT = re.compile(r"\([^()]*\)")
+MEDIA_TYPE = re.compile(r"\s*([\w.+-]+)\s*/\s*([\w.+-]+)")
 UNENCODED = ("7bit", "8bit", "binary")
 
 
@@ -63,12 +65,13 @@ def outline(message):
 
     def visit(part, parent_type, bounds):
         span = bounds and split_headers(message, *bounds)
-        parts.append(describe(part, parent_type, message, span))
+        described = describe(part, parent_type, message, span)
+        parts.append(described)
         # Decoding finds more defects, so this has to come after `describe`.
         defects.extend(type(defect).__name__ for defect in part.defects)
         if part.is_multipart():
             for child, child_bounds in zip(part.get_payload(), bounds_of_children(part, message, span)):
-                visit(child, part.get_content_type(), child_bounds)
+                visit(child, described.media_type, child_bounds)
 
     _from_line, _, rest = message.partition(b"\n")
     visit(root, "", (len(message) - len(rest), len(message)))
@@ -114,6 +117,7 @@ def between_boundaries(message, span, boundary):
 
 def describe(part, parent_type, message, span):
     headers = readable_headers(part)
+    kind = media_type(headers) if "Content-Type" in headers else part.get_default_type()
     encoding = transfer_encoding(part)
     content, text = b"", ""
     if part.is_multipart():
@@ -125,12 +129,12 @@ def describe(part, parent_type, message, span):
             span = None
         part["Content-Transfer-Encoding"] = encoding
         content = part.get_payload(decode=True)
-        if part.get_content_maintype() == "text":
+        if kind.startswith("text/"):
             text = searchable(decode(content, part.get_content_charset()))
 
     return Part(
-        media_type=headers.get_content_type() if "Content-Type" in headers else part.get_default_type(),
-        parent_type=guess_text(as_read(parent_type)),
+        media_type=kind,
+        parent_type=parent_type,
         is_marked_attachment=headers.get_content_disposition() == "attachment",
         name=decode_words(headers.get_filename("")),
         content_id=bare_id(headers.get("Content-ID", "")),
@@ -142,8 +146,16 @@ def describe(part, parent_type, message, span):
     )
 
 
+# The email module takes a comment, or a parameter that lacks its semicolon, as part of the value.
+# Mail programs don't, so these two leave them out.
+def media_type(headers):
+    match = MEDIA_TYPE.match(COMMENT.sub(" ", headers["Content-Type"]).lower())
+    return "/".join(match.groups()) if match else headers.get_content_type()
+
+
 def transfer_encoding(part):
-    return str(part.get("Content-Transfer-Encoding", "")).strip().lower() or "7bit"
+    value = COMMENT.sub(" ", str(part.get("Content-Transfer-Encoding", "")))
+    return value.partition(";")[0].strip().lower() or "7bit"
 
 
 def readable_headers(part):

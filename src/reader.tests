@@ -60,3 +60,26 @@ test "the parts of a forwarded message that is itself encoded have no place" {
   outline = Reader.outline(message("{headers}\n\n{attachment("a.pdf", "PDF")}"))
   expect outline.parts.size == 2 and outline.parts[1].span is none
 }
+
+test "a type is read without its comments, spaces or stray parameters" {
+  written = each(
+    "Text/HTML (a page)",
+    "(a page) text/html",
+    "text/html charset=utf-8",
+    "text/\n html",
+    "text/html name=a/b",
+  )
+  part = Reader.outline(message("Content-Type: {written}\n\nHi")).parts[0]
+  expect part.media_type == "text/html" and part.text == "hi\n"
+}
+
+test "a container's type is read in the same way for the parts that it holds" {
+  mail = message(multipart("related (page)", [words]))
+  expect Reader.outline(mail).parts[1].parent_type == "multipart/related"
+}
+
+test "an encoding is read without its comments or parameters" {
+  written = each("Quoted-Printable;", "quoted-printable (soft breaks)")
+  mail = message("Content-Transfer-Encoding: {written}\n\ncid:lo=\ngo")
+  expect Reader.outline(mail).parts[0].text == "cid:logo\n"
+}
