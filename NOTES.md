@@ -26,7 +26,8 @@
 - A part stays if any text in the message has a `cid:` link to it, or if HTML or CSS seems to link
   to its Content-Location or, for a picture, to its name. In doubt, it stays.
 - "Signed" means S/MIME or PGP, anywhere in the message. Encrypted mail counts, since it may hide a
-  signature.
+  signature. So does a file named *.p7m or *.p7s, and a part of any type that has the first line of
+  a PGP message or signature in it.
 - "Defective" means that Python's email module, with its default policy (compat32), lists a defect
   in any part, or gives up on the message.
 - An attachment stays if its note would be no shorter, or if it's in an encoding other than base64,

@@ -1,5 +1,6 @@
 // Decides which parts of a message are true attachments, and which messages must be left alone.
 import ./reader { Part }
+import ./rules
 
 const signed_types: List<Text> = [
   "multipart/signed",
@@ -9,6 +10,8 @@ const signed_types: List<Text> = [
   "application/pkcs7-signature",
   "application/x-pkcs7-signature",
   "application/pgp",
+  // This is all that's left where a server has rewritten the container.
+  "application/pgp-encrypted",
   "application/pgp-signature",
 ]
 
@@ -19,17 +22,23 @@ const body_containers: List<Text> = ["multipart/alternative", "multipart/related
 const link_openings: List<Text> = ["cid:", "=", "= ", "\"", "'", "(", "/", "\\"]
 
 pub fn is_signed(parts: [Part]) -> Bool {
-  claim if parts.any(part => part.media_type == "multipart/signed") { result }
+  claim result == any part in parts { rules.is_signed_or_encrypted(part) }
 
   parts.any(part => shows_signature(part))
 }
 
 fn shows_signature(part: Part) -> Bool {
   signed_types.has(part.media_type)
-    or part.name.equals_no_case_ascii("smime.p7m")
-    or part.name.equals_no_case_ascii("smime.p7s")
-    or part.text.contains("-----begin pgp signed message-----")
-    or part.text.contains("-----begin pgp message-----")
+    or part.name.ends_with_no_case_ascii(".p7m")
+    or part.name.ends_with_no_case_ascii(".p7s")
+    or has_armor(part, "-----BEGIN PGP SIGNED MESSAGE-----")
+    or has_armor(part, "-----BEGIN PGP SIGNATURE-----")
+    or has_armor(part, "-----BEGIN PGP MESSAGE-----")
+}
+
+// The bytes are searched too, since a part may be text whatever its type and charset say.
+fn has_armor(part: Part, line: Str) -> Bool {
+  part.content.contains(line) or part.text.contains(line.lower_ascii())
 }
 
 // Whether a mail program would show this part as the message, or as a piece of it.

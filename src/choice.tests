@@ -84,7 +84,15 @@ test "a signature is found at any depth" {
     multipart("encrypted", [words]),
     base64_part("Content-Type: Application/PKCS7-MIME", "DER"),
     attachment("SMIME.P7M", "DER"),
+    attachment("contract.pdf.p7s", "DER"),
+    multipart("signed (by Ann)", [words]),
+    base64_part("Content-Type: application/x-pkcs7-signature name=sig", "DER"),
+    copy "Content-Type: application/pgp-encrypted\n\nVersion: 1",
     copy "\n-----BEGIN PGP SIGNED MESSAGE-----\nHello",
+    copy "Content-Type: text/plain; charset=utf-16\n\n-----BEGIN PGP MESSAGE-----\n",
+    copy "Content-Type: text/html\n\n&#45;----BEGIN PGP MESSAGE-----<br>",
+    attachment("encrypted.asc", "-----BEGIN PGP MESSAGE-----\n"),
+    attachment("signature.asc", "-----BEGIN PGP SIGNATURE-----\n"),
   )
   expect is_signed(Reader.outline(message(signed)).parts)
   expect is_signed(Reader.outline(message(multipart("mixed", [words, forwarded(signed)]))).parts)
@@ -92,4 +100,9 @@ test "a signature is found at any depth" {
 
 test "a server's DKIM header isn't a signature" {
   expect not is_signed(Reader.outline(message("DKIM-Signature: v=1\n{words}")).parts)
+}
+
+test "nor is a public key" {
+  key = base64_part("Content-Type: application/pgp-keys", "-----BEGIN PGP PUBLIC KEY BLOCK-----")
+  expect not is_signed(Reader.outline(message(key)).parts)
 }

@@ -4,6 +4,7 @@ import ./choice
 import ./layout
 import ./notes { Note }
 import ./reader { Outline, Part, Reader }
+import ./rules
 
 // Every outcome but the first leaves the message untouched.
 pub table Outcome | label: Str {
@@ -30,9 +31,13 @@ pub fn slim(message: [u8], min_size: Size, stored: FileNames = FileNames()) -> S
     result.message == message and result.attachments.is_empty()
   }
 
+  // The reader is asked once, and a message that it shows to be signed or defective isn't slimmed.
+  claim Reader.outline.calls.size <= 1
   claim if result.outcome is :slimmed {
     any Reader.outline(outlined) returned outline {
-      outlined == message and outline.defects.is_empty() and not choice.is_signed(outline.parts)
+      outlined == message
+        and outline.defects.is_empty()
+        and every part in outline.parts { not rules.is_signed_or_encrypted(part) }
     }
   }
 
