@@ -18,8 +18,11 @@ const signed_types: List<Text> = [
 // The parts of these are versions or pieces of one body.
 const body_containers: List<Text> = ["multipart/alternative", "multipart/related"]
 
-// What comes before a file's name where HTML or CSS links to it.
-const link_openings: List<Text> = ["cid:", "=", "= ", "\"", "'", "(", "/", "\\"]
+// These can link to a part by its name or location.
+const page_types: List<Text> = ["text/html", "text/css", "application/xhtml+xml", "image/svg+xml"]
+
+// What comes before a file's name where a page links to it.
+const link_openings: List<Text> = ["cid:", "=", "= ", "\"", "'", "(", "( ", ", ", "/", "\\"]
 
 pub fn is_signed(parts: [Part]) -> Bool {
   claim result == any part in parts { rules.is_signed_or_encrypted(part) }
@@ -47,55 +50,96 @@ fn is_body(part: Part) -> Bool {
 
   part.media_type == "text/plain"
     or part.media_type == "text/html"
+    or part.media_type == "application/xhtml+xml"
     or (part.media_type.starts_with("text/") and part.name.is_empty())
     or part.media_type.starts_with("multipart/")  // The reader couldn't see what it holds.
     or body_containers.has(part.parent_type)
 }
 
+// A part, as somewhere to look for links. The reader can be misled by a wrong type or charset, so
+// the part's own bytes are searched as well as the text that the reader found in it.
+type Source {
+  is_page: Bool,
+  text: Str,
+  bytes: List<u8>,  // in lower case, or empty if there can't be a link in them
+}
+
+fn Source.of(part: Part) -> Source {
+  claim is_source_for(result, part)
+
+  is_page = page_types.has(part.media_type)
+  bytes = part.content.lower_ascii()
+  Source {
+    is_page,
+    text: part.text,
+    bytes: if is_page or bytes.contains("cid:") { bytes } else { [] },
+  }
+}
+
+spec fn is_source_for(source: Source, part: Part) -> Bool {
+  source.is_page == rules.is_page(part)
+    and source.text == part.text
+    and if source.is_page or part.content.lower_ascii().contains("cid:") {
+      source.bytes == part.content.lower_ascii()
+    } else {
+      source.bytes.is_empty()
+    }
+}
+
+fn Source.mentions(self, opening: Str, name: [u8]) -> Bool {
+  link = concat([opening, name.lower_ascii()])
+  not name.is_empty() and (@text.bytes.contains(link) or @bytes.contains(link))
+}
+
+fn Source.links_to(self, name: [u8]) -> Bool {
+  link_openings.any(opening => @mentions(opening, name))
+}
+
 // This errs toward yes, since a part that stays only costs space.
-fn refers_to(source: Part, target: Part) -> Bool {
-  if not target.content_id.is_empty()
-      and source.text.contains("cid:" + target.content_id.lower_ascii()) {
-    return true
+fn Source.refers_to(self, target: Part) -> Bool {
+  claim every part: Part {
+    if is_source_for(self, part) and rules.refers_to(part, target) { result }
   }
 
-  if source.media_type != "text/html" and source.media_type != "text/css" { return false }
+  if @mentions("cid:", target.content_id) { return true }
+  if not @is_page { return false }
 
   // A link may be relative, so only the end of a location has to match.
-  (folder, leaf) = target.location.trim_suffix("/").cut_last('/')
-  links_to(source.text, leaf else folder)
-    or (target.media_type.starts_with("image/") and links_to(source.text, target.name))
+  (folder, after_slash) = target.location.trim_suffix("/").cut_last('/')
+  leaf = after_slash else folder
+  @links_to(leaf)
+    or (leaf.percent_decode() is some(plain) and @links_to(plain))
+    or (target.media_type.starts_with("image/") and @links_to(target.name))
 }
 
-fn links_to(page: Str, name: Str) -> Bool {
-  not name.is_empty() and link_openings.any(opening => page.contains(opening + name.lower_ascii()))
-}
+// Says of each part whether it's a true attachment of at least `min_size` bytes.
+pub fn which_move(parts: [Part], min_size: Size) -> List<Bool> {
+  claim result.size == parts.size
 
-// Whether `part`, which is one of `parts`, is a true attachment of at least `min_size` bytes.
-pub fn should_move(parts: [Part], part: Part, min_size: Size) -> Bool {
-  // A part whose id is named anywhere in the message stays, whatever its headers call it.
-  claim if not part.content_id.is_empty()
-      and parts.any(source => source.text.contains("cid:" + part.content_id.lower_ascii())) {
-    not result
-  }
-
-  // So does the message's text.
-  claim if part.media_type == "text/plain" or part.media_type == "text/html" {
-    part.is_marked_attachment or not result
+  // The message's text stays, and so does anything that it links to, whatever its headers call it.
+  claim every at, part in parts {
+    if result[at] { not rules.has_to_stay(parts, part) }
   }
 
   // A bulky attachment that nothing can refer to does move.
-  claim if part.is_marked_attachment
-      and part.span is not none
-      and part.content.size >= min_size
-      and part.content_id.is_empty()
-      and part.location.is_empty()
-      and not part.media_type.starts_with("image/") {
-    result
+  claim every at, part in parts {
+    if part.is_marked_attachment
+        and part.span is not none
+        and part.content.size >= min_size
+        and part.content_id.is_empty()
+        and part.location.is_empty()
+        and not part.media_type.starts_with("image/") {
+      result[at]
+    }
   }
 
+  sources = parts.map(part => Source.of(part))
+  parts.map(part => should_move(sources, part, min_size))
+}
+
+fn should_move(sources: [Source], part: Part, min_size: Size) -> Bool {
   part.span is not none
     and part.content.size >= min_size
     and not is_body(part)
-    and not parts.any(source => refers_to(source, part))
+    and not sources.any(source => source.refers_to(part))
 }

@@ -4,9 +4,12 @@ import ./samples { attachment, base64_part, forwarded, message, multipart, words
 // Returns the contents of the parts that would be moved.
 fn moved(part: Str, min_size: Size = 1) -> List<Text> {
   parts = Reader.outline(message(part)).parts
-  parts
-    .filter(each_part => should_move(parts, each_part, min_size))
-    .map(each_part => each_part.content.utf8_lossy())
+  var contents = List<Text>()
+  for at, moves in which_move(parts, min_size) {
+    if moves { contents.push(parts[at].content.utf8_lossy()) }
+  }
+
+  contents
 }
 
 fn page(html: Str) -> Text { "Content-Type: text/html\n\n{html}" }
@@ -62,9 +65,39 @@ test "a picture that the body refers to stays, even if it's marked as an attachm
     (page("<img src='art/1.png'>"), "Content-Location: http://example.org/art/1.png"),
     (page("<img src=\"logo.png\">"), "Content-ID: <other>"),
     (page("<img src=\"cid:logo.png\">"), "X-Nothing: more"),
+    (page("<td style='background: url( logo.png )'>"), "X-Nothing: more"),
+    (page("<img srcset='small.png 1x, logo.png 2x'>"), "X-Nothing: more"),
+    (page("<img src='our art.png'>"), "Content-Location: our%20art.png"),
   )
   expect moved(multipart("mixed", [body, logo(headers)])).is_empty()
   expect moved(multipart("mixed", [logo(headers), body])).is_empty()
+}
+
+fn utf_16(ascii: Str) -> List<u8> {
+  var wide: List<u8> = [0xff, 0xfe]
+  for byte in ascii.bytes { wide.extend([byte, 0]) }
+  wide
+}
+
+test "a link is found whatever the type or charset of the part that has it" {
+  (headers, content) = each(
+    ("application/xhtml+xml", copy "<img src='cid:logo&#64;x'/>".bytes),
+    ("application/xhtml+xml", copy "<img src='logo.png'/>".bytes),
+    ("image/svg+xml", copy "<image href='cid:logo%40x'/>".bytes),
+    ("image/svg+xml", copy "<image href='logo.png'/>".bytes),
+    ("text/css", copy "td \{ background: url(logo.png) }".bytes),
+    ("application/rtf", copy "\\htmltag <img src=CID:Logo@x>".bytes),
+    ("text/html; charset=utf-16", copy "<img src='CID:Logo@x'>".bytes),
+    ("text/html; charset=utf-16", copy "<img src='Logo.png'>".bytes),
+    ("text/html", utf_16("<img src='cid:logo@x'>")),
+    ("text/html; charset=us-ascii", utf_16("<img src='cid:logo@x'>")),
+  )
+  body = base64_part("Content-Type: {headers}", content)
+  expect not moved(multipart("mixed", [body, logo("Content-ID: <logo@x>")])).has("PNG")
+}
+
+test "a body in XHTML stays" {
+  expect moved("Content-Type: application/xhtml+xml\n\n<p>Hello</p>").is_empty()
 }
 
 test "a picture that nothing refers to moves, even if it has an id or is named in passing" {

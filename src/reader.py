@@ -1,4 +1,5 @@
 """The Python side of reader.stet."""
+import codecs
 import email
 import email.errors
 import email.header
@@ -17,6 +18,7 @@ LINE = re.compile(rb"[^\r\n]*(?:\r\n|\r|\n|\Z)")
 COMMENT = re.compile(r"\([^()]*\)")
 MEDIA_TYPE = re.compile(r"\s*([\w.+-]+)\s*/\s*([\w.+-]+)")
 UNENCODED = ("7bit", "8bit", "binary")
+XML_PAGES = ("application/xhtml+xml", "image/svg+xml")
 
 
 class LentFile(io.RawIOBase):
@@ -129,8 +131,10 @@ def describe(part, parent_type, message, span):
             span = None
         part["Content-Transfer-Encoding"] = encoding
         content = part.get_payload(decode=True)
-        if kind.startswith("text/"):
-            text = searchable(decode(content, part.get_content_charset()))
+        if kind.startswith("text/") or kind in XML_PAGES:
+            # A browser believes a byte order mark over the header.
+            has_mark = content.startswith((codecs.BOM_UTF16_LE, codecs.BOM_UTF16_BE))
+            text = searchable(decode(content, "utf-16" if has_mark else part.get_content_charset()))
 
     return Part(
         media_type=kind,

@@ -15,8 +15,8 @@ pub data Part {
   location: Text = "",               // its Content-Location
   transfer_encoding: Text = "7bit",  // in lower case
   content: List<u8> = [],            // the decoded body
-  // For a text part, its words with ASCII in lower case. If they have HTML or URL escapes, they're
-  // given twice: as written, and with the escapes undone.
+  // For text, XHTML or SVG, its words with ASCII in lower case. If they have HTML or URL escapes,
+  // they're given twice: as written, and with the escapes undone.
   text: Text = "",
   // This is none for a part that holds others, and for one whose bytes can't be pointed to.
   span: Span? = none,

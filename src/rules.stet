@@ -1,5 +1,5 @@
-// What NOTES.md means by "signed", for claims to use. It shares no list or helper with choice.stet,
-// so that one slip can't change both.
+// What NOTES.md means by "signed", "the body" and "refers to", for claims to use. It shares no list
+// or helper with choice.stet, so that one slip can't change both.
 import ./reader { Part }
 
 pub spec fn is_signed_or_encrypted(part: Part) -> Bool {
@@ -33,4 +33,58 @@ spec fn is_pgp(part: Part) -> Bool {
 
 spec fn shows(part: Part, line: Str) -> Bool {
   part.content.contains(line) or part.text.contains(line.lower_ascii())
+}
+
+pub spec fn has_to_stay(parts: [Part], part: Part) -> Bool {
+  is_body(part) or any source in parts { refers_to(source, part) }
+}
+
+spec fn is_body(part: Part) -> Bool {
+  not part.is_marked_attachment
+    and (part.media_type == "text/plain"
+      or part.media_type == "text/html"
+      or part.media_type == "application/xhtml+xml"
+      or (part.media_type.starts_with("text/") and part.name == "")
+      or part.parent_type == "multipart/alternative"
+      or part.parent_type == "multipart/related")
+}
+
+pub spec fn refers_to(source: Part, target: Part) -> Bool {
+  mentions(source, "cid:", target.content_id)
+    or (is_page(source) and links_to(source, last_segment(target.location)))
+    or (is_page(source)
+      and target.media_type.starts_with("image/")
+      and links_to(source, target.name))
+}
+
+pub spec fn is_page(part: Part) -> Bool {
+  part.media_type == "text/html"
+    or part.media_type == "application/xhtml+xml"
+    or part.media_type == "image/svg+xml"
+    or part.media_type == "text/css"
+}
+
+spec fn last_segment(url: [u8]) -> [u8] {
+  path = if url.ends_with("/") { url[..url.size - 1] } else { url }
+  path.cut_last('/').1 else path
+}
+
+spec fn links_to(page: Part, name: [u8]) -> Bool {
+  mentions(page, "\"", name)
+    or mentions(page, "'", name)
+    or mentions(page, "=", name)
+    or mentions(page, "= ", name)
+    or mentions(page, "(", name)
+    or mentions(page, "( ", name)
+    or mentions(page, ", ", name)
+    or mentions(page, "/", name)
+    or mentions(page, "\\", name)
+    or mentions(page, "cid:", name)
+}
+
+// In any case of letter, and in the part's own bytes even if the reader found no text there.
+spec fn mentions(source: Part, opening: [u8], name: [u8]) -> Bool {
+  link = opening + name.lower_ascii()
+  name.size > 0
+    and (source.text.bytes.contains(link) or source.content.lower_ascii().contains(link))
 }

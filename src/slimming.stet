@@ -70,12 +70,13 @@ fn take_out(
 ) -> (List<u8>, List<Attachment>) {
   // No note is made for a part that has to stay.
   claim before Note.of(_, span, _, _) {
-    any choice.should_move(among, part, _) returned true { among == parts and part.span == span }
+    any part in parts { part.span == span and not rules.has_to_stay(parts, part) }
   }
 
+  moves = choice.which_move(parts, min_size)
   var made = List<Note>(), attachments = List<Attachment>(), planned = FileNames()
-  for part in parts {
-    if not choice.should_move(parts, part, min_size) { continue }
+  for at, part in parts {
+    if not moves[at] { continue }
     span = part.span else panic("a part that should move has a span")
     encoding = layout.encoding_named(part.transfer_encoding) else continue
     var attachment = Attachment(part.name, part.content)
