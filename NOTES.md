@@ -30,7 +30,8 @@
   signature. So does a file named *.p7m or *.p7s, and a part of any type that has the first line of
   a PGP message or signature in it.
 - "Defective" means that Python's email module, with its default policy (compat32), lists a defect
-  in any part, or gives up on the message.
+  in any part, or gives up on the message. So is one whose parts seem to overlap each other or its
+  headers, as they can where some lines end in a bare CR.
 - An attachment stays if its note would be no shorter, or if it's in an encoding other than base64,
   quoted-printable, 7bit, 8bit or binary, such as uuencode.
 - A message with an X-Detacher-Notes header is already slim. Detaching leaves it alone, and

@@ -26,9 +26,11 @@ pub data Recipe { file_name: Text, digest: Digest, layout: Layout, body_digest: 
 Recipe is Bytes { is_saved = true }
 
 // The text that takes the place of a message's bytes from `start` to `end`.
-pub data Note { start: Size, end: Size, text: List<u8> }
+pub data Note { start: Size, end: Size, text: List<u8> } where start <= end
 
 pub fn Note.of(message: [u8], span: Span, file: Attachment, encoding: Encoding) -> Note {
+  claim result.start == span.headers and result.end <= span.end
+
   // The line breaks at the end stay, since a boundary or the next message may need them.
   body = message[span.body..span.end].trim_end_chars(line_breaks)
   recipe = Recipe {
@@ -89,25 +91,68 @@ fn header_lines(text: [u8]) -> List<[u8]> {
   lines
 }
 
+// Where the message's own headers begin and end.
+pub fn headers_start(message: [u8]) -> Size { first_line(message).size }
+
+pub fn headers_end(message: [u8]) -> Size {
+  start = headers_start(message)
+  start + header_lines(message[start..]).sum(line => line.size)
+}
+
 // Returns the slim message. The notes have to be in order, and after the "From " line.
 pub fn put_in(message: [u8], notes: [Note]) -> List<u8> {
+  // Below the message's own headers, whatever no note replaces is there in one piece.
+  claim every span: Span {
+    if headers_end(message) <= span.headers
+        and span.end <= message.size
+        and is_clear_of(notes, span) {
+      result.contains(message[span.headers..span.end])
+    }
+  }
+
   from_line = first_line(message)
   line_end = if from_line.ends_with("\r\n") { "\r\n" } else { "\n" }
-  var slim = concat([from_line, "{count_header} {notes.size}{line_end}"]), at = from_line.size
-  for index, note in notes {
-    between = message[at..note.start]
-    if index == 0 {
-      slim.extend(hide_headers(between, "content-length:"))
-    } else {
-      slim.extend(between)
+  var at = min(headers_end(message), notes.first()?.start else message.size)
+  headers = hide_headers(message[from_line.size..at], "content-length:")
+  var slim = concat([from_line, "{count_header} {notes.size}{line_end}", headers])
+  for note in notes {
+    invariant every span: Span {
+      if headers_end(message) <= span.headers
+          and span.end <= message.size
+          and is_clear_of(notes, span) {
+        at <= span.headers or slim.contains(message[span.headers..span.end])
+      }
     }
 
-    slim.extend(note.text)
+    add_range(edit slim, message, at, note.start)
+    add_range(edit slim, note.text, 0, note.text.size)
     at = note.end
   }
 
-  slim.extend(message[at..])
+  add_range(edit slim, message, at, message.size)
   slim
+}
+
+pub spec fn is_clear_of(notes: [Note], span: Span) -> Bool {
+  every note in notes { note.end <= span.headers or span.end <= note.start }
+}
+
+fn add_range(edit out: List<u8>, from: [u8], start: Size, end: Size) {
+  claim every piece: List<u8> {
+    if (old out).contains(piece) { out.contains(piece) }
+  }
+
+  claim every span: Span {
+    if start <= span.headers and span.end <= end { out.contains(from[span.headers..span.end]) }
+  }
+
+  spec before = out
+  out.extend(from[start..end])
+  prove every span: Span {
+    if start <= span.headers and span.end <= end {
+      appears_at(out, from[span.headers..span.end], before.size + span.headers - start)
+    }
+  }
 }
 
 // Why a slim message can't be restored. A case that holds text has the file's name.

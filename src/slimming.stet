@@ -3,7 +3,7 @@ import ./attachment { Attachment, FileNames }
 import ./choice
 import ./layout
 import ./notes { Note }
-import ./reader { Outline, Part, Reader }
+import ./reader { Outline, Part, Reader, Span }
 import ./rules
 
 // Every outcome but the first leaves the message untouched.
@@ -41,12 +41,21 @@ pub fn slim(message: [u8], min_size: Size, stored: FileNames = FileNames()) -> S
     }
   }
 
+  // The text, and each part that it links to, has the same headers and bytes in the slim message.
+  claim if result.outcome is :slimmed {
+    any Reader.outline(_) returned outline {
+      keeps_the_body(message, outline.parts, result.message)
+    }
+  }
+
   if notes.is_slim(message) { return untouched(message, :already_slim) }
 
   // The email module gives up on some messages, such as one that nests a thousand deep.
   outline = Reader.outline(message) catch _ { return untouched(message, :defective) }
   if choice.is_signed(outline.parts) { return untouched(message, :signed) }
-  if not outline.defects.is_empty() { return untouched(message, :defective) }
+  if not outline.defects.is_empty() or not are_laid_out(message, outline.parts) {
+    return untouched(message, :defective)
+  }
 
   (slim_message, attachments) = take_out(message, outline.parts, min_size, stored)
   if attachments.is_empty() or slim_message.size >= message.size {
@@ -62,12 +71,57 @@ pub fn slim(message: [u8], min_size: Size, stored: FileNames = FileNames()) -> S
 
 fn untouched(message: [u8], outcome: Outcome) -> Slimming { Slimming { outcome, message } }
 
+spec fn keeps_the_body(message: [u8], parts: [Part], slim_message: [u8]) -> Bool {
+  every part in parts {
+    if rules.has_to_stay(parts, part) and part.span is some(span) {
+      span.end <= message.size and slim_message.contains(message[span.headers..span.end])
+    }
+  }
+}
+
+// Whether the parts lie one after another in the message, so that editing one can't touch another.
+// Only a message that is all one part shares its headers with it.
+fn are_laid_out(message: [u8], parts: [Part]) -> Bool {
+  claim if result { are_apart(message, parts) }
+
+  var end = if parts.size == 1 { notes.headers_start(message) } else { notes.headers_end(message) }
+  for at, part in parts {
+    invariant parts.size == 1 or notes.headers_end(message) <= end
+    invariant every i in 0..at {
+      if parts[i].span is some(span) { span.end <= end and lies_apart(message, parts, i, span) }
+    }
+
+    span = part.span else continue
+    if span.headers < end or span.end > message.size { return false }
+    end = span.end
+  }
+
+  true
+}
+
+spec fn are_apart(message: [u8], parts: [Part]) -> Bool {
+  every at, part in parts {
+    if part.span is some(span) { lies_apart(message, parts, at, span) }
+  }
+}
+
+spec fn lies_apart(message: [u8], parts: [Part], at: Int, span: Span) -> Bool {
+  span.end <= message.size
+    and (parts.size == 1 or notes.headers_end(message) <= span.headers)
+    and every i, earlier in parts {
+      if i < at and earlier.span is some(other) { other.end <= span.headers }
+    }
+}
+
 fn take_out(
   message: [u8],
   parts: [Part],
   min_size: Size,
   stored: FileNames,
 ) -> (List<u8>, List<Attachment>) {
+  proved require are_apart(message, parts)
+  claim result.1.is_empty() or keeps_the_body(message, parts, result.0)
+
   // No note is made for a part that has to stay.
   claim before Note.of(_, span, _, _) {
     any part in parts { part.span == span and not rules.has_to_stay(parts, part) }
@@ -76,6 +130,11 @@ fn take_out(
   moves = choice.which_move(parts, min_size)
   var made = List<Note>(), attachments = List<Attachment>(), planned = FileNames()
   for at, part in parts {
+    invariant attachments.is_empty() or any i in 0..at { moves[i] }
+    invariant every i, other in parts {
+      if not moves[i] and other.span is some(place) { notes.is_clear_of(made, place) }
+    }
+
     if not moves[at] { continue }
     span = part.span else panic("a part that should move has a span")
     encoding = layout.encoding_named(part.transfer_encoding) else continue

@@ -113,6 +113,22 @@ test "a message whose lines end in a bare CR is untouched" {
   expect outcome_of(message(report()).replace("\n", "\r")) == :nothing_to_move
 }
 
+test "text isn't edited as if it were a header, where the headers end in a bare CR" {
+  headers = "From a\nContent-Type: multipart/mixed; boundary=B\r\r"
+  expect outcome_of("{headers}--B\r\rDear Bo,\nLines: 3\n--B\n{report()}\n--B--\n") == :defective
+}
+
+test "a message is untouched if the reader puts a part over another, or past the end" {
+  mail = message(multipart("mixed", [words, report()]))
+  var outline = Reader.outline(mail)
+  (some(text), some(file)) =
+    (outline.parts[1].span, outline.parts[2].span) else panic("both have spans")
+  outline.parts[2].span =
+    each(Span { ..file, headers: text.body }, Span { ..file, end: mail.size + 1 })
+  Reader.outline.answer_next(outline)
+  expect outcome_of(mail) == :defective
+}
+
 test "every note for the same contents names the same file" {
   mail = message(multipart("mixed", [report(), samples.attachment("copy.pdf", noise(3000))]))
   first = Attachment("report.pdf", noise(3000))
