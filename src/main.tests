@@ -120,6 +120,22 @@ test "a missing or altered file holds up only its own messages, until it's found
   })
 }
 
+test "a damaged note holds up only its own message, which is copied as it is" with scenarios {
+  with_office(() => {
+    expect run_command("detach other slim files").exit_code == 0
+    slim = read_file("slim") else panic("it was written")
+    damaged = slim.replace("X-Detacher-Recipe:", "X-Detacher-Recipe: AAAA")
+    write_file("both", damaged + slim)
+    expect run_command("restore both out files") == CommandResult {
+      exit_code: 1,
+      stdout: "Restored 1 of 2 slim messages.\n",
+      stderr: "detacher: message 1 wasn't restored: its notes are damaged\n",
+    }
+
+    expect read_file("out") == damaged + mail_with("renamed.pdf", 10_000)
+  })
+}
+
 test "the user's own files in the folder are left alone, and hold nothing up" with scenarios {
   with_office(() => {
     expect run_command("detach in slim files").exit_code == 0

@@ -223,21 +223,44 @@ fn Recipe.body(self, files: Files) -> List<u8> {
   // What goes back into a message has the checksum of what was taken out, whatever the folder
   // holds.
   claim if succeeds { sha256.sha256(result) == @body_digest }
+  claim if succeeds {
+    body_from(self, files) == some(result)
+  } else {
+    body_from(self, files) is none
+  }
 
   content = files.get(@digest) else fail Problem.missing_file(@file_name)
   if sha256.sha256(content) != @digest { fail Problem.altered_file(@file_name) }
-  body = @layout.write(content) else fail Problem.damaged_note
-  if sha256.sha256(body) != @body_digest { fail Problem.damaged_note }
-  body
+  @encode(content) else fail Problem.damaged_note
+}
+
+fn Recipe.encode(self, content: [u8]) -> List<u8>? {
+  body = try @layout.write(content)
+  if sha256.sha256(body) == @body_digest { body } else { none }
 }
 
 // Returns the message that `slim` was made from.
 pub fn restore(slim: [u8], files: Files) -> List<u8> {
   claim if not is_slim(slim) { succeeds and result == slim }
+  claim if succeeds { rebuilds(slim, files, result) }
+  claim every message: List<u8> {
+    if rebuilds(slim, files, message) { succeeds }
+  }
+
+  // Nothing is restored unless each of its files is there, and unaltered.
+  claim if succeeds {
+    every digest in files_needed(slim) {
+      files.get(digest) is some(content) and sha256.sha256(content) == digest
+    }
+  }
 
   if not is_slim(slim) { return copy slim }
   var message = List<u8>()
-  for piece in pieces_of(slim) {
+  pieces = pieces_of(slim)
+  for at, piece in pieces {
+    invariant every done in pieces[..at] { bytes_of(done, files) is not none }
+    invariant message == joined(pieces[..at], files)
+
     match piece {
       :kept(text) => message.extend(text)
       :detached(recipe) => message.extend(recipe.body(files))
@@ -245,4 +268,63 @@ pub fn restore(slim: [u8], files: Files) -> List<u8> {
   }
 
   message
+}
+
+// Whether restoring `slim` from `files` succeeds, and gives `message`.
+pub spec fn rebuilds(slim: [u8], files: Files, message: [u8]) -> Bool {
+  if not is_slim(slim) { return message == slim }
+  pieces_of(slim) returns pieces
+    and (every piece in pieces { bytes_of(piece, files) is not none })
+    and message == joined(pieces, files)
+}
+
+spec fn joined(pieces: [Piece], files: Files) -> [u8] {
+  last = pieces.last() else return []
+  joined(pieces[..pieces.size - 1], files) + (bytes_of(last, files) else [])
+}
+
+spec fn bytes_of(piece: Piece, files: Files) -> List<u8>? {
+  match piece {
+    :kept(text) => text
+    :detached(recipe) => body_from(recipe, files)
+  }
+}
+
+spec fn body_from(recipe: Recipe, files: Files) -> List<u8>? {
+  content = try files.get(recipe.digest)
+  if sha256.sha256(content) == recipe.digest { recipe.encode(content) } else { none }
+}
+
+// The files that `files_needed` lists are enough: with those, restoring gives what it gave with
+// any others beside them.
+pub proof fn needs_no_other_files(slim: [u8], checked: Files, gathered: Files, message: [u8]) {
+  require rebuilds(slim, checked, message)
+  claim if files_needed(slim) returns needed and every digest in needed {
+    not checked.has(digest) or gathered.get(digest) == checked.get(digest)
+  } {
+    rebuilds(slim, gathered, message)
+  }
+
+  if is_slim(slim) and pieces_of(slim) returns pieces {
+    same_pieces_join_alike(pieces, checked, gathered)
+  }
+}
+
+proof fn same_pieces_join_alike(pieces: [Piece], first: Files, second: Files) {
+  claim if are_alike(pieces, first, second) { joined(pieces, first) == joined(pieces, second) }
+
+  if pieces.last() is some(last) and are_alike(pieces, first, second) {
+    before = pieces[..pieces.size - 1]
+    prove are_alike(before, first, second)
+    same_pieces_join_alike(before, first, second)
+    prove bytes_of(last, first) == bytes_of(last, second)
+    prove joined(pieces, first) == joined(before, first) + (bytes_of(last, first) else [])
+    prove joined(pieces, second) == joined(before, second) + (bytes_of(last, second) else [])
+  }
+}
+
+spec fn are_alike(pieces: [Piece], first: Files, second: Files) -> Bool {
+  every piece in pieces {
+    bytes_of(piece, first) is some(text) and bytes_of(piece, second) == some(text)
+  }
 }

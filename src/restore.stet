@@ -1,6 +1,9 @@
 // The restore command.
+import io
+import ./attachment { Attachment }
 import ./mbox { Mbox }
 import ./notes { Files, Problem }
+import ./slimming
 import ./store { Store }
 
 // A message that is still slim in the restored mailbox. The first message is number 1.
@@ -14,27 +17,89 @@ pub fn restore(slim: Path, restored: Path, folder: Path) -> Summary {
   mailbox = Mbox.open(slim)
   store = Store.open_to_read(folder)
   var summary = Summary {}
-  mailbox.save_rewritten(restored, message => {
-    summary.messages += 1
-    original = notes.restore(message, files_for(message, store)) catch Problem(problem) {
-      summary.unrestored.push(Unrestored { number: summary.messages, problem })
-      return copy message
-    }
-
-    if notes.is_slim(message) { summary.restored += 1 }
-    original
-  })
-
+  mailbox.save_rewritten(restored, message => restore_message(message, store, edit summary))
   summary
 }
 
-fn files_for(message: [u8], store: Store) -> Files {
+fn restore_message(message: [u8], store: Store, edit summary: Summary) -> List<u8> {
+  // A message that passed the check when it was slimmed comes back as it was, so long as the folder
+  // still gives the files that were moved out of it.
+  claim every original: List<u8> {
+    every moved: List<Attachment> {
+      if succeeds
+          and slimming.restores_to(original, message, moved)
+          and folder_gives(slimming.files_of(moved)) {
+        result == original and summary.unrestored == old summary.unrestored
+      }
+    }
+  }
+
+  // Any message is either restored, or else copied as it is and listed by its number.
+  claim if succeeds {
+    summary.messages == old summary.messages + 1
+      and if notes.restore returned _ {
+        summary.unrestored == old summary.unrestored
+          and any notes.restore(given, _) returned original {
+            given == message and original == result
+          }
+      } else {
+        result == message
+          and summary.unrestored.size == old summary.unrestored.size + 1
+          and summary.unrestored[summary.unrestored.size - 1].number == summary.messages
+      }
+  }
+
+  summary.messages += 1
+  original = restore_from(store, message) catch Problem(problem) {
+    summary.unrestored.push(Unrestored { number: summary.messages, problem })
+    return copy message
+  }
+
+  if notes.is_slim(message) { summary.restored += 1 }
+  original
+}
+
+// Whenever the folder has been asked for one of `files`, it has given that file.
+spec fn folder_gives(files: Files) -> Bool {
+  every Store.read(_, digest) returned content {
+    not files.has(digest) or content == files.get(digest)
+  }
+}
+
+fn restore_from(store: Store, message: [u8]) -> List<u8> {
+  claim every original: List<u8> {
+    every checked: Files {
+      if notes.rebuilds(message, checked, original) and folder_gives(checked) {
+        fails io.Error or (succeeds and result == original)
+      }
+    }
+  }
+
+  needed = notes.files_needed(message)
   var files: Files = Map()
-  for digest in notes.files_needed(message) {
+  for at, digest in needed {
+    invariant every checked: Files {
+      if folder_gives(checked) {
+        every done in needed[..at] {
+          not checked.has(done) or files.get(done) == checked.get(done)
+        }
+      }
+    }
+
     if store.read(digest) is some(content) { files[digest] = content }
   }
 
-  files
+  prove every original: List<u8> {
+    every checked: Files {
+      if notes.rebuilds(message, checked, original) and folder_gives(checked) {
+        notes.rebuilds(message, files, original)
+      }
+    }
+  } by {
+    notes.needs_no_other_files(message, checked, files, original)
+  }
+
+  notes.restore(message, files)
 }
 
 pub fn Unrestored.complaint(self) -> LogLine {

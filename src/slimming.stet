@@ -2,7 +2,7 @@
 import ./attachment { Attachment, FileNames }
 import ./choice
 import ./layout
-import ./notes { Note }
+import ./notes { Files, Note }
 import ./reader { Outline, Part, Reader, Span }
 import ./rules
 
@@ -152,7 +152,18 @@ fn take_out(
 }
 
 pub fn restores_to(original: [u8], slim_message: [u8], attachments: [Attachment]) -> Bool {
-  files = Map.of(attachments, file => (file.digest, copy file.content))
-  restored = notes.restore(slim_message, files) catch _ { return false }
+  claim if result {
+    notes.rebuilds(slim_message, files_of(attachments), original)
+  }
+
+  restored = notes.restore(slim_message, files_of(attachments)) catch _ { return false }
   restored == original
+}
+
+pub fn files_of(attachments: [Attachment]) -> Files {
+  claim every digest, content in result {
+    any file in attachments { file.digest == digest and file.content == content }
+  }
+
+  Map.of(attachments, file => (file.digest, copy file.content))
 }
