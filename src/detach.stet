@@ -1,10 +1,18 @@
 // The detach command.
+import ./attachment { Attachment }
 import ./mbox { Mbox }
 import ./report { Report }
 import ./slimming { Slimming }
 import ./store { Store }
 
 pub fn detach(original: Path, slim: Path, folder: Path, min_size: Size) -> Report {
+  // What's written in each message's place is what `slim` made of it, and its files are kept first.
+  claim before mbox.write_message(written, _) {
+    last mbox.read_range returned message and any slimming.slim(given, _, _) returned made {
+      given == message and written == made.message and are_kept(made.attachments)
+    }
+  }
+
   mailbox = Mbox.open(original)
   var store = Store.open_to_add(folder), report = Report(mailbox.size)
   mailbox.save_rewritten(slim, message => {
@@ -12,6 +20,12 @@ pub fn detach(original: Path, slim: Path, folder: Path, min_size: Size) -> Repor
   })
 
   report
+}
+
+spec fn are_kept(files: [Attachment]) -> Bool {
+  every file in files {
+    any Store.keep(_, kept) returned _ { kept == file }
+  }
 }
 
 fn slim_and_store(
@@ -23,6 +37,11 @@ fn slim_and_store(
   // A message's files are in the folder before its notes are written anywhere.
   claim if succeeds {
     every file in result.attachments { store.names.has(file.digest) }
+  }
+
+  claim if succeeds {
+    are_kept(result.attachments)
+      and any slimming.slim(given, _, _) returned made { given == message and made == result }
   }
 
   made = slimming.slim(message, min_size, store.names)

@@ -44,6 +44,11 @@ Command is cli.Cli
 DetachOptions is cli.Cli { min_size as "--min-size BYTES" }
 
 fn run(command: Command) -> u8 {
+  // The exit code is never 0 if a message was listed as not restored.
+  claim if succeeds and result == 0 {
+    every restore.restore returned summary { summary.unrestored.is_empty() }
+  }
+
   match command {
     :detach(mailbox, slim, folder, options) => {
       report = detach.detach(mailbox.path(), slim.path(), folder.path(), options.min_size)

@@ -18,6 +18,12 @@ pub fn Mbox.open(path: Path) -> Mbox {
 }
 
 fn read_range(file: io.File, start: Size, end: Size) -> List<u8> {
+  claim if succeeds {
+    any io.File.read_exact(_, at, size) returned got {
+      at == start and size == end - start and got == result
+    }
+  }
+
   file.read_exact(start, end - start) else fail file.error(:changed)
 }
 
@@ -28,16 +34,40 @@ fn Mbox.rewrite<E>(
   add: fn([u8]) fails io.Error,
   change: fn([u8]) -> List<u8> fails E | io.Error,
 ) {
+  // The file is read from start to end with nothing skipped, and one piece is written for each
+  // read.
+  claim before read_range(_, start, _) { is_done_up_to(start) } except [add, change]
+  claim if succeeds { is_done_up_to(@size) } except [add, change]
+  claim before write_gap(gap, _) { last read_range returned got and got == gap } except [
+    add,
+    change,
+  ]
+
   var at = 0
   for extent in @messages {
-    add(read_range(@file, at, extent.start))
-    add(change(read_range(@file, extent.start, extent.end)))
+    invariant is_done_up_to(at)
+
+    write_gap(read_range(@file, at, extent.start), add)
+    write_message(change(read_range(@file, extent.start, extent.end)), add)
     at = extent.end
   }
 
-  add(read_range(@file, at, @size))
+  write_gap(read_range(@file, at, @size), add)
   if @file.stat() != @stat { fail @file.error(:changed) }
 }
+
+spec fn is_done_up_to(at: Int) -> Bool {
+  write_gap.calls.size + write_message.calls.size == read_range.calls.size
+    and if read_range.calls.size == 0 {
+      at == 0
+    } else {
+      last read_range(_, _, end) returned _ and end == at
+    }
+}
+
+// A claim can't name the calls of `add`, so all output goes through these two.
+fn write_gap(gap: [u8], add: fn([u8]) fails io.Error) { add(gap) }
+fn write_message(message: [u8], add: fn([u8]) fails io.Error) { add(message) }
 
 // Saves the rewritten mailbox under a name that has to be free. It appears whole or not at all.
 pub fn Mbox.save_rewritten<E>(self, path: Path, change: fn([u8]) -> List<u8> fails E | io.Error) {

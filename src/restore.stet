@@ -14,6 +14,12 @@ pub data Summary { messages: Int = 0, restored: Int = 0, unrestored: List<Unrest
 // One lost file shouldn't keep a whole mailbox from its owner. So a message that can't be restored
 // is copied with its notes, and can be restored from that copy once the file is found.
 pub fn restore(slim: Path, restored: Path, folder: Path) -> Summary {
+  // What's written in each message's place is what `restore_message` made of it.
+  claim before mbox.write_message(written, _) {
+    last mbox.read_range returned message
+      and any restore_message(given, _, _) returned made { given == message and written == made }
+  }
+
   mailbox = Mbox.open(slim)
   store = Store.open_to_read(folder)
   var summary = Summary {}
