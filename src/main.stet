@@ -27,7 +27,7 @@ claim before io.Folder.save_new(_, name, content, _, _) {
   attachment.digest_in(name) == sha256.sha256(content)
 }
 
-claim before io.save_with(path, _, _) { mbox.fail_if_taken(path) returned _ }
+claim before io.save_with(path, durable, _) { durable and mbox.fail_if_taken(path) returned _ }
 
 // Moves bulky attachments out of an mbox file into a folder, and puts them back.
 type Command =

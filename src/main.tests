@@ -176,6 +176,64 @@ test "whatever fails, a slim mailbox can be restored, and a missing one can be m
   })
 }
 
+// The mailbox and the folder are apart, so that syncing one can't make up for the other.
+test "a slim mailbox elsewhere has its files after a power cut, and each just once" with scenarios {
+  set_time_limit(120s)
+  with_office(() => {
+    write_file("mail/readme", "")
+    command = "detach other mail/slim archive/files"
+    simulate(() => { _ = run_command(command) })
+    if read_file("mail/slim") is none { expect run_command(command).exit_code == 0 }
+    report = run_command("detach in mail/second archive/files").stdout
+    expect report.contains("already in the folder") and report.contains("11,000  bytes")
+
+    power_loss()
+    expect run_command("restore mail/slim first archive/files").exit_code == 0
+    expect run_command("restore mail/second second archive/files").exit_code == 0
+    expect read_file("first") == mail_with("renamed.pdf", 10_000)
+      and read_file("second") == office()
+  })
+}
+
+// The pieces of a mailbox, as careless programs leave them.
+type Scrap = mail | lone_file | unfinished_file | signed | broken | blank | crlf | from_line | stray
+
+type Scraps = List<Scrap> where it.size <= 8
+
+fn text_of(scrap: Scrap) -> Text {
+  lone_file = message(samples.attachment("scan.pdf", noise(1500)))
+  match scrap {
+    :mail => mail_with("plan.pdf", 1200)
+    :lone_file => lone_file
+    :unfinished_file => lone_file.trim_end()
+    :signed => signed_mail()
+    :broken => broken_mail()
+    :blank => "\n"
+    :crlf => mail_with("dos.pdf", 1500).replace("\n", "\r\n")
+    :from_line => "From the start\n"
+    :stray => ">From here on, [text]\n"
+  }
+}
+
+test "any mailbox comes back byte for byte, however its messages are joined" (scraps: Scraps)
+    with scenarios {
+  set_time_limit(120s)
+  mailbox = text_of(:mail) + scraps.map(text_of).join("")
+  scenarios.run(main, autostart: false, files: [("in", mailbox.bytes)], () => {
+    expect run_command("detach in slim files --min-size 0").stdout.contains("stored as new files")
+    expect run_command("restore slim out files").exit_code == 0
+    expect read_file("out") == mailbox
+  })
+}
+
+test "an empty mailbox is detached and restored" with scenarios {
+  with_office(() => {
+    write_file("empty", "")
+    expect run_command("detach empty slim files").exit_code == 0
+    expect run_command("restore slim out files").exit_code == 0 and read_file("out") == ""
+  })
+}
+
 test "whatever fails, the restored mailbox is whole or missing" with scenarios {
   set_time_limit(120s)
   with_office(() => {

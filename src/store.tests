@@ -56,3 +56,20 @@ test "an intact copy stands in for a file that has been edited" {
   expect keep_all([file]) == [:found]
   expect Store.open_to_read("files").read(file.digest) == file.content
 }
+
+test "a file that was found, and had never been synced, survives a power cut" {
+  file = Attachment("a.pdf", "abc".bytes)
+  io.make_folders("files")
+  io.save("files/{file.file_name}", file.content, durable: false)
+  expect keep_all([file]) == [:found]
+  Disk.restart(each(0..10))
+  expect io.read("files/{file.file_name}") == file.content
+}
+
+test "a folder that a stopped run made, and never synced, survives a power cut" {
+  file = Attachment("a.pdf", "abc".bytes)
+  io.make_folders("files", durable: false)
+  expect keep_all([file]) == [:added]
+  Disk.restart(each(0..10))
+  expect io.read("files/{file.file_name}") == file.content
+}
