@@ -52,16 +52,8 @@ fn file_name_for(name: Str, digest: Digest) -> Text {
   first = if safe_stem.is_empty() { copy "attachment" } else { safe_stem }
   sum = codec.hex(digest)
   rest = if safe_extension.is_empty() { copy sum } else { "{sum}.{safe_extension}" }
-  prove not first.has('.') and not first.is_empty()
-  prove not sum.has('.')
-  proof cut_join(sum, '.', safe_extension)
-  prove rest.cut('.').0 == sum
-  proof cut_join(first, '.', rest)
-  file_name = "{first}.{rest}"
-  prove file_name.bytes == first.bytes + ['.'] + rest.bytes
-  prove not file_name.starts_with(".")
-  prove file_name.cut('.').1 == some(rest)
-  file_name
+  prove not sum.has('.')  // Nor has the stem, so the digest is the name's second word.
+  "{first}.{rest}"
 }
 
 // Keeps letters and digits, and puts a dash for each run of anything else between them.

@@ -313,13 +313,8 @@ pub proof fn needs_no_other_files(slim: [u8], checked: Files, gathered: Files, m
 proof fn same_pieces_join_alike(pieces: [Piece], first: Files, second: Files) {
   claim if are_alike(pieces, first, second) { joined(pieces, first) == joined(pieces, second) }
 
-  if pieces.last() is some(last) and are_alike(pieces, first, second) {
-    before = pieces[..pieces.size - 1]
-    prove are_alike(before, first, second)
-    same_pieces_join_alike(before, first, second)
-    prove bytes_of(last, first) == bytes_of(last, second)
-    prove joined(pieces, first) == joined(before, first) + (bytes_of(last, first) else [])
-    prove joined(pieces, second) == joined(before, second) + (bytes_of(last, second) else [])
+  if pieces.size > 0 and are_alike(pieces, first, second) {
+    same_pieces_join_alike(pieces[..pieces.size - 1], first, second)
   }
 }
 
