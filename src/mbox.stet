@@ -7,6 +7,10 @@ pub type Mbox { file: io.File, pub readonly size: Size, stat: io.Stat, messages:
 pub data NotAMailbox { path: Text }
 
 pub fn Mbox.open(path: Path) -> Mbox {
+  claim if succeeds {
+    any io.File.size(_) returned whole { whole == result.size }
+  }
+
   file = io.open(path)
   stat = file.stat()
   if stat.kind is :folder { fail file.error(:is_folder) }
@@ -34,14 +38,10 @@ fn Mbox.rewrite<E>(
   add: fn([u8]) fails io.Error,
   change: fn([u8]) -> List<u8> fails E | io.Error,
 ) {
-  // The file is read from start to end with nothing skipped, and one piece is written for each
-  // read.
+  // The file is read from start to end with nothing skipped, and each read is followed by a write.
   claim before read_range(_, start, _) { is_done_up_to(start) } except [add, change]
   claim if succeeds { is_done_up_to(@size) } except [add, change]
-  claim before write_gap(gap, _) { last read_range returned got and got == gap } except [
-    add,
-    change,
-  ]
+  claim before write_gap(gap, _) { last read_range returned gap } except [add, change]
 
   var at = 0
   for extent in @messages {

@@ -129,6 +129,13 @@ test "a message is untouched if the reader puts a part over another, or past the
   expect outcome_of(mail) == :defective
 }
 
+test "a part that the reader can't place stays, while an attachment beside it moves" {
+  headers = "Content-Type: message/rfc822\nContent-Transfer-Encoding: quoted-printable"
+  encoded = "{headers}\n\n{multipart("mixed", [words, samples.attachment("a.pdf", noise(6000))])}"
+  made = slim(message(multipart("mixed", [encoded, report()])), 0)
+  expect made.attachments.size == 1 and made.message.contains(encoded)
+}
+
 test "every note for the same contents names the same file" {
   mail = message(multipart("mixed", [report(), samples.attachment("copy.pdf", noise(3000))]))
   first = Attachment("report.pdf", noise(3000))
