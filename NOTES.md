@@ -8,6 +8,9 @@
 - **Which kind of mailbox?** We take one mbox file, and not a Maildir or a PST.
 - **Does the body need an "inline" photo that it never refers to,** as a phone sends them? We say
   no, and move it, unless it's packed with the body in a multipart/related.
+- **Should detaching check the files of messages that are already slim?** We don't. If they were
+  slimmed into another folder, the new mailbox needs both, despite rule 5, and takes a restore from
+  each.
 
 ## Rules that must always hold
 1. Restoring gives me each message back as it was, so every attachment has its name, its position
