@@ -2,6 +2,7 @@
 import server/scenarios {
   CommandResult, check_concurrent, power_loss, read_file, run_command, write_file,
 }
+import sim
 import ./attachment { Attachment }
 import ./samples { message, multipart, noise, words }
 
@@ -251,4 +252,30 @@ table Concurrent | arguments: Str {
 test "two commands at once act as if one ran after the other" with scenarios {
   (first, second) = (each(Concurrent.all), each(Concurrent.all))
   with_office(() => check_concurrent(first.arguments, second.arguments))
+}
+
+test "a file that takes the output's name at any moment isn't replaced" with scenarios {
+  with_office(() => {
+    expect run_command("detach other slim files").exit_code == 0
+    command = each("detach other out files", "restore slim out files")
+    operation = each(1..=45)
+    (run, is_mine) = sim.pause_at_file_operation(
+      operation,
+      1m,
+      () => run_command(command),
+      _ => {
+        is_free = read_file("out") is none
+        if is_free { write_file("out", "mine") }
+        is_free
+      },
+    )
+
+    if operation == 45 { expect is_mine is none }  // So no operation was left out.
+    if is_mine == true {
+      expect read_file("out") == "mine"
+      expect run == CommandResult { exit_code: 2, stderr: "detacher: \"out\": it already exists\n" }
+    } else {
+      expect run.exit_code == 0
+    }
+  })
 }
