@@ -3,6 +3,8 @@
 //
 // Exits with 1 if some messages couldn't be restored, and with 2 for any other failure.
 import cli
+import file_changes
+import file_details
 import io
 import sha256
 import system
@@ -12,22 +14,25 @@ import ./mbox
 import ./restore
 import ./store
 
-// Files are written in just two ways: a new one in the folder, and a mailbox whose name was free.
+// Files are written in just two ways, and with each the system itself refuses a name that's taken.
 claim never uses files except [
   files.read,
   io.Folder.open_or_create,
   io.Folder.lock,
   io.Folder.save_new,
   io.Folder.sync,
-  io.save_with,
+  system.Disk.open_to_change,
+  file_details.folder_of,
+  file_changes.save_many,
+  file_changes.SaveBatch.stage,
 ]
+
+claim before file_changes.SaveBatch.stage(_, _, _, options, _) { options.overwrite is :nothing }
 
 // Each file that's added to the folder has the SHA-256 of its contents in its name.
 claim before io.Folder.save_new(_, name, content, _, _) {
   attachment.digest_in(name) == sha256.sha256(content)
 }
-
-claim before io.save_with(path, durable, _) { durable and mbox.fail_if_taken(path) returned _ }
 
 // Moves bulky attachments out of an mbox file into a folder, and puts them back.
 type Command =

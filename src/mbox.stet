@@ -1,5 +1,8 @@
 // Copies an mbox file a message at a time, so that only one message is ever in memory.
+import file_changes { SaveOptions }
+import file_details
 import io
+import system { Disk }
 import ./reader { Extent, Reader }
 
 pub type Mbox { file: io.File, pub readonly size: Size, stat: io.Stat, messages: List<Extent> }
@@ -71,13 +74,24 @@ fn write_message(message: [u8], add: fn([u8]) fails io.Error) { add(message) }
 
 // Saves the rewritten mailbox under a name that has to be free. It appears whole or not at all.
 pub fn Mbox.save_rewritten<E>(self, path: Path, change: fn([u8]) -> List<u8> fails E | io.Error) {
-  fail_if_taken(path)
-  io.save_with(path, add => {
-    @rewrite(add, change)
-    fail_if_taken(path)  // A large mailbox takes minutes, so look again.
+  // The save would refuse the name too, but only after minutes of work.
+  if io.stat_no_follow(path) is not none { fail io.error(path, :exists) }
+
+  (folder, name) = place_of(path)
+  file_changes.save_many(batch => {
+    batch.stage(folder, name, SaveOptions { overwrite: :nothing }, add => @rewrite(add, change))
   })
 }
 
-fn fail_if_taken(path: Path) {
-  if io.stat_no_follow(path) is not none { fail io.error(path, :exists) }
+// Opens the folder that `path` is in, for that one name alone, which is all that our limits allow.
+fn place_of(path: Path) -> (io.Folder, Text) {
+  name = system.decode_file_name(path.name()?.bytes else fail io.error(path, :invalid))
+  parent = path.display().strip_suffix(name) else fail io.error(path, :is_folder)
+  folder_name = if parent.is_empty() { "." } else { parent }
+  handle = match Disk.open_to_change(:path(path)) {
+    :ok(opened) => opened
+    :failed(reason) => fail io.error(path, reason)
+  }
+
+  (file_details.folder_of(io.File.of(handle, folder_name)), name)
 }

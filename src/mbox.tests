@@ -39,9 +39,18 @@ test "mail that is delivered meanwhile is noticed" {
 test "a file that takes the output's name meanwhile isn't replaced" {
   io.save("in", "From a\n\n")
   expect Mbox.open("in").save_rewritten("out", message => {
-    io.save("out", "mine")
+    io.create_new("out", replacing: none).add("mine")
     copy message
   }) fails io.Error { reason: :exists, .. }
 
   expect io.read("out") == "mine".bytes
+}
+
+test "a save that fails names the output by its whole path" {
+  io.save("in", "From a\n\n")
+  io.make_folders("mail")
+  expect Mbox.open("in").save_rewritten("mail/out", message => {
+    _ = io.create_new("mail/out", replacing: none)
+    copy message
+  }) fails io.Error { path: "mail/out", reason: :exists, .. }
 }
