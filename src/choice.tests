@@ -96,6 +96,29 @@ test "a link is found whatever the type or charset of the part that has it" {
   expect not moved(multipart("mixed", [body, logo("Content-ID: <logo@x>")])).has("PNG")
 }
 
+test "a link is found however it's spaced or wrapped" {
+  body = page(
+    each(
+      "<img src='cid:lo\ngo@x'>",
+      "<img src='cid: logo@x'>",
+      "<img src='cid:<logo@x>'>",
+      "<img src=' logo.png'>",
+      "<img src=\n\tlogo.png>",
+      "<img srcset='small.png 1x,logo.png 2x'>",
+      "<img srcset='small.png 1x,\n  logo.png 2x'>",
+    )
+  )
+  expect moved(multipart("mixed", [body, logo("Content-ID: <logo@x>")])).is_empty()
+}
+
+test "a link is found in UTF-16 or UTF-32 that has no byte order mark" {
+  (charset, width) = each(("utf-16", 2), ("unicode", 2), ("utf-32", 4))
+  big_endian =
+    "<img src='cid:logo@x'>".bytes.flat_map(byte => List.filled(width - 1, u8(0)) + [byte])
+  body = base64_part("Content-Type: text/html; charset={charset}", big_endian)
+  expect moved(multipart("mixed", [body, logo("Content-ID: <logo@x>")])).is_empty()
+}
+
 test "a body in XHTML stays" {
   expect moved("Content-Type: application/xhtml+xml\n\n<p>Hello</p>").is_empty()
 }
