@@ -51,6 +51,7 @@ spec fn is_body(part: Part) -> Bool {
 
 pub spec fn refers_to(source: Part, target: Part) -> Bool {
   mentions(source, "cid:", target.content_id)
+    or mentions(source, "cid:<", target.content_id)
     or (is_page(source) and links_to(source, last_segment(target.location)))
     or (is_page(source)
       and target.media_type.starts_with("image/")
@@ -73,18 +74,19 @@ spec fn links_to(page: Part, name: [u8]) -> Bool {
   mentions(page, "\"", name)
     or mentions(page, "'", name)
     or mentions(page, "=", name)
-    or mentions(page, "= ", name)
     or mentions(page, "(", name)
-    or mentions(page, "( ", name)
-    or mentions(page, ", ", name)
+    or mentions(page, ",", name)
     or mentions(page, "/", name)
     or mentions(page, "\\", name)
     or mentions(page, "cid:", name)
 }
 
-// In any case of letter, and in the part's own bytes even if the reader found no text there.
+// A link counts in the part's own bytes, even if the reader found no text there.
 spec fn mentions(source: Part, opening: [u8], name: [u8]) -> Bool {
-  link = opening + name.lower_ascii()
-  name.size > 0
-    and (source.text.bytes.contains(link) or source.content.lower_ascii().contains(link))
+  link = opening + visible(name)
+  visible(name).size > 0
+    and (visible(source.text).contains(link) or visible(source.content).contains(link))
 }
+
+// No space, line break or change of case hides a link, and nor do the zeros of UTF-16 and UTF-32.
+pub spec fn visible(text: [u8]) -> [u8] { text.filter(byte => byte > ' ').lower_ascii() }
