@@ -22,7 +22,7 @@ const body_containers: List<Text> = ["multipart/alternative", "multipart/related
 const page_types: List<Text> = ["text/html", "text/css", "application/xhtml+xml", "image/svg+xml"]
 
 // What comes before a file's name where a page links to it.
-const link_openings: List<Text> = ["cid:", "=", "= ", "\"", "'", "(", "( ", ", ", "/", "\\"]
+const link_openings: List<Text> = ["cid:", "=", "\"", "'", "(", ",", "/", "\\"]
 
 pub fn is_signed(parts: [Part]) -> Bool {
   claim result == any part in parts { rules.is_signed_or_encrypted(part) }
@@ -57,38 +57,46 @@ fn is_body(part: Part) -> Bool {
 }
 
 // A part, as somewhere to look for links. The reader can be misled by a wrong type or charset, so
-// the part's own bytes are searched as well as the text that the reader found in it.
+// the part's own bytes are searched as well as the text that the reader found. Both are squeezed.
 type Source {
   is_page: Bool,
-  text: Str,
-  bytes: List<u8>,  // in lower case, or empty if there can't be a link in them
+  text: List<u8>,
+  bytes: List<u8>,  // empty if there can't be a link in them
 }
 
 fn Source.of(part: Part) -> Source {
   claim is_source_for(result, part)
 
   is_page = page_types.has(part.media_type)
-  bytes = part.content.lower_ascii()
+  bytes = squeezed(part.content)
   Source {
     is_page,
-    text: part.text,
+    text: squeezed(part.text),
     bytes: if is_page or bytes.contains("cid:") { bytes } else { [] },
   }
 }
 
 spec fn is_source_for(source: Source, part: Part) -> Bool {
   source.is_page == rules.is_page(part)
-    and source.text == part.text
-    and if source.is_page or part.content.lower_ascii().contains("cid:") {
-      source.bytes == part.content.lower_ascii()
+    and source.text == rules.visible(part.text)
+    and if source.is_page or rules.visible(part.content).contains("cid:") {
+      source.bytes == rules.visible(part.content)
     } else {
       source.bytes.is_empty()
     }
 }
 
+// Returns `text` in lower case, without spaces or control characters.
+fn squeezed(text: [u8]) -> List<u8> {
+  claim result == rules.visible(text)
+
+  text.filter(byte => byte > ' ').lower_ascii()
+}
+
 fn Source.mentions(self, opening: Str, name: [u8]) -> Bool {
-  link = concat([opening, name.lower_ascii()])
-  not name.is_empty() and (@text.bytes.contains(link) or @bytes.contains(link))
+  target = squeezed(name)
+  link = concat([opening, target])
+  not target.is_empty() and (@text.contains(link) or @bytes.contains(link))
 }
 
 fn Source.links_to(self, name: [u8]) -> Bool {
@@ -101,7 +109,7 @@ fn Source.refers_to(self, target: Part) -> Bool {
     if is_source_for(self, part) and rules.refers_to(part, target) { result }
   }
 
-  if @mentions("cid:", target.content_id) { return true }
+  if @mentions("cid:", target.content_id) or @mentions("cid:<", target.content_id) { return true }
   if not @is_page { return false }
 
   // A link may be relative, so only the end of a location has to match.
