@@ -119,6 +119,22 @@ test "a link is found in UTF-16 or UTF-32 that has no byte order mark" {
   expect moved(multipart("mixed", [body, logo("Content-ID: <logo@x>")])).is_empty()
 }
 
+test "a picture stays however its id or location is written" {
+  body = page("<img src='cid:logo@x'><img src='art.png'>")
+  headers = each(
+    "Content-ID: =?utf-8?q?=3Clogo?=\n =?utf-8?q?=40x=3E?=",  // Python writes a long id like this.
+    "Content-ID: <logo@x> (from <ann@x>)",
+    "Content-ID: <other@x>\nContent-ID: <logo@x>",
+    "Content-Location: art.png (our logo)",
+    "Content-Location: \"art.png\"",
+  )
+  expect moved(multipart("related", [body, logo(headers)])).is_empty()
+}
+
+test "a body stays however its type is written" {
+  expect moved("Content-Type: {each("\"text/html\"", "(a (web) page) text/html")}\n\nHi").is_empty()
+}
+
 test "a body in XHTML stays" {
   expect moved("Content-Type: application/xhtml+xml\n\n<p>Hello</p>").is_empty()
 }
@@ -142,6 +158,7 @@ test "a signature is found at any depth" {
     attachment("SMIME.P7M", "DER"),
     attachment("contract.pdf.p7s", "DER"),
     multipart("signed (by Ann)", [words]),
+    base64_part("Content-Type: (by (our) Ann) application/pkcs7-mime", "DER"),
     base64_part("Content-Type: application/x-pkcs7-signature name=sig", "DER"),
     copy "Content-Type: application/pgp-encrypted\n\nVersion: 1",
     copy "\n-----BEGIN PGP SIGNED MESSAGE-----\nHello",
