@@ -1,3 +1,4 @@
+import codec
 import ./reader { Reader }
 import ./samples { attachment, base64_part, forwarded, message, multipart, words }
 
@@ -133,6 +134,43 @@ test "a picture stays however its id or location is written" {
 
 test "a body stays however its type is written" {
   expect moved("Content-Type: {each("\"text/html\"", "(a (web) page) text/html")}\n\nHi").is_empty()
+}
+
+// What RFC 5322 allows on either side of a header's value.
+type Padding = space | fold | comment(Remark)
+type Remark = word | address | url | escape | nested(Remark, Remark)
+
+fn text_of(remark: Remark) -> Text {
+  match remark {
+    :word => "logo"
+    :address => "<ann@x>"
+    :url => "http://x/y"
+    :escape => "\\)"
+    :nested(inner, after) => "({text_of(inner)}) {text_of(after)}"
+  }
+}
+
+fn spelled(padding: [Padding]) -> Text {
+  padding
+    .map(piece => match piece {
+      :space => copy " "
+      :fold => copy "\n\t"
+      :comment(remark) => " ({text_of(remark)}) "
+    })
+    .join("")
+}
+
+test "no way of writing a header changes what moves" (before: List<Padding>, after: List<Padding>) {
+  (name, value) = each(
+    ("Content-ID", "<logo(1)@x>"),
+    ("Content-Location", "http://x/art(1).png"),
+    ("Content-Type", "text/html"),
+  )
+  written = each(copy value, "\"{value}\"", "=?utf-8?b?{codec.base64(value)}?=")
+  header = "{name}: {spelled(before)}{written}{spelled(after)}"
+  needed = if name == "Content-Type" { "{header}\n\nHello" } else { logo(header) }
+  body = page("<img src='cid:logo(1)@x'><img src='art(1).png'>")
+  expect moved(multipart("mixed", [body, needed, attachment("a.pdf", "PDF")])) == ["PDF"]
 }
 
 test "a body in XHTML stays" {
