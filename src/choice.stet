@@ -103,20 +103,23 @@ fn Source.links_to(self, name: [u8]) -> Bool {
   link_openings.any(opening => @mentions(opening, name))
 }
 
+// A link may be relative, so only the end of a location has to match.
+fn Source.links_to_location(self, url: Str) -> Bool {
+  (folder, after_slash) = url.trim_suffix("/").cut_last('/')
+  leaf = after_slash else folder
+  @links_to(leaf) or (squeezed(leaf).percent_decode() is some(plain) and @links_to(plain))
+}
+
 // This errs toward yes, since a part that stays only costs space.
 fn Source.refers_to(self, target: Part) -> Bool {
   claim every part: Part {
     if is_source_for(self, part) and rules.refers_to(part, target) { result }
   }
 
-  if @mentions("cid:", target.content_id) or @mentions("cid:<", target.content_id) { return true }
+  if target.content_ids.any(id => @mentions("cid:", id) or @mentions("cid:<", id)) { return true }
   if not @is_page { return false }
 
-  // A link may be relative, so only the end of a location has to match.
-  (folder, after_slash) = target.location.trim_suffix("/").cut_last('/')
-  leaf = after_slash else folder
-  @links_to(leaf)
-    or (leaf.percent_decode() is some(plain) and @links_to(plain))
+  target.locations.any(url => @links_to_location(url))
     or (target.media_type.starts_with("image/") and @links_to(target.name))
 }
 
@@ -134,8 +137,8 @@ pub fn which_move(parts: [Part], min_size: Size) -> List<Bool> {
     if part.is_marked_attachment
         and part.span is not none
         and part.content.size >= min_size
-        and part.content_id.is_empty()
-        and part.location.is_empty()
+        and part.content_ids.is_empty()
+        and part.locations.is_empty()
         and not part.media_type.starts_with("image/") {
       result[at]
     }

@@ -69,6 +69,7 @@ test "a picture that the body refers to stays, even if it's marked as an attachm
     (page("<td style='background: url( logo.png )'>"), "X-Nothing: more"),
     (page("<img srcset='small.png 1x, logo.png 2x'>"), "X-Nothing: more"),
     (page("<img src='our art.png'>"), "Content-Location: our%20art.png"),
+    (page("<img src='our art.png'>"), "Content-Location: our%2\n 0art.png"),
   )
   expect moved(multipart("mixed", [body, logo(headers)])).is_empty()
   expect moved(multipart("mixed", [logo(headers), body])).is_empty()

@@ -15,7 +15,6 @@ from stet import Extent, Outline, Part, Span
 
 # The email module ends a line at CR, LF or both, so these do too.
 LINE = re.compile(rb"[^\r\n]*(?:\r\n|\r|\n|\Z)")
-COMMENT = re.compile(r"\([^()]*\)")
 MEDIA_TYPE = re.compile(r"\s*([\w.+-]+)\s*/\s*([\w.+-]+)")
 UNENCODED = ("7bit", "8bit", "binary")
 XML_PAGES = ("application/xhtml+xml", "image/svg+xml")
@@ -141,8 +140,8 @@ def describe(part, parent_type, message, span):
         parent_type=parent_type,
         is_marked_attachment=headers.get_content_disposition() == "attachment",
         name=decode_words(headers.get_filename("")),
-        content_id=bare_id(headers.get("Content-ID", "")),
-        location=decode_words(headers.get("Content-Location", "").strip()),
+        content_ids=readings(headers.get_all("Content-ID", []), bare_id),
+        locations=readings(headers.get_all("Content-Location", []), decode_words),
         transfer_encoding=encoding,
         content=content,
         text=text,
@@ -153,13 +152,33 @@ def describe(part, parent_type, message, span):
 # The email module takes a comment, or a parameter that lacks its semicolon, as part of the value.
 # Mail programs don't, so these two leave them out.
 def media_type(headers):
-    match = MEDIA_TYPE.match(COMMENT.sub(" ", headers["Content-Type"]).lower())
+    match = MEDIA_TYPE.match(plain_value(headers["Content-Type"]).lower())
     return "/".join(match.groups()) if match else headers.get_content_type()
 
 
 def transfer_encoding(part):
-    value = COMMENT.sub(" ", str(part.get("Content-Transfer-Encoding", "")))
+    value = plain_value(str(part.get("Content-Transfer-Encoding", "")))
     return value.partition(";")[0].strip().lower() or "7bit"
+
+
+def readings(values, read):
+    """Reads each id or URL both as written and plainly, since what looks like a comment may not be."""
+    forms = [form for value in values for form in (value.strip(), plain_value(value, is_url=True))]
+    return list(dict.fromkeys(map(read, forms)))
+
+
+def plain_value(value, is_url=False):
+    """Undoes comments, encoded words and quotes. A URL keeps the brackets in a word like art(1)."""
+    kept, depth = [" "], 0
+    for token in re.findall(r"\\?.", value, re.DOTALL):
+        if token == "(" and not (is_url and kept[-1].isalnum()):
+            kept.append(" ")
+            depth += 1
+        elif depth == 0:
+            kept.append(token)
+        elif token == ")":
+            depth -= 1
+    return decode_words("".join(kept).strip().replace('"', ""))
 
 
 def readable_headers(part):
@@ -167,14 +186,12 @@ def readable_headers(part):
     headers = email.message.Message()
     for name, value in part.raw_items():
         if name.lower().startswith("content-"):
-            # A URL may be folded anywhere, so the spaces that indent its next line aren't part of it.
-            fold = r"[\r\n]\s*" if name.lower() == "content-location" else r"[\r\n]"
-            headers[name] = re.sub(fold, "", guess_text(as_read(value)))
+            headers[name] = re.sub(r"[\r\n]", "", guess_text(as_read(value)))
     return headers
 
 
 def bare_id(value):
-    """Leaves out the angle brackets, and any comment outside them."""
+    """Leaves out the angle brackets, and anything outside them."""
     return value.rpartition("<")[2].partition(">")[0].strip()
 
 

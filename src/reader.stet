@@ -11,8 +11,8 @@ pub data Part {
   parent_type: Text = "",              // the media type of the part that holds it, if any does
   is_marked_attachment: Bool = false,  // by its Content-Disposition
   name: Text = "",
-  content_id: Text = "",             // without its angle brackets
-  location: Text = "",               // its Content-Location
+  content_ids: List<Text> = [],      // each way to read its Content-ID, without angle brackets
+  locations: List<Text> = [],        // each way to read its Content-Location
   transfer_encoding: Text = "7bit",  // in lower case
   content: List<u8> = [],            // the decoded body
   // For text, XHTML or SVG, its words with ASCII in lower case. If they have HTML or URL escapes,

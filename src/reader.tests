@@ -79,7 +79,7 @@ test "a container's type is read in the same way for the parts that it holds" {
 }
 
 test "an encoding is read without its comments or parameters" {
-  written = each("Quoted-Printable;", "quoted-printable (soft breaks)")
+  written = each("Quoted-Printable;", "quoted-printable (soft breaks)", "\"quoted-printable\"")
   mail = message("Content-Transfer-Encoding: {written}\n\ncid:lo=\ngo")
   expect Reader.outline(mail).parts[0].text == "cid:logo\n"
 }

@@ -50,9 +50,10 @@ spec fn is_body(part: Part) -> Bool {
 }
 
 pub spec fn refers_to(source: Part, target: Part) -> Bool {
-  mentions(source, "cid:", target.content_id)
-    or mentions(source, "cid:<", target.content_id)
-    or (is_page(source) and links_to(source, last_segment(target.location)))
+  (any id in target.content_ids {
+    mentions(source, "cid:", id) or mentions(source, "cid:<", id)
+  })
+    or (is_page(source) and any url in target.locations { links_to(source, last_segment(url)) })
     or (is_page(source)
       and target.media_type.starts_with("image/")
       and links_to(source, target.name))
