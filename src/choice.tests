@@ -133,6 +133,21 @@ test "a picture stays however its id or location is written" {
   expect moved(multipart("related", [body, logo(headers)])).is_empty()
 }
 
+test "a picture that's linked to by name stays, whatever its type or its other name" {
+  body = page("<img src='{each("", "cid:")}logo.png'>")
+  headers = each(
+    "Content-Type: application/octet-stream; name=Logo.PNG",
+    "Content-Type: image/png; name=logo.png\nContent-Disposition: inline; filename=ATT1.png",
+    "Content-Type: image/png\nContent-ID: <logo.png>",
+  )
+  expect moved(multipart("mixed", [body, base64_part(headers, "PNG")])).is_empty()
+}
+
+test "a document moves even if the body has a link that ends in its name" {
+  body = page("<a href='http://example.org/a.pdf'>")
+  expect moved(multipart("mixed", [body, attachment("a.pdf", "PDF")])) == ["PDF"]
+}
+
 test "a body stays however its type is written" {
   expect moved("Content-Type: {each("\"text/html\"", "(a (web) page) text/html")}\n\nHi").is_empty()
 }
@@ -196,6 +211,7 @@ test "a signature is found at any depth" {
     base64_part("Content-Type: Application/PKCS7-MIME", "DER"),
     attachment("SMIME.P7M", "DER"),
     attachment("contract.pdf.p7s", "DER"),
+    attachment("ATT1.dat", "DER").replace("/pdf", "/octet-stream; name=smime.p7m"),
     multipart("signed (by Ann)", [words]),
     base64_part("Content-Type: (by (our) Ann) application/pkcs7-mime", "DER"),
     base64_part("Content-Type: application/x-pkcs7-signature name=sig", "DER"),
