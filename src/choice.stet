@@ -139,7 +139,7 @@ pub fn which_move(parts: [Part], min_size: Size) -> List<Bool> {
         and part.content.size >= min_size
         and part.content_ids.is_empty()
         and part.locations.is_empty()
-        and not part.media_type.starts_with("image/") {
+        and not rules.is_picture(part) {
       result[at]
     }
   }

@@ -11,6 +11,7 @@ pub data Part {
   parent_type: Text = "",              // the media type of the part that holds it, if any does
   is_marked_attachment: Bool = false,  // by its Content-Disposition
   name: Text = "",
+  type_name: Text = "",              // the name in its Content-Type, which may be another
   content_ids: List<Text> = [],      // each way to read its Content-ID, without angle brackets
   locations: List<Text> = [],        // each way to read its Content-Location
   transfer_encoding: Text = "7bit",  // in lower case

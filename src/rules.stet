@@ -17,8 +17,12 @@ spec fn is_smime(part: Part) -> Bool {
     or part.media_type == "application/pkcs7-signature"
     or part.media_type == "application/x-pkcs7-mime"
     or part.media_type == "application/x-pkcs7-signature"
-    or part.name.ends_with_no_case_ascii(".p7m")
-    or part.name.ends_with_no_case_ascii(".p7s")
+    or has_extension(part, ".p7m")
+    or has_extension(part, ".p7s")
+}
+
+spec fn has_extension(part: Part, extension: Str) -> Bool {
+  part.name.ends_with_no_case_ascii(extension) or part.type_name.ends_with_no_case_ascii(extension)
 }
 
 // RFC 3156, and the armor of RFC 4880
@@ -54,9 +58,24 @@ pub spec fn refers_to(source: Part, target: Part) -> Bool {
     mentions(source, "cid:", id) or mentions(source, "cid:<", id)
   })
     or (is_page(source) and any url in target.locations { links_to(source, last_segment(url)) })
-    or (is_page(source)
-      and target.media_type.starts_with("image/")
-      and links_to(source, target.name))
+    or (is_page(source) and is_picture(target) and links_by_name(source, target))
+}
+
+spec fn links_by_name(page: Part, picture: Part) -> Bool {
+  links_to(page, picture.name)
+    or links_to(page, picture.type_name)
+    or any id in picture.content_ids { links_to(page, id) }
+}
+
+pub spec fn is_picture(part: Part) -> Bool {
+  part.media_type.starts_with("image/")
+    or has_extension(part, ".bmp")
+    or has_extension(part, ".gif")
+    or has_extension(part, ".jpeg")
+    or has_extension(part, ".jpg")
+    or has_extension(part, ".png")
+    or has_extension(part, ".svg")
+    or has_extension(part, ".webp")
 }
 
 pub spec fn is_page(part: Part) -> Bool {
