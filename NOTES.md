@@ -27,8 +27,10 @@
 - Plain text, HTML and XHTML count as the body unless they're marked as attachments. So do other
   text that has no name, and the parts of a multipart/alternative or multipart/related.
 - A part stays if any part of the message, of whatever type, has a `cid:` link to it, or if HTML,
-  XHTML, SVG or CSS seems to link to its Content-Location or, for a picture, to its name. Spaces,
-  line breaks and the case of ASCII letters don't count. In doubt, it stays.
+  XHTML, SVG or CSS seems to link to its Content-Location or, for a picture, to its name or id.
+  Spaces, line breaks and the case of ASCII letters don't count. In doubt, it stays.
+- A picture is a part whose type is image/*, or that's named like one. Both of a part's names count,
+  the one in its Content-Type and its filename. Of several Content-Type headers, the first counts.
 - "Signed" means S/MIME or PGP, anywhere in the message. Encrypted mail counts, since it may hide a
   signature. So does a file named *.p7m or *.p7s, and a part of any type that has the first line of
   a PGP message or signature in it.

@@ -15,6 +15,11 @@ const signed_types: List<Text> = [
   "application/pgp-signature",
 ]
 
+const signed_extensions: List<Text> = [".p7m", ".p7s"]
+
+// A mail program shows these even if their type is application/octet-stream.
+const picture_extensions: List<Text> = [".bmp", ".gif", ".jpeg", ".jpg", ".png", ".svg", ".webp"]
+
 // The parts of these are versions or pieces of one body.
 const body_containers: List<Text> = ["multipart/alternative", "multipart/related"]
 
@@ -32,11 +37,16 @@ pub fn is_signed(parts: [Part]) -> Bool {
 
 fn shows_signature(part: Part) -> Bool {
   signed_types.has(part.media_type)
-    or part.name.ends_with_no_case_ascii(".p7m")
-    or part.name.ends_with_no_case_ascii(".p7s")
+    or is_named_like(part, signed_extensions)
     or has_armor(part, "-----BEGIN PGP SIGNED MESSAGE-----")
     or has_armor(part, "-----BEGIN PGP SIGNATURE-----")
     or has_armor(part, "-----BEGIN PGP MESSAGE-----")
+}
+
+fn is_named_like(part: Part, extensions: [Text]) -> Bool {
+  extensions.any(end => {
+    part.name.ends_with_no_case_ascii(end) or part.type_name.ends_with_no_case_ascii(end)
+  })
 }
 
 // The bytes are searched too, since a part may be text whatever its type and charset say.
@@ -54,6 +64,12 @@ fn is_body(part: Part) -> Bool {
     or (part.media_type.starts_with("text/") and part.name.is_empty())
     or part.media_type.starts_with("multipart/")  // The reader couldn't see what it holds.
     or body_containers.has(part.parent_type)
+}
+
+fn is_picture(part: Part) -> Bool {
+  claim result == rules.is_picture(part)
+
+  part.media_type.starts_with("image/") or is_named_like(part, picture_extensions)
 }
 
 // A part, as somewhere to look for links. The reader can be misled by a wrong type or charset, so
@@ -110,6 +126,12 @@ fn Source.links_to_location(self, url: Str) -> Bool {
   @links_to(leaf) or (squeezed(leaf).percent_decode() is some(plain) and @links_to(plain))
 }
 
+fn Source.links_by_name(self, picture: Part) -> Bool {
+  @links_to(picture.name)
+    or @links_to(picture.type_name)
+    or picture.content_ids.any(id => @links_to(id))
+}
+
 // This errs toward yes, since a part that stays only costs space.
 fn Source.refers_to(self, target: Part) -> Bool {
   claim every part: Part {
@@ -120,7 +142,7 @@ fn Source.refers_to(self, target: Part) -> Bool {
   if not @is_page { return false }
 
   target.locations.any(url => @links_to_location(url))
-    or (target.media_type.starts_with("image/") and @links_to(target.name))
+    or (is_picture(target) and @links_by_name(target))
 }
 
 // Says of each part whether it's a true attachment of at least `min_size` bytes.

@@ -4,6 +4,7 @@ import email
 import email.errors
 import email.header
 import email.message
+import email.utils
 import html
 import io
 import mailbox
@@ -140,6 +141,7 @@ def describe(part, parent_type, message, span):
         parent_type=parent_type,
         is_marked_attachment=headers.get_content_disposition() == "attachment",
         name=decode_words(headers.get_filename("")),
+        type_name=decode_words(email.utils.collapse_rfc2231_value(headers.get_param("name", ""))),
         content_ids=readings(headers.get_all("Content-ID", []), bare_id),
         locations=readings(headers.get_all("Content-Location", []), decode_words),
         transfer_encoding=encoding,
