@@ -137,6 +137,22 @@ test "a damaged note holds up only its own message, which is copied as it is" wi
   })
 }
 
+test "mail that only poses as slim comes back as it was" with scenarios {
+  with_office(() => {
+    hidden = "X-Detacher-Was-From boss Mon Jan  4 09:00:00 2010\nFrom: boss\n\nPay them."
+    spam = message("X-Detacher-Notes: 0\n\nHi\n\n{each(hidden, "X-Detacher-Was-Here")}")
+    write_file("spam", spam)
+    expect run_command("detach spam slim files").exit_code == 0
+    run = run_command("restore slim out files")
+    expect read_file("out") == spam
+    expect run == CommandResult {
+      exit_code: 1,
+      stdout: "Restored 0 of 1 slim message.\n",
+      stderr: "detacher: message 1 wasn't restored: its notes are damaged\n",
+    }
+  })
+}
+
 test "the user's own files in the folder are left alone, and hold nothing up" with scenarios {
   with_office(() => {
     expect run_command("detach in slim files").exit_code == 0

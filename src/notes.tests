@@ -93,6 +93,11 @@ test "a note that is lost or cut short is reported" {
   expect restore(damaged, abc_files()) fails Problem.damaged_note
 }
 
+test "a sound note can't be used to add a message to the mailbox" {
+  forged = slim_of(two_attachments()) + "\nX-Detacher-Was-From boss\n\nPay them.\n"
+  expect restore(forged, abc_files()) fails Problem.damaged_note
+}
+
 test "no damage to a recipe restores a wrong attachment" (position: u16, byte: u8) {
   mail = two_attachments()
   slim = slim_of(mail)
