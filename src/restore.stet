@@ -55,6 +55,9 @@ fn restore_message(message: [u8], store: Store, edit summary: Summary) -> List<u
       }
   }
 
+  // Whoever wrote its notes, one message never becomes two.
+  claim if succeeds and result.contains("\nFrom ") { result == message }
+
   summary.messages += 1
   original = restore_from(store, message) catch Problem(problem) {
     summary.unrestored.push(Unrestored { number: summary.messages, problem })
