@@ -17,6 +17,7 @@ import ./reader { Span }
 const count_header = "X-Detacher-Notes:"
 const recipe_header = "X-Detacher-Recipe:"
 const hidden_prefix = "X-Detacher-Was-"
+const next_message = "\nFrom "
 const line_breaks = ascii_set("\r\n")
 const max_shown_name_bytes = 200  // This keeps the note within mail's limit on a line.
 
@@ -203,9 +204,8 @@ fn pieces_of(slim: [u8]) -> List<Piece> {
     }
   }
 
-  if place is not :outside or note_count != pieces.count(piece => piece is :detached(_)) {
-    fail Problem.damaged_note
-  }
+  found = pieces.count(piece => piece is :detached(_))
+  if place is not :outside or found == 0 or note_count != found { fail Problem.damaged_note }
 
   pieces.push(:kept(kept))
   pieces
@@ -242,6 +242,7 @@ fn Recipe.encode(self, content: [u8]) -> List<u8>? {
 // Returns the message that `slim` was made from.
 pub fn restore(slim: [u8], files: Files) -> List<u8> {
   claim if not is_slim(slim) { succeeds and result == slim }
+  claim if succeeds and result.contains(next_message) { result == slim }
   claim if succeeds { rebuilds(slim, files, result) }
   claim every message: List<u8> {
     if rebuilds(slim, files, message) { succeeds }
@@ -267,6 +268,8 @@ pub fn restore(slim: [u8], files: Files) -> List<u8> {
     }
   }
 
+  // Anyone can send mail that has notes, and might hide a second message in them.
+  if message.contains(next_message) { fail Problem.damaged_note }
   message
 }
 
@@ -276,6 +279,7 @@ pub spec fn rebuilds(slim: [u8], files: Files, message: [u8]) -> Bool {
   pieces_of(slim) returns pieces
     and (every piece in pieces { bytes_of(piece, files) is not none })
     and message == joined(pieces, files)
+    and not message.contains(next_message)
 }
 
 spec fn joined(pieces: [Piece], files: Files) -> [u8] {
