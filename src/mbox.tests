@@ -36,6 +36,15 @@ test "mail that is delivered meanwhile is noticed" {
   }) fails io.Error { reason: :changed, .. }
 }
 
+test "a mailbox that is replaced or removed meanwhile is noticed" {
+  io.save("in", "From a\n\n")
+  is_removed = each(false, true)
+  expect rewritten(Mbox.open("in"), message => {
+    if is_removed { io.remove("in") } else { io.save("in", "From a\n\nFrom b\n\n") }
+    copy message
+  }) fails io.Error { reason: :changed, .. }
+}
+
 test "a file that takes the output's name meanwhile isn't replaced" {
   io.save("in", "From a\n\n")
   expect Mbox.open("in").save_rewritten("out", message => {
