@@ -5,7 +5,13 @@ import io
 import system { Disk }
 import ./reader { Extent, Reader }
 
-pub type Mbox { file: io.File, pub readonly size: Size, stat: io.Stat, messages: List<Extent> }
+pub type Mbox {
+  path: Path,
+  file: io.File,
+  pub readonly size: Size,
+  stat: io.Stat,
+  messages: List<Extent>,
+}
 
 pub data NotAMailbox { path: Text }
 
@@ -21,7 +27,7 @@ pub fn Mbox.open(path: Path) -> Mbox {
   size = file.size()
   messages = Reader.find_messages((at, most) => read_range(file, at, max(at, min(at + most, size))))
   if messages.is_empty() and size > 0 { fail NotAMailbox { path: file.name } }
-  Mbox { file, size, stat, messages }
+  Mbox { path, file, size, stat, messages }
 }
 
 fn read_range(file: io.File, start: Size, end: Size) -> List<u8> {
@@ -35,7 +41,7 @@ fn read_range(file: io.File, start: Size, end: Size) -> List<u8> {
 }
 
 // Passes the whole mailbox to `add`, with what `change` returns in place of each message. Fails if
-// the file has changed since it was opened, as it would if mail were delivered.
+// the file has been changed or replaced since it was opened, as it would be if mail were delivered.
 fn Mbox.rewrite<E>(
   self,
   add: fn([u8]) fails io.Error,
@@ -56,7 +62,7 @@ fn Mbox.rewrite<E>(
   }
 
   write_gap(read_range(@file, at, @size), add)
-  if @file.stat() != @stat { fail @file.error(:changed) }
+  if io.stat(@path) != @stat { fail @file.error(:changed) }
 }
 
 spec fn is_done_up_to(at: Int) -> Bool {
