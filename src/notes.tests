@@ -75,6 +75,11 @@ fn mark_as_read(mail: Str) -> Text {
   mail.replace_first("\n", "\nX-Mozilla-Status: 0001\n").replace_first("\n\n", "\nStatus: RO\n\n")
 }
 
+test "a length that a mail program gave the slim message isn't kept" {
+  slim = slim_of(two_attachments()).replace_first("\n\n", "\nContent-Length: 999\nLines: 30\n\n")
+  expect restore(slim, abc_files()).utf8_lossy() == two_attachments()
+}
+
 test "a missing or altered file is reported by name" {
   slim = slim_of(two_attachments())
   expect files_needed(slim) == [sha256.sha256("abc"), sha256.sha256("abc")]
