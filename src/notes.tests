@@ -80,6 +80,20 @@ test "a length that a mail program gave the slim message isn't kept" {
   expect restore(slim, abc_files()).utf8_lossy() == two_attachments()
 }
 
+test "a restored message has just its own lengths, wherever another was added" (position: u8) {
+  pdf = samples.attachment("a.pdf", "abc")
+  quoted = "Lines: 1\n\nContent-Length: 7"
+  own = each("", "Content-Length: 5\nLines: 1\n")
+  line_end = each("\n", "\r\n")
+  mail = message(own + each(pdf, multipart("mixed", [quoted, pdf]))).replace("\n", line_end)
+  var slim = slim_of(mail)
+  starts = List
+    .filled_by(headers_end(slim), at => at + 1)
+    .filter(at => slim[at - 1] == '\n' and slim[at] != ' ')
+  slim.insert(starts[Int(position) % starts.size], each("content-length: 9", "Lines: 9") + line_end)
+  expect restore(slim, abc_files()).utf8_lossy() == mail
+}
+
 test "a missing or altered file is reported by name" {
   slim = slim_of(two_attachments())
   expect files_needed(slim) == [sha256.sha256("abc"), sha256.sha256("abc")]
