@@ -44,7 +44,8 @@
   rule 1.
 - A message whose own text has lines like our headers, as a forwarded slim message does, wouldn't
   restore exactly, and so is copied untouched.
-- A mail program may delete or reorder slim messages, or add headers to them. They still restore.
+- A mail program may delete or reorder slim messages, or add headers to them. They still restore,
+  and keep those headers, apart from a Content-Length or Lines that measured the slim message.
 - A message that can't be restored is copied with all its notes, and is named by its number on
   standard error. Restoring that copy later finishes the job.
 - A file is named STEM.SHA256.EXTENSION, from the first name that it was seen under. It's read-only,

@@ -171,11 +171,19 @@ pub fn is_slim(message: [u8]) -> Bool {
   header_lines(message).any(line => line.starts_with(count_header))
 }
 
+fn is_length(header: [u8]) -> Bool {
+  header.starts_with_no_case_ascii("content-length:") or header.starts_with_no_case_ascii("lines:")
+}
+
 // Undoes every edit to a slim message, apart from the removal of its attachments' bodies.
 fn pieces_of(slim: [u8]) -> List<Piece> {
   var pieces = List<Piece>(), kept = List<u8>(), recipe = List<u8>()
-  var place = Place.outside, note_count: Int? = none
+  var place = Place.outside, note_count: Int? = none, is_in_headers = true
   for line in slim.split_inclusive('\n') {
+    // We hid the message's own lengths, so any other is a mail program's measure of the slim one.
+    if is_blank(line) { is_in_headers = false }
+    if is_in_headers and is_length(line) { continue }
+
     if place is :in_recipe and not (line.starts_with(" ") or line.starts_with("\t")) {
       place = :in_note_headers
     }
