@@ -36,7 +36,8 @@
   a PGP message or signature in it.
 - "Defective" means that Python's email module, with its default policy (compat32), lists a defect
   in any part, or gives up on the message. So is one whose parts seem to overlap each other or its
-  headers, as they can where some lines end in a bare CR.
+  headers, as they can where some lines end in a bare CR, and one with a Content header of over
+  5,000 bytes.
 - An attachment stays if its note would be no shorter, or if it's in an encoding other than base64,
   quoted-printable, 7bit, 8bit or binary, such as uuencode.
 - A message with an X-Detacher-Notes header is already slim. Detaching leaves it alone, and

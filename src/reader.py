@@ -4,6 +4,7 @@ import email
 import email.errors
 import email.header
 import email.message
+import email.policy
 import email.utils
 import html
 import io
@@ -19,6 +20,10 @@ LINE = re.compile(rb"[^\r\n]*(?:\r\n|\r|\n|\Z)")
 MEDIA_TYPE = re.compile(r"\s*([\w.+-]+)\s*/\s*([\w.+-]+)")
 UNENCODED = ("7bit", "8bit", "binary")
 XML_PAGES = ("application/xhtml+xml", "image/svg+xml")
+
+# Python takes quadratic time over a long header, and over these codecs, which aren't charsets.
+MAX_HEADER_LENGTH = 5000  # A file's name has at most 255 characters, which take under 4,000.
+DOMAIN_CODECS = ("idna", "punycode")
 
 
 class LentFile(io.RawIOBase):
@@ -61,8 +66,18 @@ def find_messages(read):
     return LentMailbox(read).extents()
 
 
+class ShortHeaders(email.policy.Compat32):
+    """The default policy, but it gives up at a Content header that's too long to parse."""
+
+    def header_source_parse(self, sourcelines):
+        name, value = super().header_source_parse(sourcelines)
+        if name.lower().startswith("content-") and len(value) > MAX_HEADER_LENGTH:
+            raise email.errors.HeaderParseError(f"{name} is too long")
+        return name, value
+
+
 def outline(message):
-    root = email.message_from_bytes(message)
+    root = email.message_from_bytes(message, policy=ShortHeaders())
     parts, defects = [], []
 
     def visit(part, parent_type, bounds):
@@ -205,7 +220,10 @@ def as_read(text):
 def decode(data, charset):
     """Returns text even if the charset is missing, unknown or wrong."""
     try:
-        return without_surrogates(data.decode(charset or "utf-8", "replace"))
+        codec = codecs.lookup(charset or "utf-8").name
+        if codec in DOMAIN_CODECS:
+            return guess_text(data)
+        return without_surrogates(data.decode(codec, "replace"))
     except (LookupError, ValueError):
         return guess_text(data)
 

@@ -37,6 +37,16 @@ test "a name is decoded however it's written" {
   expect Reader.outline(latin_1).parts[0].name == "café"
 }
 
+test "the longest name is read, but the reader gives up at a header of over 5,000 bytes" {
+  pieces = List.filled_by(51, at => "filename*{at + 1}*={"%E6%97%A5".repeat(5)}").join(";\n ")
+  mail = message("Content-Disposition: attachment; filename*0*=utf-8'';\n {pieces}\n\nPDF")
+  expect Reader.outline(mail).parts[0].name == "日".repeat(255)
+
+  long = "x".repeat(5000)
+  expect Reader.outline(message("To: {long}x\nContent-ID: {long}\n\nHi")).defects.is_empty()
+  expect Reader.outline(message("Content-ID: {long}x\n\nHi")) fails glue.LibraryError { .. }
+}
+
 test "text is given in lower case, as written and without its escapes" {
   page = "Content-Type: text/html\n\n<IMG src=\"cid:A%40b&#46;c\">"
   expect Reader.outline(message(page)).parts[0].text
