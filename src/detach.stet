@@ -13,6 +13,9 @@ pub fn detach(original: Path, slim: Path, folder: Path, min_size: Size) -> Repor
     }
   }
 
+  // It never reports success for a part of the mailbox.
+  claim if succeeds { Mbox.rewrite returned _ }
+
   mailbox = Mbox.open(original)
   var store = Store.open_to_add(folder), report = Report(mailbox.size)
   mailbox.save_rewritten(slim, message => {

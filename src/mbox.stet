@@ -52,9 +52,12 @@ fn Mbox.rewrite<E>(
   claim if succeeds { is_done_up_to(@size) } except [add, change]
   claim before write_gap(gap, _) { last read_range returned gap } except [add, change]
 
+  // No message is passed over as if it were a gap.
+  claim if succeeds { write_message.calls.size == @messages.size } except [add, change]
+
   var at = 0
-  for extent in @messages {
-    invariant is_done_up_to(at)
+  for done, extent in @messages {
+    invariant is_done_up_to(at) and write_message.calls.size == done
 
     write_gap(read_range(@file, at, extent.start), add)
     write_message(change(read_range(@file, extent.start, extent.end)), add)

@@ -20,6 +20,9 @@ pub fn restore(slim: Path, restored: Path, folder: Path) -> Summary {
       and any restore_message(given, _, _) returned made { given == message and written == made }
   }
 
+  // It never reports success for a part of the mailbox.
+  claim if succeeds { Mbox.rewrite returned _ }
+
   mailbox = Mbox.open(slim)
   store = Store.open_to_read(folder)
   var summary = Summary {}
