@@ -243,6 +243,15 @@ test "any mailbox comes back byte for byte, however its messages are joined" (sc
   })
 }
 
+test "both counts of restored messages have commas" with scenarios {
+  with_office(() => {
+    expect run_command("detach other slim files").exit_code == 0
+    write_file("many", (read_file("slim") else panic("it was written")).repeat(1000))
+    expect run_command("restore many out files").stdout
+      == "Restored 1,000 of 1,000 slim messages.\n"
+  })
+}
+
 test "an empty mailbox is detached and restored" with scenarios {
   with_office(() => {
     write_file("empty", "")
