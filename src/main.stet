@@ -65,7 +65,7 @@ fn run(command: Command) -> u8 {
       for message in summary.unrestored { _ = io.report(1, "detacher: {message.complaint()}") }
       slim_count = summary.restored + summary.unrestored.size
       io.write_stdout(
-        "Restored {summary.restored} of {slim_count.with_noun("slim message", "slim messages")}.\n"
+        "Restored {summary.restored.with_commas()} of {slim_count.with_noun("slim message", "slim messages")}.\n"
       )
       if summary.unrestored.is_empty() { 0 } else { 1 }
     }
