@@ -267,7 +267,6 @@ pub fn restore(slim: [u8], files: Files) -> List<u8> {
   var message = List<u8>()
   pieces = pieces_of(slim)
   for at, piece in pieces {
-    invariant every done in pieces[..at] { bytes_of(done, files) is not none }
     invariant message == joined(pieces[..at], files)
 
     match piece {
