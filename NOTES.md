@@ -10,7 +10,14 @@
   no, and move it, unless it's packed with the body in a multipart/related.
 - **Should detaching check the files of messages that are already slim?** We don't. If they were
   slimmed into another folder, the new mailbox needs both, despite rule 5, and takes a restore from
-  each.
+  each. Refusing would let one stranger's message with our header stop the whole run.
+- **Should notes be signed with a key that's kept in the folder?** They aren't, so a stranger can
+  send mail that passes for slim. Restoring then changes that one message as they chose, even its
+  headers, despite rules 1 and 3. Signing would stop that, but today's slim mailboxes have no key.
+- **Is Outlook's winmail.dat part of the body?** We say no, and move it, though it may hold the
+  formatted text and its pictures. Keeping it would keep the attachments inside it too.
+- **Should ">From " lose its ">" in a stored text file?** We keep it, as Python's mailbox module
+  does, since we can't tell whether the sender or the mailbox put it there.
 
 ## Rules that must always hold
 1. Restoring gives me each message back as it was, so every attachment has its name, its position
@@ -49,12 +56,14 @@
   and keep those headers, apart from a Content-Length or Lines that measured the slim message.
 - A message that can't be restored is copied with all its notes, and is named by its number on
   standard error. Restoring that copy later finishes the job.
+- Notes count as damaged if a slim message has none, or if they'd restore to more than one message.
 - A file is named STEM.SHA256.EXTENSION, from the first name that it was seen under. It's read-only,
   and all that we write is private to its owner.
 - People may keep things of their own in the folder. Folders and links there are ignored. If several
   files have the same SHA256 in their names, one whose contents match it is used.
-- If a file that's needed in the folder has been altered, detaching stops and writes no mailbox.
-- A run fails if its mailbox changes while it's read. Files that a failed run stored stay in the
-  folder, and the next run uses them.
+- If a file that's needed in the folder has been altered, detaching stops and writes no mailbox. So
+  it does if a link or a folder has the very name that a new file needs.
+- A run fails if its mailbox is changed, replaced or moved while it's read. Files that a failed run
+  stored stay in the folder, and the next run uses them.
 - A run waits for any other that is adding to the same folder.
 - The space saved is what the mailbox lost, less what this run added to the folder.
