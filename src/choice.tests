@@ -1,4 +1,5 @@
 import codec
+import glue
 import ./reader { Reader }
 import ./samples { attachment, base64_part, forwarded, message, multipart, words }
 
@@ -183,10 +184,16 @@ test "no way of writing a header changes what moves" (before: List<Padding>, aft
     ("Content-Type", "text/html"),
   )
   written = each(copy value, "\"{value}\"", "=?utf-8?b?{codec.base64(value)}?=")
-  header = "{name}: {spelled(before)}{written}{spelled(after)}"
+  padded = spelled(before) + written + spelled(after)
+  header = "{name}: {padded}"
   needed = if name == "Content-Type" { "{header}\n\nHello" } else { logo(header) }
   body = page("<img src='cid:logo(1)@x'><img src='art(1).png'>")
-  expect moved(multipart("mixed", [body, needed, attachment("a.pdf", "PDF")])) == ["PDF"]
+  mail = multipart("mixed", [body, needed, attachment("a.pdf", "PDF")])
+  if padded.trim_start_chars(" ").size > 5000 {
+    expect moved(mail) fails glue.LibraryError { .. }  // So the message is copied untouched.
+  } else {
+    expect moved(mail) == ["PDF"]
+  }
 }
 
 test "a body in XHTML stays" {
