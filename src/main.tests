@@ -4,7 +4,7 @@ import server/scenarios {
 }
 import sim
 import ./attachment { Attachment }
-import ./samples { message, multipart, noise, words }
+import ./samples { base64_part, message, multipart, noise, words }
 
 fn mail_with(name: Str, size: Size) -> Text {
   message(multipart("mixed", [words, samples.attachment(name, noise(size))])) + "\n"
@@ -302,5 +302,141 @@ test "a file that takes the output's name at any moment isn't replaced" with sce
     } else {
       expect run.exit_code == 0
     }
+  })
+}
+
+// Mail as the owner's office writes it.
+fn office_mail(parts: [Text]) -> Text {
+  inside = parts.map(part => "--=_b0_\n{part}\n").join("")
+  "From office@example.org Mon Jan  4 09:00:00 2010\nFrom: office@example.org\nSubject: Plan\n"
+    + "MIME-Version: 1.0\nContent-Type: multipart/mixed;\n boundary=\"=_b0_\"\n\n"
+    + "preamble\n{inside}--=_b0_--\n\n"
+}
+
+const hello = "Content-Type: text/plain\nContent-Transfer-Encoding: 7bit\n\nHello\n"
+
+fn sheet(name: Str, rows: Str) -> Text {
+  base64_part("Content-Type: text/csv\nContent-Disposition: attachment; filename=\"{name}\"", rows)
+}
+
+fn rooms() -> Text {
+  List.filled_by(60, room => "room {room},desk,chair\n").join("").repeat(2)
+}
+
+fn plan_mail() -> Text { office_mail([hello, sheet("plan.csv", rooms())]) }
+
+const plan_file = "plan.57f2afeace8cb98198df520c349f58f026aad9e5b7fbbd3c40a86cdfa4388e75.csv"
+
+// What an earlier release made of `plan_mail`.
+const slim_plan = """
+  From office@example.org Mon Jan  4 09:00:00 2010
+  X-Detacher-Notes: 1
+  From: office@example.org
+  Subject: Plan
+  MIME-Version: 1.0
+  Content-Type: multipart/mixed;
+   boundary="=_b0_"
+
+  preamble
+  --=_b0_
+  Content-Type: text/plain
+  Content-Transfer-Encoding: 7bit
+
+  Hello
+
+  --=_b0_
+  X-Detacher-Was-Content-Type: text/csv
+  X-Detacher-Was-Content-Transfer-Encoding: base64
+  X-Detacher-Was-Content-Disposition: attachment; filename="plan.csv"
+  X-Detacher-Recipe:
+   hBpUKV35rD62WCDQ39NssbvowoOwN/79I++lWXjBfGS/1ZFowYnXroBbQFhJcGxhbi41N2YyYWZl
+   YWNlOGNiOTgxOThkZjUyMGMzNDlmNThmMDI2YWFkOWU1YjdmYmJkM2M0MGE4NmNkZmE0Mzg4ZTc1
+   LmNzdlggV/Kv6s6MuYGY31IMNJ9Y8Caq2eW3+708QKhs36Q4jnWDfErXn1qnYIRqFrFXC2+Y+0AA
+   wPSeGExA
+  Content-Type: text/plain; charset=utf-8
+  Content-Transfer-Encoding: 8bit
+
+  [The attachment "plan.csv" (2,260 bytes) was moved to plan.57f2afeace8cb98198df520c349f58f026aad9e5b7fbbd3c40a86cdfa4388e75.csv]
+
+  --=_b0_--
+
+
+  """
+
+const detach_command = "detach in slim files --min-size 1000"
+
+fn with_mailbox(mailbox: Str, scene: fn()) {
+  scenarios.run(main, autostart: false, files: [("in", mailbox.bytes)], scene)
+}
+
+const slim_plan_report = """
+  Messages               1
+    already slim         1
+  Attachments moved      0
+  Original mailbox     898  bytes
+  Slim mailbox         898  bytes
+  Added to the folder    0  bytes
+  Space saved            0  bytes (0%)
+
+  """
+
+test "an already slim message is reported if its file is missing or altered" with scenarios {
+  with_mailbox(slim_plan, () => {
+    write_file("old/{plan_file}", rooms())
+    fault = each("is missing", "has been altered")
+    if fault == "has been altered" { write_file("files/{plan_file}", "changed\n") }
+
+    expect run_command(detach_command) == CommandResult {
+      exit_code: 1,
+      stdout: slim_plan_report,
+      stderr: "detacher: message 1 is already slim and can't be restored: \"{plan_file}\" {fault}\n",
+    }
+
+    expect read_file("slim") == slim_plan
+    expect run_command("restore slim out old")
+      == CommandResult { stdout: "Restored 1 of 1 slim message.\n" }
+  })
+}
+
+test "an already slim message is reported if its notes are damaged" with scenarios {
+  posing = plan_mail().replace_first("\n", "\nX-Detacher-Notes: 1\n")
+  with_mailbox(posing, () => {
+    expect run_command(detach_command) == CommandResult {
+      exit_code: 1,
+      stdout: """
+        Messages                 1
+          already slim           1
+        Attachments moved        0
+        Original mailbox     3,445  bytes
+        Slim mailbox         3,445  bytes
+        Added to the folder      0  bytes
+        Space saved              0  bytes (0%)
+
+        """,
+      stderr: "detacher: message 1 is already slim and can't be restored: its notes are damaged\n",
+    }
+
+    expect read_file("slim") == posing
+  })
+}
+
+test "a later message may supply an already slim message's file" with scenarios {
+  with_mailbox(slim_plan + plan_mail(), () => {
+    expect run_command(detach_command) == CommandResult {
+      stdout: """
+        Messages                   2
+          slimmed                  1
+          already slim             1
+        Attachments moved          1
+          stored as new files      1
+        Original mailbox       4,323  bytes
+        Slim mailbox           1,796  bytes
+        Added to the folder    2,260  bytes
+        Space saved              267  bytes (6%)
+
+        """,
+    }
+
+    expect run_command("restore slim out files").exit_code == 0
   })
 }
