@@ -5,6 +5,7 @@ import server/scenarios {
 import sim
 import ./attachment { Attachment }
 import ./samples { base64_part, message, multipart, noise, words }
+import ./slimming
 
 fn mail_with(name: Str, size: Size) -> Text {
   message(multipart("mixed", [words, samples.attachment(name, noise(size))])) + "\n"
@@ -438,5 +439,67 @@ test "a later message may supply an already slim message's file" with scenarios 
     }
 
     expect run_command("restore slim out files").exit_code == 0
+  })
+}
+
+type Letter = fresh(Pdf) | slim(Pdf, Pdf) | wrong_recipe(Pdf) | hides_another(Pdf) | posing | signed
+
+table Pdf | size: Size {
+  small   | 1100
+  large   | 1200
+}
+
+type Holding = nothing | intact | altered | altered_and_intact
+type Letters = List<Letter> where it.size <= 6
+
+fn part_of(pdf: Pdf) -> Text { samples.attachment("{pdf.name}.pdf", noise(pdf.size)) }
+
+fn slim_mail(pdfs: [Pdf]) -> Text {
+  slimming.slim(office_mail(pdfs.map(part_of)), 0).message.utf8_lossy()
+}
+
+fn mail_of(letter: Letter) -> Text {
+  match letter {
+    :fresh(pdf) => office_mail([part_of(pdf)])
+    :slim(first, second) => slim_mail([first, second])
+    :wrong_recipe(pdf) => {
+      slim = slim_mail([pdf])
+      start = slim.find_bytes("X-Detacher-Recipe:") else panic("it has a note")
+      slim[..start + 40] + "AAAA" + slim[start + 44..]  // This is in the checksum of the body.
+    }
+    :hides_another(pdf) => slim_mail([pdf]) + "X-Detacher-Was-From boss\n\n"
+    :posing => message("X-Detacher-Notes: 1\n{words}")
+    :signed => signed_mail()
+  }
+}
+
+fn stock_folder(pdf: Pdf, holding: Holding) {
+  file = Attachment("{pdf.name}.pdf", noise(pdf.size))
+  if holding is :altered | :altered_and_intact { write_file("files/{file.file_name}", "edited") }
+  if holding is :intact | :altered_and_intact {
+    write_file("files/my-{file.file_name}", file.content)
+  }
+}
+
+test "detaching reports just the messages that restoring then refuses" (
+  letters: Letters,
+  holdings: [Holding; 2],
+) with scenarios {
+  set_time_limit(120s)
+  with_mailbox(letters.map(mail_of).join(""), () => {
+    for pdf in Pdf.all { stock_folder(pdf, holdings[Int(pdf)]) }
+
+    detached = run_command(detach_command)
+    if letters.any(letter => letter is :fresh(pdf) and holdings[Int(pdf)] is :altered) {
+      expect detached.exit_code == 2 and read_file("slim") is none
+      return
+    }
+
+    restored = run_command("restore slim out files")
+    expect detached.exit_code == restored.exit_code
+    expect detached.stderr
+      == restored.stderr.replace("wasn't restored", "is already slim and can't be restored")
+    slim = read_file("slim") else panic("it was written")
+    expect letters.all(letter => letter is :fresh(_) or slim.contains(mail_of(letter)))
   })
 }

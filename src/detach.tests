@@ -1,0 +1,22 @@
+import io
+import system { FakeDisk }
+import ./restore
+import ./samples { message, noise }
+
+with Fs, Disk, FileInfo, FileControl = FakeDisk.new()
+
+// The mailbox and the folder are apart, so that syncing one can't make up for the other.
+test "files that were only just copied into the folder survive a power cut" {
+  mail = message(samples.attachment("a.pdf", noise(3000)))
+  made = slimming.slim(mail, 0)
+  io.save("in", each(copy mail.bytes, copy made.message))
+  io.make_folders("files")
+  for file in made.attachments {
+    io.save("files/{file.file_name}", file.content, durable: false)
+  }
+
+  _ = detach("in", "slim", "files", 0)
+  Disk.restart(each(0..10))
+  _ = restore.restore("slim", "out", "files")
+  expect io.read_text("out") == mail
+}
