@@ -8,9 +8,6 @@
 - **Which kind of mailbox?** We take one mbox file, and not a Maildir or a PST.
 - **Does the body need an "inline" photo that it never refers to,** as a phone sends them? We say
   no, and move it, unless it's packed with the body in a multipart/related.
-- **Should detaching check the files of messages that are already slim?** We don't. If they were
-  slimmed into another folder, the new mailbox needs both, despite rule 5, and takes a restore from
-  each. Refusing would let one stranger's message with our header stop the whole run.
 - **Should notes be signed with a key that's kept in the folder?** They aren't, so a stranger can
   send mail that passes for slim. Restoring then changes that one message as they chose, even its
   headers, despite rules 1 and 3. Signing would stop that, but today's slim mailboxes have no key.
@@ -25,7 +22,9 @@
 2. The text of my messages, and any picture that it refers to, stay in the mailbox.
 3. Signed messages, and those that the reader finds defective, are copied untouched.
 4. However often a file was sent, and under whatever names, the folder holds it once.
-5. There's never a slim mailbox whose files aren't safely in the folder, even after a power cut.
+5. There's never a slim mailbox whose files aren't safely in the folder, even after a power cut. The
+   one exception is a message that was already slim, and that detaching reports it can't restore.
+   So if detaching exits 0, every slim message that it wrote can be restored from that folder alone.
 6. Nothing that I already have is overwritten or removed.
 7. A missing or altered file is reported, and is never restored as if it were the original.
 
@@ -50,6 +49,9 @@
 - A message with an X-Detacher-Notes header is already slim. Detaching leaves it alone, and
   restoring brings back the message from before it was first slimmed. That is the one exception to
   rule 1.
+- Detaching checks each already slim message against the folder as the run leaves it. One that
+  restoring would refuse is named on standard error, in mailbox order, with restoring's reason. It's
+  still copied and counted as already slim, and never stops the run, but the exit code is 1.
 - A message whose own text has lines like our headers, as a forwarded slim message does, wouldn't
   restore exactly, and so is copied untouched.
 - A mail program may delete or reorder slim messages, or add headers to them. They still restore,
@@ -61,8 +63,9 @@
   and all that we write is private to its owner.
 - People may keep things of their own in the folder. Folders and links there are ignored. If several
   files have the same SHA256 in their names, one whose contents match it is used.
-- If a file that's needed in the folder has been altered, detaching stops and writes no mailbox. So
-  it does if a link or a folder has the very name that a new file needs.
+- If a file that a newly slimmed message needs has been altered, detaching stops and writes no
+  mailbox. So it does if a link or a folder has the very name that a new file needs, or if the
+  system won't let it read a file that any message needs.
 - A run fails if its mailbox is changed, replaced or moved while it's read. Files that a failed run
   stored stay in the folder, and the next run uses them.
 - A run waits for any other that is adding to the same folder.

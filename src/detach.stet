@@ -1,11 +1,21 @@
 // The detach command.
-import ./attachment { Attachment }
+import file_changes
+import ./attachment { Attachment, Digest }
 import ./mbox { Mbox }
+import ./notes { Problem }
 import ./report { Report }
+import ./restore { Unrestored }
 import ./slimming { Slimming }
 import ./store { Store }
 
-pub fn detach(original: Path, slim: Path, folder: Path, min_size: Size) -> Report {
+// Also returns the messages that were already slim, and that the folder can't restore. Anyone can
+// send such a message, so it doesn't stop the run.
+pub fn detach(
+  original: Path,
+  slim: Path,
+  folder: Path,
+  min_size: Size,
+) -> (Report, List<Unrestored>) {
   // What's written in each message's place is what `slim` made of it, and its files are kept first.
   claim before mbox.write_message(written, _) {
     last mbox.read_range returned message and any slimming.slim(given, _, _) returned made {
@@ -18,11 +28,35 @@ pub fn detach(original: Path, slim: Path, folder: Path, min_size: Size) -> Repor
 
   mailbox = Mbox.open(original)
   var store = Store.open_to_add(folder), report = Report(mailbox.size)
-  mailbox.save_rewritten(slim, message => {
-    copy slim_and_store(message, min_size, edit store, edit report).message
+  unrestorable = file_changes.save_many(batch => {
+    mailbox.stage_rewritten(edit batch, slim, message => {
+      copy slim_and_store(message, min_size, edit store, edit report).message
+    })
+
+    // This comes last, since a later message may supply a file that an earlier one needs.
+    if report.has(:already_slim) { check_already_slim(mailbox, store) } else { [] }
   })
 
-  report
+  (report, unrestorable)
+}
+
+// Restores each slim message in memory, and returns those that fail. The others' files are synced,
+// since someone may only just have copied them into the folder.
+fn check_already_slim(mailbox: Mbox, store: Store) -> List<Unrestored> {
+  var unrestorable = List<Unrestored>(), needed = Set<Digest>()
+  for index in 0..mailbox.message_count() {
+    message = mailbox.message(index)
+    if not notes.is_slim(message) { continue }
+    {
+      _ = restore.restore_from(store, message)
+      needed.extend(notes.files_needed(message))
+    } catch Problem(problem) {
+      unrestorable.push(Unrestored { number: index + 1, problem })
+    }
+  }
+
+  store.sync(needed)
+  unrestorable
 }
 
 spec fn are_kept(files: [Attachment]) -> Bool {

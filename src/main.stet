@@ -1,7 +1,7 @@
 // detacher detach MAILBOX SLIM FOLDER [--min-size BYTES]
 // detacher restore SLIM RESTORED FOLDER
 //
-// Exits with 1 if some messages couldn't be restored, and with 2 for any other failure.
+// Exits with 1 if some messages can't be restored, and with 2 for any other failure.
 import cli
 import file_changes
 import file_details
@@ -49,20 +49,26 @@ Command is cli.Cli
 DetachOptions is cli.Cli { min_size as "--min-size BYTES" }
 
 fn run(command: Command) -> u8 {
-  // The exit code is never 0 if a message was listed as not restored.
+  // The exit code is never 0 if a message was listed as not restored, or as not restorable.
   claim if succeeds and result == 0 {
     every restore.restore returned summary { summary.unrestored.is_empty() }
   }
 
+  claim if succeeds and result == 0 {
+    every detach.detach returned detached { detached.1.is_empty() }
+  }
+
   match command {
     :detach(mailbox, slim, folder, options) => {
-      report = detach.detach(mailbox.path(), slim.path(), folder.path(), options.min_size)
+      (report, unrestorable) =
+        detach.detach(mailbox.path(), slim.path(), folder.path(), options.min_size)
+      for message in unrestorable { complain(message, "is already slim and can't be restored") }
       io.write_stdout(report.text())
-      0
+      if unrestorable.is_empty() { 0 } else { 1 }
     }
     :restore(slim, restored, folder) => {
       summary = restore.restore(slim.path(), restored.path(), folder.path())
-      for message in summary.unrestored { _ = io.report(1, "detacher: {message.complaint()}") }
+      for message in summary.unrestored { complain(message, "wasn't restored") }
       slim_count = summary.restored + summary.unrestored.size
       io.write_stdout(
         "Restored {summary.restored.with_commas()} of {slim_count.with_noun("slim message", "slim messages")}.\n"
@@ -70,6 +76,10 @@ fn run(command: Command) -> u8 {
       if summary.unrestored.is_empty() { 0 } else { 1 }
     }
   }
+}
+
+fn complain(message: restore.Unrestored, verdict: LogLine) {
+  _ = io.report(1, "detacher: message {message.number} {verdict}: {message.reason()}")
 }
 
 fn main() -> u8 {

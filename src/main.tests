@@ -143,7 +143,7 @@ test "mail that only poses as slim comes back as it was" with scenarios {
     hidden = "X-Detacher-Was-From boss Mon Jan  4 09:00:00 2010\nFrom: boss\n\nPay them."
     spam = message("X-Detacher-Notes: 0\n\nHi\n\n{each(hidden, "X-Detacher-Was-Here")}")
     write_file("spam", spam)
-    expect run_command("detach spam slim files").exit_code == 0
+    expect run_command("detach spam slim files").exit_code == 1
     run = run_command("restore slim out files")
     expect read_file("out") == spam
     expect run == CommandResult {

@@ -1,5 +1,5 @@
 // Copies an mbox file a message at a time, so that only one message is ever in memory.
-import file_changes { SaveOptions }
+import file_changes { SaveBatch, SaveOptions }
 import file_details
 import io
 import system { Disk }
@@ -40,8 +40,20 @@ fn read_range(file: io.File, start: Size, end: Size) -> List<u8> {
   file.read_exact(start, end - start) else fail file.error(:changed)
 }
 
-// Passes the whole mailbox to `add`, with what `change` returns in place of each message. Fails if
-// the file has been changed or replaced since it was opened, as it would be if mail were delivered.
+// Fails if the file has been changed or replaced since it was opened, as when mail is delivered.
+fn Mbox.check_unchanged(self) {
+  if io.stat(@path) != @stat { fail @file.error(:changed) }
+}
+
+pub fn Mbox.message_count(self) -> Size { @messages.size }
+
+pub fn Mbox.message(self, index: Size) -> List<u8> {
+  message = read_range(@file, @messages[index].start, @messages[index].end)
+  @check_unchanged()
+  message
+}
+
+// Passes the whole mailbox to `add`, with what `change` returns in place of each message.
 fn Mbox.rewrite<E>(
   self,
   add: fn([u8]) fails io.Error,
@@ -65,7 +77,7 @@ fn Mbox.rewrite<E>(
   }
 
   write_gap(read_range(@file, at, @size), add)
-  if io.stat(@path) != @stat { fail @file.error(:changed) }
+  @check_unchanged()
 }
 
 spec fn is_done_up_to(at: Int) -> Bool {
@@ -83,13 +95,21 @@ fn write_message(message: [u8], add: fn([u8]) fails io.Error) { add(message) }
 
 // Saves the rewritten mailbox under a name that has to be free. It appears whole or not at all.
 pub fn Mbox.save_rewritten<E>(self, path: Path, change: fn([u8]) -> List<u8> fails E | io.Error) {
+  file_changes.save_many(batch => @stage_rewritten(edit batch, path, change))
+}
+
+// The same, but it only appears when the batch is committed.
+pub fn Mbox.stage_rewritten<E>(
+  self,
+  edit batch: SaveBatch,
+  path: Path,
+  change: fn([u8]) -> List<u8> fails E | io.Error,
+) {
   // The save would refuse the name too, but only after minutes of work.
   if io.stat_no_follow(path) is not none { fail io.error(path, :exists) }
 
   (folder, name) = place_of(path)
-  file_changes.save_many(batch => {
-    batch.stage(folder, name, SaveOptions { overwrite: :nothing }, add => @rewrite(add, change))
-  })
+  batch.stage(folder, name, SaveOptions { overwrite: :nothing }, add => @rewrite(add, change))
 }
 
 // Opens the folder that `path` is in, for that one name alone, which is all that our limits allow.

@@ -63,3 +63,15 @@ test "a save that fails names the output by its whole path" {
     copy message
   }) fails io.Error { path: "mail/out", reason: :exists, .. }
 }
+
+test "a staged mailbox isn't saved if mail is delivered before a message is read again" {
+  io.save("in", "From a\n\n")
+  mailbox = Mbox.open("in")
+  expect file_changes.save_many(batch => {
+    mailbox.stage_rewritten(edit batch, "out", message => copy message)
+    io.append_lines("in", "From b\n\n")
+    _ = mailbox.message(0)
+  }) fails io.Error { reason: :changed, .. }
+
+  expect io.list_names(".") == ["in"]
+}

@@ -25,6 +25,8 @@ pub fn Report.add_attachment(edit self, kept: Kept, size: Size) {
   tally.bytes += size
 }
 
+pub fn Report.has(self, outcome: Outcome) -> Bool { @outcomes.has(outcome) }
+
 fn Report.tally(self, kept: Kept) -> Tally { @files.get(kept) else Tally {} }
 
 table label_of(kept: Kept) -> Str {

@@ -6,7 +6,7 @@ import ./notes { Files, Problem }
 import ./slimming
 import ./store { Store }
 
-// A message that is still slim in the restored mailbox. The first message is number 1.
+// A slim message that can't be restored. The first message is number 1.
 pub data Unrestored { number: Int, problem: Problem }
 
 pub data Summary { messages: Int = 0, restored: Int = 0, unrestored: List<Unrestored> = [] }
@@ -78,7 +78,7 @@ spec fn folder_gives(files: Files) -> Bool {
   }
 }
 
-fn restore_from(store: Store, message: [u8]) -> List<u8> {
+pub fn restore_from(store: Store, message: [u8]) -> List<u8> {
   claim every original: List<u8> {
     every checked: Files {
       if notes.rebuilds(message, checked, original) and folder_gives(checked) {
@@ -114,10 +114,10 @@ fn restore_from(store: Store, message: [u8]) -> List<u8> {
   notes.restore(message, files)
 }
 
-pub fn Unrestored.complaint(self) -> LogLine {
+pub fn Unrestored.reason(self) -> LogLine {
   match @problem {
-    :damaged_note => "message {@number} wasn't restored: its notes are damaged"
-    :missing_file(name) => "message {@number} wasn't restored: {name} is missing"
-    :altered_file(name) => "message {@number} wasn't restored: {name} has been altered"
+    :damaged_note => "its notes are damaged"
+    :missing_file(name) => "{name} is missing"
+    :altered_file(name) => "{name} has been altered"
   }
 }

@@ -172,3 +172,20 @@ pub fn Store.read(self, digest: Digest) -> List<u8>? {
 
   @folder.read(try @names.by_digest.get(digest))
 }
+
+// Makes sure that the files it has by these digests will still be there after a power cut.
+pub fn Store.sync(self, digests: Set<Digest>) {
+  claim if succeeds {
+    io.Folder.sync(path: "") returned _ and every digest in digests {
+      if @names.by_digest.get(digest) is some(name) {
+        any io.Folder.sync(_, synced) returned _ { synced == name }
+      }
+    }
+  }
+
+  for digest in digests {
+    if @names.by_digest.get(digest) is some(name) { @folder.sync(name) }
+  }
+
+  @folder.sync()
+}
