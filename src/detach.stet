@@ -26,6 +26,12 @@ pub fn detach(
   // It never reports success for a part of the mailbox.
   claim if succeeds { Mbox.rewrite returned _ }
 
+  // Messages that were already slim are checked before the mailbox appears, and no failure is lost.
+  claim before check_already_slim(_, _) { file_changes.SaveBatch.commit never called }
+  claim if succeeds and result.0.has(:already_slim) {
+    any check_already_slim(_, _) returned failed { failed == result.1 }
+  }
+
   mailbox = Mbox.open(original)
   var store = Store.open_to_add(folder), report = Report(mailbox.size)
   unrestorable = file_changes.save_many(batch => {
@@ -43,8 +49,16 @@ pub fn detach(
 // Restores each slim message in memory, and returns those that fail. The others' files are synced,
 // since someone may only just have copied them into the folder.
 fn check_already_slim(mailbox: Mbox, store: Store) -> List<Unrestored> {
+  claim if succeeds {
+    any Store.sync(_, synced) returned _ {
+      every index in 0..mailbox.message_count() { is_accounted_for(index, result, synced) }
+    }
+  }
+
   var unrestorable = List<Unrestored>(), needed = Set<Digest>()
   for index in 0..mailbox.message_count() {
+    invariant every done in 0..index { is_accounted_for(done, unrestorable, needed) }
+
     message = mailbox.message(index)
     if not notes.is_slim(message) { continue }
     {
@@ -57,6 +71,18 @@ fn check_already_slim(mailbox: Mbox, store: Store) -> List<Unrestored> {
 
   store.sync(needed)
   unrestorable
+}
+
+// The message isn't slim, or it's listed by its number, or it was restored from files in `synced`.
+spec fn is_accounted_for(index: Int, listed: [Unrestored], synced: Set<Digest>) -> Bool {
+  any Mbox.message(_, asked) returned message {
+    asked == index
+      and (not notes.is_slim(message)
+        or (any entry in listed { entry.number == index + 1 })
+        or ((any restore.restore_from(_, given) returned _ { given == message })
+          and notes.files_needed(message) returns needed
+          and every digest in needed { synced.has(digest) }))
+  }
 }
 
 spec fn are_kept(files: [Attachment]) -> Bool {
@@ -79,6 +105,10 @@ fn slim_and_store(
   claim if succeeds {
     are_kept(result.attachments)
       and any slimming.slim(given, _, _) returned made { given == message and made == result }
+  }
+
+  claim if succeeds {
+    report.has(:already_slim) == ((old report).has(:already_slim) or notes.is_slim(message))
   }
 
   made = slimming.slim(message, min_size, store.names)
