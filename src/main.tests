@@ -503,3 +503,51 @@ test "detaching reports just the messages that restoring then refuses" (
     expect letters.all(letter => letter is :fresh(_) or slim.contains(mail_of(letter)))
   })
 }
+
+fn page(html: Str) -> Text {
+  "Content-Type: text/html\nContent-Transfer-Encoding: 7bit\n\n{html}\n"
+}
+
+fn picture(name: Str, more_headers: Str = "") -> Text {
+  base64_part(
+    "Content-Type: image/png\nContent-Disposition: attachment; filename=\"{name}\"{more_headers}",
+    "PNG!".repeat(300),
+  )
+}
+
+test "a picture stays if its name has a folder, its id is escaped or its link is soft-wrapped"
+    with scenarios {
+  forward = """
+    Content-Type: message/rfc822
+    Content-Transfer-Encoding: quoted-printable
+
+    From: office@example.org
+    Subject: Plan
+    MIME-Version: 1.0
+    Content-Type: text/html
+
+    {"x".repeat(55)}<img src=3D"cid:abcd=
+    efghijkl@b">
+
+    """
+  mailbox = office_mail([page("<img src=\"logo.png\">"), picture("images/logo.png")])
+    + office_mail([page("<img src=\"logo.png\">"), picture(`C:\\pics\\logo.png`)])
+    + office_mail([page("<img src=\"cid:a@b\">"), picture("p.png", "\nContent-ID: <a%40b>")])
+    + office_mail([hello, forward, picture("p.png", "\nContent-ID: <abcdefghijkl@b>")])
+  with_mailbox(mailbox, () => {
+    expect run_command(detach_command) == CommandResult {
+      stdout: """
+        Messages                    4
+          with nothing to move      4
+        Attachments moved           0
+        Original mailbox        8,324  bytes
+        Slim mailbox            8,324  bytes
+        Added to the folder         0  bytes
+        Space saved                 0  bytes (0%)
+
+        """,
+    }
+
+    expect read_file("slim") == mailbox
+  })
+}
