@@ -1,7 +1,7 @@
 import codec
 import glue
 import ./reader { Reader }
-import ./samples { attachment, base64_part, forwarded, message, multipart, words }
+import ./samples { attachment, base64_part, encoded_forward, forwarded, message, multipart, words }
 
 // Returns the contents of the parts that would be moved.
 fn moved(part: Str, min_size: Size = 1) -> List<Text> {
@@ -142,6 +142,84 @@ test "a picture that's linked to by name stays, whatever its type or its other n
     "Content-Type: image/png\nContent-ID: <logo.png>",
   )
   expect moved(multipart("mixed", [body, base64_part(headers, "PNG")])).is_empty()
+}
+
+test "a picture's name counts without its folders, and a document's doesn't count" {
+  folders = each("images/", `C:\pics\`, `a\b/`, `a/b\`, "/")
+  body = page("<img src='logo.png'><a href='a.pdf'>")
+  headers = each(
+    "Content-Type: image/png\nContent-Disposition: attachment; filename=\"{folders}logo.png\"",
+    "Content-Type: a/b; name=\"{folders}logo.png\"\nContent-Disposition: inline; filename=ATT1",
+  )
+  expect moved(multipart("mixed", [
+    body,
+    base64_part(headers, "PNG"),
+    attachment("{folders}a.pdf", "PDF"),
+    attachment("logo.png/{folders}other.png", "OTHER"),
+  ])) == ["PDF", "OTHER"]
+}
+
+// How a sender writes one byte. The styles in a list take turns.
+data Style { is_escaped: Bool, is_lower_case: Bool, is_after_break: Bool }
+
+type Styles = List<Style> where it.size > 0
+
+fn escaped(text: Str, mark: u8, line_break: Str, styles: Styles) -> Text {
+  var out = ""
+  for at, byte in text.bytes {
+    style = styles[at % styles.size]
+    if style.is_after_break { out.add(line_break) }
+    if byte == mark or style.is_escaped {
+      hex = codec.hex([byte])
+      out.add("{Char(mark)}{if style.is_lower_case { hex } else { hex.upper_ascii() }}")
+    } else {
+      out.push(byte)
+    }
+  }
+
+  out
+}
+
+test "a picture stays however its id and its link are escaped" (in_id: Styles, in_link: Styles) {
+  id = each("logo@x", "our logo%40x")
+  stray = each("", "%", "%zz")  // This isn't an escape, and mustn't spoil those that are.
+  written = escaped(id, '%', "\n ", in_id).replace("%", each("%", "%\n "))
+  body = page("<img src='cid:{escaped(id, '%', "", in_link)}{stray}'>")
+  mail =
+    multipart("mixed", [body, logo("Content-ID: <{written}{stray}>"), attachment("a.pdf", "PDF")])
+  expect moved(mail) == ["PDF"]
+}
+
+// Only the text is wrapped, since Python finds a defect in most headers that are.
+fn quoted_printable(part: Str, styles: Styles) -> Text {
+  body = (part.bytes.find_last_bytes("\n\n") else panic("it has a blank line")) + 2
+  part[..body].replace("=", "=3D") + escaped(part[body..], '=', "=\n", styles)
+}
+
+test "a picture stays however a forward that links to it is encoded" (
+  inner: Styles,
+  outer: Styles,
+) {
+  link = each("<img src=\"cid:logo@x\">", "<img src=cid:logo&#64;x>", "<img src=logo.png>")
+  part = each(
+    page(link),
+    base64_part("Content-Type: text/html", link),
+    "Content-Transfer-Encoding: quoted-printable\n" + page(escaped(link, '=', "=\n", inner)),
+    forwarded(page(link)),
+    encoded_forward(quoted_printable(page(link), inner)),
+  )
+  forward = encoded_forward(quoted_printable(part, outer))
+  mail = multipart("mixed", [forward, logo("Content-ID: <logo@x>"), attachment("a.pdf", "PDF")])
+    .replace("\n", each("\n", "\r\n"))
+
+  // Escapes can spoil base64 for Python, and a defective message is copied untouched.
+  is_spoiled = part.contains("base64") and not Reader.outline(message(mail)).defects.is_empty()
+  expect is_spoiled or moved(mail) == ["PDF"]
+}
+
+test "a link is found in a forward that only says it's encoded" {
+  forward = encoded_forward(page("<img src='cid:a=41@x'>"))
+  expect moved(multipart("mixed", [forward, logo("Content-ID: <a=41@x>")])).is_empty()
 }
 
 test "a document moves even if the body has a link that ends in its name" {

@@ -28,6 +28,11 @@ pub fn attachment(name: Str, content: [u8]) -> Text {
 
 pub fn forwarded(part: Str) -> Text { "Content-Type: message/rfc822\n\nSubject: Old\n{part}" }
 
+// The caller encodes `part`.
+pub fn encoded_forward(part: Str) -> Text {
+  "Content-Transfer-Encoding: quoted-printable\n{forwarded(part)}"
+}
+
 // Returns bytes that don't compress, and that differ for each size.
 pub fn noise(size: Size) -> List<u8> {
   var rng = random.new(u64(size))
