@@ -37,6 +37,10 @@
   Spaces, line breaks and the case of ASCII letters don't count. In doubt, it stays.
 - A picture is a part whose type is image/*, or that's named like one. Both of a part's names count,
   the one in its Content-Type and its filename. Of several Content-Type headers, the first counts.
+- What follows the last slash or backslash in a picture's name counts as its name too. An id counts
+  both as written and with its percent escapes undone.
+- A forward that's encoded, as in quoted-printable, is searched for links and signatures both as
+  written and decoded. Its own attachments stay.
 - "Signed" means S/MIME or PGP, anywhere in the message. Encrypted mail counts, since it may hide a
   signature. So does a file named *.p7m or *.p7s, and a part of any type that has the first line of
   a PGP message or signature in it.

@@ -126,9 +126,15 @@ fn Source.links_to_location(self, url: Str) -> Bool {
   @links_to(leaf) or (squeezed(leaf).percent_decode() is some(plain) and @links_to(plain))
 }
 
+// A name may have the sender's folders in it, which the link lacks.
+fn Source.links_to_file(self, name: [u8]) -> Bool {
+  @links_to(name)
+    or (name.find_last_where(byte => byte is '/' | '\\') is some(at) and @links_to(name[at + 1..]))
+}
+
 fn Source.links_by_name(self, picture: Part) -> Bool {
-  @links_to(picture.name)
-    or @links_to(picture.type_name)
+  @links_to_file(picture.name)
+    or @links_to_file(picture.type_name)
     or picture.content_ids.any(id => @links_to(id))
 }
 

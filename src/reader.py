@@ -92,7 +92,40 @@ def outline(message):
 
     _from_line, _, rest = message.partition(b"\n")
     visit(root, "", (len(message) - len(rest), len(message)))
+    # Defective mail is copied untouched, whatever its forwards hold.
+    if not defects and any(map(is_encoded_forward, parts)):
+        parts.extend(decoded_forwards(message))
     return Outline(parts, defects)
+
+
+def is_encoded_forward(described):
+    return described.media_type.startswith("message/") and described.transfer_encoding not in UNENCODED
+
+
+def decoded_forwards(message):
+    """Yields the parts of each encoded forward, as a program that decodes it first would see them."""
+    waiting = [part.content for part in outer_parts(message) if is_encoded_forward(part)]
+    while waiting:
+        for part in outer_parts(waiting.pop()):
+            if is_encoded_forward(part):
+                waiting.append(part.content)
+                part = part._replace(content=b"")  # Or each nested forward would hold a copy.
+            yield part
+
+
+def outer_parts(message):
+    """Describes each part, but gives an encoded forward's decoded bytes in place of its parts."""
+    root = email.message_from_bytes(message, SealedForwards, policy=ShortHeaders())
+    return (describe(part, "", message, None) for part in root.walk())
+
+
+class SealedForwards(email.message.Message):
+    """Has the parser take an encoded forward for a file, where it would parse it still encoded."""
+
+    def get_content_type(self):
+        kind = super().get_content_type()
+        is_sealed = kind.startswith("message/") and transfer_encoding(self) not in UNENCODED
+        return "application/octet-stream" if is_sealed else kind
 
 
 # The email module doesn't say where a part was, and doesn't write one back exactly as it read it.
@@ -157,7 +190,7 @@ def describe(part, parent_type, message, span):
         is_marked_attachment=headers.get_content_disposition() == "attachment",
         name=decode_words(headers.get_filename("")),
         type_name=decode_words(email.utils.collapse_rfc2231_value(headers.get_param("name", ""))),
-        content_ids=readings(headers.get_all("Content-ID", []), bare_id),
+        content_ids=with_unescaped(readings(headers.get_all("Content-ID", []), bare_id)),
         locations=readings(headers.get_all("Content-Location", []), decode_words),
         transfer_encoding=encoding,
         content=content,
@@ -182,6 +215,12 @@ def readings(values, read):
     """Reads each id or URL both as written and plainly, since what looks like a comment may not be."""
     forms = [form for value in values for form in (value.strip(), plain_value(value, is_url=True))]
     return list(dict.fromkeys(map(read, forms)))
+
+
+def with_unescaped(ids):
+    """Adds each id with its percent escapes undone, even those that a fold has split."""
+    plain = [urllib.parse.unquote_to_bytes(re.sub(r"[ \t]", "", each)) for each in ids if "%" in each]
+    return list(dict.fromkeys(ids + [guess_text(each) for each in plain]))
 
 
 def plain_value(value, is_url=False):

@@ -24,7 +24,9 @@ pub data Part {
 }
 
 pub data Outline {
-  parts: List<Part>,  // in the message's order, with each container before what it holds
+  // These are in the message's order, with each container before what it holds. If there are no
+  // defects, the parts of encoded forwards then come again, decoded, with no span or parent.
+  parts: List<Part>,
   defects: List<Text> = [],
 }
 

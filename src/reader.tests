@@ -68,7 +68,7 @@ test "defects are reported at any depth, including those found in decoding" {
 test "the parts of a forwarded message that is itself encoded have no place" {
   headers = "Content-Type: message/rfc822\nContent-Transfer-Encoding: quoted-printable"
   outline = Reader.outline(message("{headers}\n\n{attachment("a.pdf", "PDF")}"))
-  expect outline.parts.size == 2 and outline.parts[1].span is none
+  expect outline.parts.size == 3 and outline.parts.all(part => part.span is none)
 }
 
 test "a type is read without its comments, spaces or stray parameters" {

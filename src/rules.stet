@@ -69,12 +69,11 @@ spec fn links_by_name(page: Part, picture: Part) -> Bool {
 
 // A name counts whole, and from after its last slash or backslash.
 spec fn links_to_file(page: Part, name: [u8]) -> Bool {
-  links_to(page, name)
-    or any at in 0..name.size {
-      name[at] is '/' | '\\'
-        and (every later in at + 1..name.size { name[later] is not '/' | '\\' })
-        and links_to(page, name[at + 1..])
-    }
+  links_to(page, name) or any at in 0..name.size {
+    name[at] is '/' | '\\'
+      and (every later in at + 1..name.size { name[later] is not '/' | '\\' })
+      and links_to(page, name[at + 1..])
+  }
 }
 
 pub spec fn is_picture(part: Part) -> Bool {

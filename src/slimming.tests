@@ -1,4 +1,4 @@
-import ./samples { base64_part, forwarded, message, multipart, noise, words }
+import ./samples { base64_part, encoded_forward, forwarded, message, multipart, noise, words }
 
 fn report() -> Text { samples.attachment("report.pdf", noise(3000)) }
 fn outcome_of(mail: Str) -> Outcome { slim(mail, 0).outcome }
@@ -134,6 +134,11 @@ test "a part that the reader can't place stays, while an attachment beside it mo
   encoded = "{headers}\n\n{multipart("mixed", [words, samples.attachment("a.pdf", noise(6000))])}"
   made = slim(message(multipart("mixed", [encoded, report()])), 0)
   expect made.attachments.size == 1 and made.message.contains(encoded)
+}
+
+test "a defective forward stays defective, though decoding it would show a signature" {
+  forward = encoded_forward(multipart("mixed", [multipart("signed", [words])]).replace("=", "=3D"))
+  expect outcome_of(message(multipart("mixed", [forward, report()]))) == :defective
 }
 
 test "every note for the same contents names the same file" {
