@@ -551,3 +551,24 @@ test "a picture stays if its name has a folder, its id is escaped or its link is
     expect read_file("slim") == mailbox
   })
 }
+
+test "a message is untouched if its second Content-Type says that it's signed" with scenarios {
+  mailbox =
+    plan_mail().replace_first("\n\n", "\nContent-Type: multipart/signed; boundary=\"x\"\n\n")
+  with_mailbox(mailbox, () => {
+    expect run_command(detach_command) == CommandResult {
+      stdout: """
+        Messages                   1
+          signed or encrypted      1
+        Attachments moved          0
+        Original mailbox       3,470  bytes
+        Slim mailbox           3,470  bytes
+        Added to the folder        0  bytes
+        Space saved                0  bytes (0%)
+
+        """,
+    }
+
+    expect read_file("slim") == mailbox
+  })
+}
