@@ -311,6 +311,32 @@ test "a signature is found at any depth" {
   expect is_signed(Reader.outline(message(multipart("mixed", [words, forwarded(signed)]))).parts)
 }
 
+test "any Content-Type header of any part can give a signed type" {
+  header = "Content-Type: " + each(
+    "multipart/signed; boundary=x",
+    "(by Ann)\n Multipart/Encrypted",
+    "\"application/pkcs7-mime\"",
+    "application/x-pkcs7-mime",
+    "application/pkcs7-signature name=sig",
+    "application/x-pkcs7-signature",
+    "application/pgp",
+    "application/pgp-encrypted",
+    "application/pgp-signature",
+  )
+  others = each("", "content-type: text/plain\n", "Content-Type:\n")
+  part = each(copy words, attachment("a.pdf", "PDF"), multipart("mixed", [words]), forwarded(words))
+    .replace_first("\n\n", "\n{others}{header}\n{others}\n")
+  for mail in [copy part, multipart("mixed", [words, forwarded(part)]), encoded_forward(part)] {
+    expect is_signed(Reader.outline(message(mail)).parts)
+  }
+}
+
+test "for anything else, only the first Content-Type header counts" {
+  body = "Content-Type: text/plain\nContent-Type: application/pdf; name=smime.p7m\n\nHi"
+  mail = multipart("mixed", [body, "Content-Type: application/pdf\nContent-Type: text/html\n\nPDF"])
+  expect not is_signed(Reader.outline(message(mail)).parts) and moved(mail) == ["PDF"]
+}
+
 test "a server's DKIM header isn't a signature" {
   expect not is_signed(Reader.outline(message("DKIM-Signature: v=1\n{words}")).parts)
 }
