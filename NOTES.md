@@ -36,7 +36,7 @@
   XHTML, SVG or CSS seems to link to its Content-Location or, for a picture, to its name or id.
   Spaces, line breaks and the case of ASCII letters don't count. In doubt, it stays.
 - A picture is a part whose type is image/*, or that's named like one. Both of a part's names count,
-  the one in its Content-Type and its filename. Of several Content-Type headers, the first counts.
+  the one in its Content-Type and its filename.
 - What follows the last slash or backslash in a picture's name counts as its name too. An id counts
   both as written and with its percent escapes undone.
 - A forward that's encoded, as in quoted-printable, is searched for links and signatures both as
@@ -44,6 +44,8 @@
 - "Signed" means S/MIME or PGP, anywhere in the message. Encrypted mail counts, since it may hide a
   signature. So does a file named *.p7m or *.p7s, and a part of any type that has the first line of
   a PGP message or signature in it.
+- If any Content-Type header of any part gives a signed or encrypted type, the message is signed or
+  encrypted. For everything else, a part's first Content-Type header counts.
 - "Defective" means that Python's email module, with its default policy (compat32), lists a defect
   in any part, or gives up on the message. So is one whose parts seem to overlap each other or its
   headers, as they can where some lines end in a bare CR, and one with a Content header of over

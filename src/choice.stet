@@ -37,6 +37,7 @@ pub fn is_signed(parts: [Part]) -> Bool {
 
 fn shows_signature(part: Part) -> Bool {
   signed_types.has(part.media_type)
+    or part.later_types.any(later => signed_types.has(later))
     or is_named_like(part, signed_extensions)
     or has_armor(part, "-----BEGIN PGP SIGNED MESSAGE-----")
     or has_armor(part, "-----BEGIN PGP SIGNATURE-----")

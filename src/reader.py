@@ -167,7 +167,8 @@ def between_boundaries(message, span, boundary):
 
 def describe(part, parent_type, message, span):
     headers = readable_headers(part)
-    kind = media_type(headers) if "Content-Type" in headers else part.get_default_type()
+    types = [media_type(value) for value in headers.get_all("Content-Type", [])]
+    kind = (types[0] or headers.get_content_type()) if types else part.get_default_type()
     encoding = transfer_encoding(part)
     content, text = b"", ""
     if part.is_multipart():
@@ -186,6 +187,7 @@ def describe(part, parent_type, message, span):
 
     return Part(
         media_type=kind,
+        later_types=[later for later in types[1:] if later],
         parent_type=parent_type,
         is_marked_attachment=headers.get_content_disposition() == "attachment",
         name=decode_words(headers.get_filename("")),
@@ -201,9 +203,9 @@ def describe(part, parent_type, message, span):
 
 # The email module takes a comment, or a parameter that lacks its semicolon, as part of the value.
 # Mail programs don't, so these two leave them out.
-def media_type(headers):
-    match = MEDIA_TYPE.match(plain_value(headers["Content-Type"]).lower())
-    return "/".join(match.groups()) if match else headers.get_content_type()
+def media_type(value):
+    match = MEDIA_TYPE.match(plain_value(value).lower())
+    return match and "/".join(match.groups())
 
 
 def transfer_encoding(part):

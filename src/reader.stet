@@ -8,6 +8,7 @@ pub data Span { headers: Size, blank: Size, body: Size, end: Size }
 
 pub data Part {
   media_type: Text,                    // in lower case, such as "image/png"
+  later_types: List<Text> = [],        // those in any Content-Type headers after the first
   parent_type: Text = "",              // the media type of the part that holds it, if any does
   is_marked_attachment: Bool = false,  // by its Content-Disposition
   name: Text = "",

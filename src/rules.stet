@@ -6,17 +6,22 @@ pub spec fn is_signed_or_encrypted(part: Part) -> Bool {
   is_secured_container(part) or is_smime(part) or is_pgp(part)
 }
 
+// Here alone, every Content-Type header counts, and not just the first.
+spec fn has_type(part: Part, media_type: Str) -> Bool {
+  part.media_type == media_type or any later in part.later_types { later == media_type }
+}
+
 // RFC 1847
 spec fn is_secured_container(part: Part) -> Bool {
-  part.media_type == "multipart/signed" or part.media_type == "multipart/encrypted"
+  has_type(part, "multipart/signed") or has_type(part, "multipart/encrypted")
 }
 
 // RFC 8551, and the x- types that came before it
 spec fn is_smime(part: Part) -> Bool {
-  part.media_type == "application/pkcs7-mime"
-    or part.media_type == "application/pkcs7-signature"
-    or part.media_type == "application/x-pkcs7-mime"
-    or part.media_type == "application/x-pkcs7-signature"
+  has_type(part, "application/pkcs7-mime")
+    or has_type(part, "application/pkcs7-signature")
+    or has_type(part, "application/x-pkcs7-mime")
+    or has_type(part, "application/x-pkcs7-signature")
     or has_extension(part, ".p7m")
     or has_extension(part, ".p7s")
 }
@@ -27,9 +32,9 @@ spec fn has_extension(part: Part, extension: Str) -> Bool {
 
 // RFC 3156, and the armor of RFC 4880
 spec fn is_pgp(part: Part) -> Bool {
-  part.media_type == "application/pgp"
-    or part.media_type == "application/pgp-encrypted"
-    or part.media_type == "application/pgp-signature"
+  has_type(part, "application/pgp")
+    or has_type(part, "application/pgp-encrypted")
+    or has_type(part, "application/pgp-signature")
     or shows(part, "-----BEGIN PGP MESSAGE-----")
     or shows(part, "-----BEGIN PGP SIGNED MESSAGE-----")
     or shows(part, "-----BEGIN PGP SIGNATURE-----")
