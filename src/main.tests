@@ -572,3 +572,26 @@ test "a message is untouched if its second Content-Type says that it's signed" w
     expect read_file("slim") == mailbox
   })
 }
+
+test "an attachment with a bare CR in its headers stays, and the next one moves" with scenarios {
+  odd = sheet("plan.csv", rooms()).replace_first("\n", "\r")
+  costs = List.filled_by(60, item => "item {item},12.50,paid\n").join("").repeat(2)
+  with_mailbox(office_mail([hello, odd, sheet("costs.csv", costs)]), () => {
+    expect run_command(detach_command) == CommandResult {
+      stdout: """
+        Messages                   1
+          slimmed                  1
+        Attachments moved          1
+          stored as new files      1
+        Original mailbox       6,602  bytes
+        Slim mailbox           4,081  bytes
+        Added to the folder    2,260  bytes
+        Space saved              261  bytes (3%)
+
+        """,
+    }
+
+    expect read_file("slim")?.contains(odd) == true
+    expect read_file("files/{Attachment("costs.csv", costs.bytes).file_name}") == costs
+  })
+}
