@@ -1,6 +1,6 @@
-// What NOTES.md means by "signed", "the body" and "refers to", for claims to use. It shares no list
-// or helper with choice.stet, so that one slip can't change both.
-import ./reader { Part }
+// What NOTES.md means by "signed", "the body", "refers to" and "a bare CR", for claims to use. It
+// shares no list or helper with the code, so that one slip can't change both.
+import ./reader { Part, Span }
 
 pub spec fn is_signed_or_encrypted(part: Part) -> Bool {
   is_secured_container(part) or is_smime(part) or is_pgp(part)
@@ -124,3 +124,8 @@ spec fn mentions(source: Part, opening: [u8], name: [u8]) -> Bool {
 
 // No space, line break or change of case hides a link, and nor do the zeros of UTF-16 and UTF-32.
 pub spec fn visible(text: [u8]) -> [u8] { text.filter(byte => byte > ' ').lower_ascii() }
+
+// Whether a part's headers, or the blank line after them, have a CR with no LF after it.
+pub spec fn has_bare_cr(message: [u8], span: Span) -> Bool {
+  any at in span.headers..span.body { message.get(at) == '\r' and message.get(at + 1) != '\n' }
+}

@@ -42,9 +42,10 @@ pub fn slim(message: [u8], min_size: Size, stored: FileNames = FileNames()) -> S
   }
 
   // The text, and each part that it links to, has the same headers and bytes in the slim message.
+  // So has a part with a bare CR in its headers.
   claim if result.outcome is :slimmed {
     any Reader.outline(_) returned outline {
-      keeps_the_body(message, outline.parts, result.message)
+      keeps_what_must_stay(message, outline.parts, result.message)
     }
   }
 
@@ -71,9 +72,10 @@ pub fn slim(message: [u8], min_size: Size, stored: FileNames = FileNames()) -> S
 
 fn untouched(message: [u8], outcome: Outcome) -> Slimming { Slimming { outcome, message } }
 
-spec fn keeps_the_body(message: [u8], parts: [Part], slim_message: [u8]) -> Bool {
+spec fn keeps_what_must_stay(message: [u8], parts: [Part], slim_message: [u8]) -> Bool {
   every part in parts {
-    if rules.has_to_stay(parts, part) and part.span is some(span) {
+    if part.span is some(span)
+        and (rules.has_to_stay(parts, part) or rules.has_bare_cr(message, span)) {
       span.end <= message.size and slim_message.contains(message[span.headers..span.end])
     }
   }
@@ -120,7 +122,7 @@ fn take_out(
   stored: FileNames,
 ) -> (List<u8>, List<Attachment>) {
   proved require are_apart(message, parts)
-  claim result.1.is_empty() or keeps_the_body(message, parts, result.0)
+  claim result.1.is_empty() or keeps_what_must_stay(message, parts, result.0)
 
   // No note is made for a part that has to stay.
   claim before Note.of(_, span, _, _) {

@@ -113,6 +113,33 @@ test "a message whose lines end in a bare CR is untouched" {
   expect outcome_of(message(report()).replace("\n", "\r")) == :nothing_to_move
 }
 
+test "a note is readable, or its attachment stays, however the headers' lines end" {
+  lines = [
+    "X-Sender: ann",
+    "Content-Type: application/pdf;",
+    " name=odd.pdf",
+    "Content-Transfer-Encoding: base64",
+    "",
+  ]
+  var headers = ""
+  for line in lines { headers.add(line + each("\n", "\r\n", "\r")) }
+  odd = headers + "UERG".repeat(500)
+  mail = message(multipart("mixed", [report(), each(copy odd, forwarded(odd)), report()]))
+  made = slim(mail, 0)
+  if headers.ends_with("base64\r\n") {
+    expect made.outcome == :defective  // A CR and the blank line's LF have become one line break.
+    return
+  }
+
+  stays = headers.replace("\r\n", "").has('\r')
+  expect made.message.contains(odd) == stays and made.attachments.size == if stays { 2 } else { 3 }
+  readable = Reader.outline(made.message).parts.count(part => {
+    part.media_type == "text/plain" and part.content.starts_with("[The attachment")
+  })
+
+  expect readable == made.attachments.size
+}
+
 test "text isn't edited as if it were a header, where the headers end in a bare CR" {
   headers = "From a\nContent-Type: multipart/mixed; boundary=B\r\r"
   expect outcome_of("{headers}--B\r\rDear Bo,\nLines: 3\n--B\n{report()}\n--B--\n") == :defective
