@@ -52,6 +52,8 @@
   5,000 bytes.
 - An attachment stays if its note would be no shorter, or if it's in an encoding other than base64,
   quoted-printable, 7bit, 8bit or binary, such as uuencode.
+- An attachment stays if its headers, or the blank line after them, have a bare CR (one with no LF
+  after it). The message's other attachments still move, unless it's defective.
 - A message with an X-Detacher-Notes header is already slim. Detaching leaves it alone, and
   restoring brings back the message from before it was first slimmed. That is the one exception to
   rule 1.

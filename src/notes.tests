@@ -134,6 +134,11 @@ test "a message that only quotes a slim one is left as it is" {
   expect files_needed(mail).is_empty() and restore(mail, abc_files()) == mail.bytes
 }
 
+test "a note that an earlier release put after a bare CR is still restored" {
+  mail = two_attachments().replace("\nContent-Transfer", "\rContent-Transfer")
+  expect restore(slim_of(mail), abc_files()) == mail.bytes
+}
+
 // Slim mailboxes are kept for years, so never regenerate this one.
 const first_release_note = """
   From ann

@@ -132,13 +132,19 @@ fn take_out(
   moves = choice.which_move(parts, min_size)
   var made = List<Note>(), attachments = List<Attachment>(), planned = FileNames()
   for at, part in parts {
-    invariant attachments.is_empty() or any i in 0..at { moves[i] }
+    invariant attachments.is_empty() or any i in 0..at {
+      moves[i] and parts[i].span is some(place) and not rules.has_bare_cr(message, place)
+    }
+
     invariant every i, other in parts {
-      if not moves[i] and other.span is some(place) { notes.is_clear_of(made, place) }
+      if other.span is some(place) and (not moves[i] or rules.has_bare_cr(message, place)) {
+        notes.is_clear_of(made, place)
+      }
     }
 
     if not moves[at] { continue }
     span = part.span else panic("a part that should move has a span")
+    if has_bare_cr(message, span) { continue }
     encoding = layout.encoding_named(part.transfer_encoding) else continue
     var attachment = Attachment(part.name, part.content)
     attachment.share_name(if stored.has(attachment.digest) { stored } else { planned })
@@ -151,6 +157,17 @@ fn take_out(
   }
 
   (notes.put_in(message, made), attachments)
+}
+
+// Some mail programs end a header at a bare CR and we don't, so they could misread a note there.
+fn has_bare_cr(message: [u8], span: Span) -> Bool {
+  claim result == rules.has_bare_cr(message, span)
+
+  for at in span.headers..span.body {
+    if message[at] == '\r' and not message[at..].starts_with("\r\n") { return true }
+  }
+
+  false
 }
 
 pub fn restores_to(original: [u8], slim_message: [u8], attachments: [Attachment]) -> Bool {

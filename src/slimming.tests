@@ -140,6 +140,15 @@ test "a note is readable, or its attachment stays, however the headers' lines en
   expect readable == made.attachments.size
 }
 
+test "an attachment that is a whole message stays if any of its headers has a bare CR" {
+  expect outcome_of(message("To: bo\r" + report())) == :nothing_to_move
+}
+
+test "a bare CR in an attachment's body doesn't keep it" {
+  log = "Content-Disposition: attachment\n\n{"\rline".repeat(500)}"
+  expect outcome_of(message(multipart("mixed", [log]))) == :slimmed
+}
+
 test "text isn't edited as if it were a header, where the headers end in a bare CR" {
   headers = "From a\nContent-Type: multipart/mixed; boundary=B\r\r"
   expect outcome_of("{headers}--B\r\rDear Bo,\nLines: 3\n--B\n{report()}\n--B--\n") == :defective
