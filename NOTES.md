@@ -1,20 +1,7 @@
 # Notes
 
 ## Open questions
-- **Is a message with only a DKIM header "signed"?** We say no. Servers add one to nearly all mail,
-  so almost nothing would be detached. It won't verify in the slim mailbox, and will again once
-  the message is restored.
-- **How large is "bulky"?** We say 10,000 decoded bytes or more, and `--min-size` changes that.
-- **Which kind of mailbox?** We take one mbox file, and not a Maildir or a PST.
-- **Does the body need an "inline" photo that it never refers to,** as a phone sends them? We say
-  no, and move it, unless it's packed with the body in a multipart/related.
-- **Should notes be signed with a key that's kept in the folder?** They aren't, so a stranger can
-  send mail that passes for slim. Restoring then changes that one message as they chose, even its
-  headers, despite rules 1 and 3. Signing would stop that, but today's slim mailboxes have no key.
-- **Is Outlook's winmail.dat part of the body?** We say no, and move it, though it may hold the
-  formatted text and its pictures. Keeping it would keep the attachments inside it too.
-- **Should ">From " lose its ">" in a stored text file?** We keep it, as Python's mailbox module
-  does, since we can't tell whether the sender or the mailbox put it there.
+None.
 
 ## Rules that must always hold
 1. Restoring gives me each message back as it was, so every attachment has its name, its position
@@ -29,6 +16,12 @@
 7. A missing or altered file is reported, and is never restored as if it were the original.
 
 ## Other rules
+- A mailbox is one mbox file, and not a Maildir or a PST.
+- "Bulky" means 10,000 decoded bytes or more, unless `--min-size` changes that.
+- An inline photo that's never referred to moves, unless it's packed with the body in a
+  multipart/related or multipart/alternative.
+- Outlook's winmail.dat moves, though it may hold the formatted text and its pictures.
+- ">From " keeps its ">" in a stored text file.
 - Attachments move out of forwarded messages too. A forwarded message's own text stays.
 - Plain text, HTML and XHTML count as the body unless they're marked as attachments. So do other
   text that has no name, and the parts of a multipart/alternative or multipart/related.
@@ -44,12 +37,14 @@
 - "Signed" means S/MIME or PGP, anywhere in the message. Encrypted mail counts, since it may hide a
   signature. So does a file named *.p7m or *.p7s, and a part of any type that has the first line of
   a PGP message or signature in it.
+- A DKIM header alone doesn't make a message signed. It won't verify in the slim mailbox, and will
+  again once the message is restored.
 - If any Content-Type header of any part gives a signed or encrypted type, the message is signed or
   encrypted. For everything else, a part's first Content-Type header counts.
 - "Defective" means that Python's email module, with its default policy (compat32), lists a defect
-  in any part, or gives up on the message. So is one whose parts seem to overlap each other or its
-  headers, as they can where some lines end in a bare CR, and one with a Content header of over
-  5,000 bytes.
+  in any part, or that the reader fails on the message for any reason. So is one whose parts seem to
+  overlap each other or its headers, as they can where some lines end in a bare CR, and one with a
+  Content header of over 5,000 bytes.
 - An attachment stays if its note would be no shorter, or if it's in an encoding other than base64,
   quoted-printable, 7bit, 8bit or binary, such as uuencode.
 - An attachment stays if its headers, or the blank line after them, have a bare CR (one with no LF
@@ -66,6 +61,8 @@
   and keep those headers, apart from a Content-Length or Lines that measured the slim message.
 - A message that can't be restored is copied with all its notes, and is named by its number on
   standard error. Restoring that copy later finishes the job.
+- Notes have no key, since losing it would put every message at risk. So a stranger's message can
+  pose as slim, and restoring can then change that one message, even its headers or a signed part.
 - Notes count as damaged if a slim message has none, or if they'd restore to more than one message.
 - A file is named STEM.SHA256.EXTENSION, from the first name that it was seen under. It's read-only,
   and all that we write is private to its owner.
