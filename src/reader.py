@@ -11,6 +11,7 @@ import io
 import mailbox
 import os
 import re
+import sys
 import urllib.parse
 
 from stet import Extent, Outline, Part, Span
@@ -93,39 +94,38 @@ def outline(message):
     _from_line, _, rest = message.partition(b"\n")
     visit(root, "", (len(message) - len(rest), len(message)))
     # Defective mail is copied untouched, whatever its forwards hold.
-    if not defects and any(map(is_encoded_forward, parts)):
+    if not defects and any(map(is_encoded_forward, root.walk())):
         parts.extend(decoded_forwards(message))
     return Outline(parts, defects)
 
 
-def is_encoded_forward(described):
-    return described.media_type.startswith("message/") and described.transfer_encoding not in UNENCODED
+def is_encoded_forward(part):
+    kind = email.message.Message.get_content_type(part)
+    return kind.startswith("message/") and transfer_encoding(part) not in UNENCODED
 
 
 def decoded_forwards(message):
     """Yields the parts of each encoded forward, as a program that decodes it first would see them."""
-    waiting = [part.content for part in outer_parts(message) if is_encoded_forward(part)]
+    # This has recursion's limit, but doesn't recurse, or each level would hold a copy of the mail.
+    waiting = [(message, 0)]
     while waiting:
-        for part in outer_parts(waiting.pop()):
+        mail, depth = waiting.pop()
+        if depth > sys.getrecursionlimit():
+            raise RecursionError("the forwards nest too deeply")
+        for part in email.message_from_bytes(mail, SealedForwards, policy=ShortHeaders()).walk():
+            described = describe(part, "", mail, None)
             if is_encoded_forward(part):
-                waiting.append(part.content)
-                part = part._replace(content=b"")  # Or each nested forward would hold a copy.
-            yield part
-
-
-def outer_parts(message):
-    """Describes each part, but gives an encoded forward's decoded bytes in place of its parts."""
-    root = email.message_from_bytes(message, SealedForwards, policy=ShortHeaders())
-    return (describe(part, "", message, None) for part in root.walk())
+                waiting.append((described.content, depth + 1))
+                described = described._replace(content=b"")
+            if depth > 0:
+                yield described
 
 
 class SealedForwards(email.message.Message):
     """Has the parser take an encoded forward for a file, where it would parse it still encoded."""
 
     def get_content_type(self):
-        kind = super().get_content_type()
-        is_sealed = kind.startswith("message/") and transfer_encoding(self) not in UNENCODED
-        return "application/octet-stream" if is_sealed else kind
+        return "application/octet-stream" if is_encoded_forward(self) else super().get_content_type()
 
 
 # The email module doesn't say where a part was, and doesn't write one back exactly as it read it.

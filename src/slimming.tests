@@ -14,6 +14,18 @@ test "a message that nests too deeply for the reader is untouched" {
   expect outcome_of(message(part)) == :defective
 }
 
+test "so is one whose depth only shows once a forward is decoded" {
+  var part = copy words
+  for _ in 0..1100 { part = encoded_forward(part) }
+  hidden = encoded_forward(part.replace_first("message/", "=6Dessage/"))
+  expect outcome_of(message(multipart("mixed", [hidden, report()]))) == :defective
+}
+
+test "a forward whose type the email module can't read still moves as a file" {
+  file = base64_part("Content-Type: (old) message/rfc822", "Subject: Old\n{report()}")
+  expect outcome_of(message(file)) == :slimmed
+}
+
 test "an attachment stays if its note would be longer, or its encoding is unknown" {
   expect outcome_of(message(samples.attachment("a.pdf", "tiny"))) == :nothing_to_move
   expect outcome_of(message(report().replace("base64", "x-unknown"))) == :nothing_to_move
