@@ -14,6 +14,9 @@ None.
    So if detaching exits 0, every slim message that it wrote can be restored from that folder alone.
 6. Nothing that I already have is overwritten or removed.
 7. A missing or altered file is reported, and is never restored as if it were the original.
+8. The same filters choose the same messages in a mailbox and in its slim copy, whether I list, fetch
+   or detach, and whatever the folder holds.
+9. A fetched mailbox has each chosen message once, and nothing of any other.
 
 ## Other rules
 - A mailbox is one mbox file, and not a Maildir or a PST.
@@ -52,9 +55,10 @@ None.
 - A message with an X-Detacher-Notes header is already slim. Detaching leaves it alone, and
   restoring brings back the message from before it was first slimmed. That is the one exception to
   rule 1.
-- Detaching checks each already slim message against the folder as the run leaves it. One that
-  restoring would refuse is named on standard error, in mailbox order, with restoring's reason. It's
-  still copied and counted as already slim, and never stops the run, but the exit code is 1.
+- Detaching copies a message that isn't chosen untouched, and counts it only as "not chosen".
+- Detaching checks each already slim message, chosen or not, against the folder as the run leaves
+  it. One that restoring would refuse is named on standard error, in mailbox order, with restoring's
+  reason. It's still copied and counted, and never stops the run, but the exit code is 1.
 - A message whose own text has lines like our headers, as a forwarded slim message does, wouldn't
   restore exactly, and so is copied untouched.
 - A mail program may delete or reorder slim messages, or add headers to them. They still restore,
@@ -75,3 +79,18 @@ None.
   stored stay in the folder, and the next run uses them.
 - A run waits for any other that is adding to the same folder.
 - The space saved is what the mailbox lost, less what this run added to the folder.
+- Filters and `list` see headers and names unfolded, decoded and trimmed, with one space for each run
+  of white space or control characters. Raw bytes are UTF-8, or else Latin-1. An encoded word or name
+  counts as written if its charset is unknown, or its bytes don't fit that charset.
+- The first of a repeated header counts, except that `--person` looks in all of them.
+- A filter's TEXT is taken as typed, spaces and all. Case is ignored as Unicode folds it, so `ss`
+  finds `ß`. A letter with a separate accent mark isn't the same as the accented letter.
+- A Date is readable if it has a real day in one of mail's forms, with the month by name. It needs no
+  time or zone. A year of two digits is from 1969 to 2068, and one of three counts from 1900.
+- A `--since` that's later than `--before` isn't a mistake, and chooses nothing.
+- `--name` looks in signed and defective messages, and in encoded forwards once they're decoded. If a
+  slim message's notes are damaged, the names that it still has count.
+- `list` shows a moved attachment's filename, or else the name in its Content-Type.
+- Where a mailbox's lines end in CR LF, a size leaves out both bytes of the blank line.
+- Fetching leaves out any text before the first message, and adds no blank line to a message that had
+  none.
