@@ -1,5 +1,6 @@
 // detacher detach MAILBOX SLIM FOLDER [--min-size BYTES]
 // detacher restore SLIM RESTORED FOLDER
+// detacher list MAILBOX
 //
 // Exits with 1 if some messages can't be restored, and with 2 for any other failure.
 import cli
@@ -10,6 +11,7 @@ import sha256
 import system
 import ./attachment
 import ./detach
+import ./listing
 import ./mbox
 import ./restore
 import ./store
@@ -40,6 +42,8 @@ type Command =
   | detach(mailbox: cli.File, slim: cli.File, folder: cli.File, DetachOptions)
   // write a copy of SLIM that has its attachments back from FOLDER
   | restore(slim: cli.File, restored: cli.File, folder: cli.File)
+  // print a line for each message
+  | list(mailbox: cli.File)
 
 data DetachOptions {
   min_size: Size = 10_000,  // leave attachments that are smaller than this
@@ -74,6 +78,10 @@ fn run(command: Command) -> u8 {
         "Restored {summary.restored.with_commas()} of {slim_count.with_noun("slim message", "slim messages")}.\n"
       )
       if summary.unrestored.is_empty() { 0 } else { 1 }
+    }
+    :list(mailbox) => {
+      listing.list(mailbox.path())
+      0
     }
   }
 }

@@ -4,7 +4,7 @@ import server/scenarios {
 }
 import sim
 import ./attachment { Attachment }
-import ./samples { base64_part, message, multipart, noise, words }
+import ./samples { archive, base64_part, message, multipart, noise, words }
 import ./slimming
 
 fn mail_with(name: Str, size: Size) -> Text {
@@ -593,5 +593,36 @@ test "an attachment with a bare CR in its headers stays, and the next one moves"
 
     expect read_file("slim")?.contains(odd) == true
     expect read_file("files/{Attachment("costs.csv", costs.bytes).file_name}") == costs
+  })
+}
+
+test "a list has a line for each message" with scenarios {
+  with_mailbox(archive().join(""), () => {
+    expect run_command("list in") == CommandResult {
+      stdout: """
+        1\t2009-12-31\t2577\twhole\tAnn <ann@example.org>\tPlan
+        2\t2010-01-01\t5176\twhole\tJürgen <j@example.org>\tÜbersicht and costs
+        3\t2009-06-15\t2680\tsigned\tBob <bob@example.org>\tAgreed
+        4\t-\t3098\twhole\tcat@example.org\t-
+        5\t2009-03-02\t2751\tdefective\tcat@example.org\tCut short
+        6\t2011-04-05\t2767\twhole\tZoë <zoe@example.org>\tNew costs
+
+        """,
+    }
+  })
+}
+
+test "a size leaves out just the blank line that ends the message" with scenarios {
+  (ending, size) = each(("", 11), ("\n", 11), ("\r\n", 11), ("\n\n", 12), ("\r\n\n", 13))
+  with_mailbox("From a\n\nHi\n{ending}".repeat(2), () => {
+    expect run_command("list in").stdout == "1\t-\t{size}\twhole\t-\t-\n2\t-\t{size}\twhole\t-\t-\n"
+  })
+}
+
+test "a message on which the reader fails is listed with its headers" with scenarios {
+  mail = message("Content-ID: {"x".repeat(5001)}\n{words}")
+  with_mailbox(mail, () => {
+    expect run_command("list in")
+      == CommandResult { stdout: "1\t-\t{mail.size}\tdefective\tann@example.org\tHi\n" }
   })
 }

@@ -53,6 +53,15 @@ pub fn Mbox.message(self, index: Size) -> List<u8> {
   message
 }
 
+// Where the blank line after a message ends, or the message itself if it has none.
+fn Mbox.gap_end(self, index: Size) -> Size { @messages.get(index + 1)?.start else @size }
+
+// Python takes a blank line for part of the message if it ends in CR LF.
+pub fn Mbox.size_without_blank_line(self, index: Size, message: [u8]) -> Int {
+  has_gap = @messages[index].end < @gap_end(index)
+  if not has_gap and message.ends_with("\n\r\n") { message.size - 2 } else { message.size }
+}
+
 // Passes the whole mailbox to `add`, with what `change` returns in place of each message.
 fn Mbox.rewrite<E>(
   self,

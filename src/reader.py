@@ -1,9 +1,13 @@
 """The Python side of reader.stet."""
+import base64
+import binascii
 import codecs
+import datetime
 import email
 import email.errors
 import email.header
 import email.message
+import email.parser
 import email.policy
 import email.utils
 import html
@@ -14,7 +18,7 @@ import re
 import sys
 import urllib.parse
 
-from stet import Extent, Outline, Part, Span
+from stet import Extent, Headers, Outline, Part, Span
 
 # The email module ends a line at CR, LF or both, so these do too.
 LINE = re.compile(rb"[^\r\n]*(?:\r\n|\r|\n|\Z)")
@@ -25,6 +29,10 @@ XML_PAGES = ("application/xhtml+xml", "image/svg+xml")
 # Python takes quadratic time over a long header, and over these codecs, which aren't charsets.
 MAX_HEADER_LENGTH = 5000  # A file's name has at most 255 characters, which take under 4,000.
 DOMAIN_CODECS = ("idna", "punycode")
+ESCAPE_CODECS = ("unicode-escape", "raw-unicode-escape")
+
+# RFC 2047. A word's text stops at the next word's start, so that a search takes linear time.
+ENCODED_WORD = re.compile(r"=\?([^=?*\s]+)(?:\*[\w-]*)?\?([BbQq])\?((?:(?!=\?[^=]).)*?)\?=")
 
 
 class LentFile(io.RawIOBase):
@@ -295,3 +303,105 @@ def searchable(text):
     unescaped = urllib.parse.unquote(html.unescape(text))
     both = text if unescaped == text else text + "\n" + unescaped
     return both.encode("utf-8").lower().decode("utf-8")
+
+
+# What follows reads mail for filters and lists. An outline guesses at what it can't decode, so as
+# to miss no link. These leave it as written, and never fail.
+def headers(message):
+    parsed = email.parser.BytesHeaderParser().parsebytes(message)
+    people = [value for name in ("from", "to", "cc", "bcc") for value in raw_headers(parsed, name)]
+    return Headers(
+        day=day_in(header_text(raw_header(parsed, "date"))),
+        sender=header_text(raw_header(parsed, "from")),
+        subject=header_text(raw_header(parsed, "subject")),
+        people=[header_text(value) for value in people],
+    )
+
+
+def raw_headers(part, wanted):
+    """Yields the bytes of each header by that name, unfolded."""
+    for name, value in part.raw_items():
+        if name.lower() == wanted:
+            yield as_read(value).translate(None, b"\r\n")
+
+
+def raw_header(part, wanted):
+    return next(raw_headers(part, wanted), b"")
+
+
+def day_in(date):
+    date = re.sub(r"\([^()]*\)|[\x00-\x1f\x7f-\x9f]", " ", date)
+    # The email module wants a time too.
+    fields = email.utils.parsedate(date) or email.utils.parsedate(date + " 00:00")
+    if not fields:
+        return None
+    year, month, day = fields[:3]
+    # It also reads 0001 as 2001, and leaves the 100 that old programs wrote for 2000.
+    if f"{year % 100:04}" in date.split()[:4]:
+        year %= 100
+    elif year < 1000:
+        year += 1900
+    try:
+        return datetime.date(year, month, day)
+    except (ValueError, OverflowError):
+        return None
+
+
+def raw_text(data):
+    return decode_exactly(data, "utf-8") or data.decode("latin-1")
+
+
+def decode_exactly(data, charset):
+    """Returns None if the charset is unknown, or the bytes don't fit it."""
+    try:
+        if codecs.lookup(charset).name in DOMAIN_CODECS + ESCAPE_CODECS:
+            return None
+        return data.decode(charset).encode().decode()  # UTF-7 can spell a lone surrogate.
+    except (LookupError, ValueError):
+        return None
+
+
+def header_text(value):
+    text = raw_text(value)
+    pieces, end, follows_word = [], 0, False
+    for run in runs_of_words(text):
+        for word, decoded in zip(run, decode_run(run)):
+            between = text[end:word.start()]
+            # The space between two encoded words isn't part of the text.
+            if between.strip(" \t") or not follows_word or decoded is None:
+                pieces.append(between)
+            pieces.append(word[0] if decoded is None else decoded)
+            end, follows_word = word.end(), decoded is not None
+    return "".join(pieces) + text[end:]
+
+
+def runs_of_words(text):
+    """Groups the encoded words that are next to each other, and have the same charset."""
+    runs = []
+    for word in ENCODED_WORD.finditer(text):
+        last = runs[-1][-1] if runs else None
+        if not last or last[1].lower() != word[1].lower() or text[last.end():word.start()].strip(" \t"):
+            runs.append([])
+        runs[-1].append(word)
+    return runs
+
+
+def decode_run(words):
+    """Returns each word's text, or None for one that can't be decoded."""
+    charset, spelled = words[0][1], [word_bytes(word) for word in words]
+    texts = [None if data is None else decode_exactly(data, charset) for data in spelled]
+    # Some programs split a character between two words.
+    if None in texts and None not in spelled and (whole := decode_exactly(b"".join(spelled), charset)):
+        return [whole] + [""] * (len(words) - 1)
+    return texts
+
+
+def word_bytes(word):
+    _charset, encoding, text = word.groups()
+    if encoding in "Qq":
+        return binascii.a2b_qp(text.encode(), header=True)
+    digits = "".join(text.split()).rstrip("=")
+    try:
+        return base64.b64decode(digits + "=" * (-len(digits) % 4), validate=True)
+    except ValueError:
+        return None

@@ -1,6 +1,7 @@
 // Asks Python's mailbox and email modules what mail is made of. reader.py answers the port, and
 // only reports facts. What to do about them is decided in Stet.
 import glue
+import time
 
 // Where a part lies in its message: its headers, the blank line after them, and its body.
 pub data Span { headers: Size, blank: Size, body: Size, end: Size }
@@ -31,6 +32,14 @@ pub data Outline {
   defects: List<Text> = [],
 }
 
+// A message's own headers, decoded. One that's missing is empty.
+pub data Headers {
+  day: time.Date? = none,  // as written, whatever the time zone
+  sender: Text = "",
+  subject: Text = "",
+  people: List<Text> = [],  // every From, To, Cc and Bcc
+}
+
 // Where a message lies in its mailbox, without the blank line that follows it.
 pub data Extent { start: Size, end: Size } where start <= end
 
@@ -40,4 +49,7 @@ pub port Reader {
 
   // `message` begins with its "From " line.
   outline(message: [u8]) readonly -> Outline fails glue.LibraryError
+
+  // This works on any message, however defective. It needs none of the body.
+  headers(message: [u8]) readonly -> Headers
 }
