@@ -1,4 +1,12 @@
-fn headers_in(lines: [u8]) -> Headers { headers_of(concat(["From x\n", lines, "\n\nTo: body\n"])) }
+import codec
+import ./attachment { Attachment, FileNames }
+import ./notes { skeleton_of }
+import ./samples { base64_part, encoded_forward, forwarded, message, multipart, noise, words }
+import ./slimming
+
+fn headers_in(lines: [u8]) -> Headers {
+  headers_of(skeleton_of(concat(["From x\n", lines, "\n\nTo: body\n"])))
+}
 
 test "a header is unfolded, decoded and trimmed" {
   (written, seen) = each(
@@ -65,4 +73,124 @@ test "any bytes can be read as headers, and none can add a field or a line to a 
   word = concat(["=?", charset, each("?Q?", "?B?"), value, "?="])
   headers = headers_in(concat(["Subject: ", word, value, "\nDate: 1 Jan ", value]))
   expect headers.subject.bytes.all(byte => byte >= ' ') and not headers.subject.contains("  ")
+}
+
+fn names_of(mail: [u8]) -> List<Text> { names_in(skeleton_of(mail)).sorted() }
+fn pdf(name: Str) -> Text { samples.attachment(name, noise(2000)) }
+
+test "a name is decoded however it's written, or else counts as written" {
+  (parameter, name) = each(
+    ("FileName = voilà", "voilà"),
+    (`x="a;filename=b"; filename="c;\"d\" C:\e"; filename=f`, `c;"d" C:\e`),
+    ("filename=\"Zoë\n =?latin1?Q?caf=E9?=\"", "Zoë café"),
+    ("filename*=utf-8'en'%20caf%C3%A9%09%0Aë", "café ë"),
+    ("filename*10=c; filename*2=%41;\n filename*0*=latin1''%E9", "é%41c"),
+    ("filename*=''caf%E9", "café"),
+    ("filename*=x-unknown''caf%E9", "x-unknown''caf%E9"),
+    ("filename*=utf-8''caf%E9", "utf-8''caf%E9"),
+  )
+  expect names_of(message("Content-Disposition: inline; {parameter}\n\nHi")) == [name]
+}
+
+test "both names count, but only in the first of a repeated header" {
+  headers = "Content-Type: a/b; name=one\nContent-Disposition: inline; filename=two\n"
+  expect names_of(message(headers + headers.replace("=", "=second"))) == ["one", "two"]
+}
+
+test "names are found in forwards, however they're encoded" {
+  escaped = encoded_forward(pdf("inner.pdf").replace("=", "=3D").replace("inner", "in=\nner"))
+  forward = each(
+    forwarded(pdf("inner.pdf")),
+    copy escaped,
+    base64_part("Content-Type: message/rfc822", escaped),
+  )
+  named = "Content-Disposition: inline; filename=old.eml\n{forward}"
+  expect names_of(message(multipart("mixed", [words, named]))) == ["inner.pdf", "old.eml"]
+}
+
+test "names are found in a message on which the reader fails" {
+  var deep = copy words
+  for _ in 0..2000 { deep = forwarded(deep) }
+  odd = each(deep, copy "Content-Type: multipart/mixed; boundary*=a; boundary*0=b\n\n")
+  expect names_of(message(multipart("mixed", [pdf("a.pdf"), odd]))) == ["a.pdf"]
+
+  long = "x".repeat(6000)
+  expect names_of(message(multipart("mixed", [pdf(long), pdf("a.pdf")]))) == ["a.pdf", long]
+}
+
+test "each note has its own part's whole name" {
+  long = "x".repeat(300)
+  parts = [
+    samples.attachment("stays.pdf", "tiny"),
+    pdf(long),
+    base64_part("Content-Type: a/b", noise(2000)),
+    forwarded(base64_part("Content-Type: a/b; name=typed", noise(2000))),
+  ]
+  made = slimming.slim(message(multipart("mixed", parts)), 0)
+  moved = moved_from(skeleton_of(made.message))
+  expect moved.map(file => copy file.sent_name) == [long, "", "typed"]
+  expect moved.all(file => file.stored_name == made.attachments[0].file_name)
+}
+
+test "a stored name can't add a field or a line to a list" {
+  sum = codec.hex(Attachment("a.pdf", noise(2000)).digest)
+  var stored = FileNames()
+  stored.add("a\tb\u{b}c.{sum}")
+  slim = slimming.slim(message(pdf("a.pdf")), 0, stored).message
+  expect moved_from(skeleton_of(slim)) == [Moved { sent_name: "a.pdf", stored_name: "a b c.{sum}" }]
+}
+
+test "a message whose notes are damaged still has its headers and names" {
+  mail = message(each(pdf("a.pdf"), multipart("mixed", [words, pdf("a.pdf")])))
+  damaged = slimming.slim(mail, 0).message.replace("Recipe:", "Recipe: AAAA")
+  expect moved_from(skeleton_of(damaged)).is_empty() and names_of(damaged) == ["a.pdf"]
+  expect headers_of(skeleton_of(damaged)) == headers_of(skeleton_of(mail))
+}
+
+type Shape =
+  | text
+  | file(Naming)
+  | forward(Shape)
+  | encoded(Shape)
+  | digest(Shape)
+  | mixed(Shape, Shape)
+
+table Naming | headers: Str                      | names: Str {
+  unnamed    | "Content-Disposition: attachment" | ""
+  typed      | "content-type: a/b;\n name=t"     | "t"
+  both       | "Content-Type: a/b; name=u\nLines: 3\nContent-Disposition: inline; filename=f" | "f u"
+}
+
+// Returns the part, and adds the names that it's given to `names`.
+fn build(shape: Shape, edit names: List<Text>) -> Text {
+  decoys = "Subject: decoy\nContent-Type: a/b; name=decoy\n".repeat(30)
+  match shape {
+    :text => "\n{decoys}"
+    :file(naming) => {
+      for name in naming.names.words() { names.push(name) }
+      "{naming.headers}\n\n{decoys}"
+    }
+    :forward(inner) => forwarded(build(inner, edit names))
+    :encoded(inner) => encoded_forward(build(inner, edit names).replace("name=", "name=3D"))
+    :digest(inner) => multipart("digest", ["\n{build(inner, edit names)}"])
+    :mixed(first, second) =>
+      multipart("mixed", [build(first, edit names), build(second, edit names)])
+  }
+}
+
+test "a message and its slim copy have the same headers and names, in any nesting" (
+  shape: Shape,
+  is_crlf: Bool,
+) {
+  var names = List<Text>()
+
+  // The space keeps a boundary from looking like one of quoted-printable's escapes.
+  mail = message(build(shape, edit names))
+    .replace("boundary=", "boundary= ")
+    .replace("\n", if is_crlf { "\r\n" } else { "\n" })
+  made = slimming.slim(mail, 0)
+  expect names_of(mail) == names.sorted() and names_of(made.message) == names.sorted()
+  expect headers_of(skeleton_of(made.message)) == headers_of(skeleton_of(mail))
+  expect moved_from(skeleton_of(made.message)).map(file => copy file.sent_name)
+    == made.attachments.map(file => copy file.name)
 }

@@ -3,6 +3,7 @@ import io
 import system
 import ./labels
 import ./mbox { Mbox }
+import ./notes
 import ./slimming { Outcome }
 
 pub fn list(path: Path) {
@@ -14,12 +15,18 @@ pub fn list(path: Path) {
 }
 
 fn entry(number: Int, message: [u8], size: Int) -> Text {
-  headers = labels.headers_of(message)
+  skeleton = notes.skeleton_of(message)
+  headers = labels.headers_of(skeleton)
   day = headers.day?.text() else ""
 
   // No attachment is this large, so the message is only looked at.
   state = state_of(slimming.slim(message, min_size: system.no_limit).outcome)
-  line(["{number}", day, "{size}", state, headers.sender, headers.subject])
+  var lines = line(["{number}", day, "{size}", state, headers.sender, headers.subject])
+  for at, file in labels.moved_from(skeleton) {
+    lines.add(line(["{number}.{at + 1}", file.sent_name, file.stored_name]))
+  }
+
+  lines
 }
 
 table state_of(outcome: Outcome) -> Str {

@@ -626,3 +626,16 @@ test "a message on which the reader fails is listed with its headers" with scena
       == CommandResult { stdout: "1\t-\t{mail.size}\tdefective\tann@example.org\tHi\n" }
   })
 }
+
+test "a slim message's notes are listed after it, unless they can't be read" with scenarios {
+  with_mailbox(slim_plan.replace("Notes: 1", "Notes: 2") + slim_plan, () => {
+    expect run_command("list in") == CommandResult {
+      stdout: """
+        1\t-\t897\tslim\toffice@example.org\tPlan
+        2\t-\t897\tslim\toffice@example.org\tPlan
+        2.1\tplan.csv\t{plan_file}
+
+        """,
+    }
+  })
+}

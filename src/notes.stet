@@ -227,6 +227,36 @@ pub fn files_needed(slim: [u8]) -> List<Digest> {
   pieces_of(slim).filter_map(piece => if piece is :detached(recipe) { recipe.digest } else { none })
 }
 
+// A message as restoring would give it, but without its attachments' bodies, so it needs no files.
+// Each recipe's body belongs between two stretches.
+pub data Skeleton { stretches: List<List<u8>>, recipes: List<Recipe> = [] }
+
+pub fn skeleton_of(message: [u8]) -> Skeleton {
+  if not is_slim(message) { return Skeleton { stretches: [message] } }
+  pieces = pieces_of(message) catch _ { return Skeleton { stretches: [unhide_content(message)] } }
+
+  var skeleton = Skeleton { stretches: [] }
+  for piece in take pieces {
+    match take piece {
+      :kept(text) => skeleton.stretches.push(text)
+      :detached(recipe) => skeleton.recipes.push(recipe)
+    }
+  }
+
+  skeleton
+}
+
+// Where the notes are damaged, the hidden headers still have the attachments' names.
+fn unhide_content(slim: [u8]) -> List<u8> {
+  var out = List<u8>()
+  for line in slim.split_inclusive('\n') {
+    header = line.strip_prefix(hidden_prefix) else line
+    out.extend(if header.starts_with_no_case_ascii("content-") { header } else { line })
+  }
+
+  out
+}
+
 fn Recipe.body(self, files: Files) -> List<u8> {
   // What goes back into a message has the checksum of what was taken out, whatever the folder
   // holds.

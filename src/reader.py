@@ -2,6 +2,7 @@
 import base64
 import binascii
 import codecs
+import contextlib
 import datetime
 import email
 import email.errors
@@ -18,7 +19,7 @@ import re
 import sys
 import urllib.parse
 
-from stet import Extent, Headers, Outline, Part, Span
+from stet import Extent, Headers, Names, Outline, Part, PartNames, Span
 
 # The email module ends a line at CR, LF or both, so these do too.
 LINE = re.compile(rb"[^\r\n]*(?:\r\n|\r|\n|\Z)")
@@ -33,6 +34,9 @@ ESCAPE_CODECS = ("unicode-escape", "raw-unicode-escape")
 
 # RFC 2047. A word's text stops at the next word's start, so that a search takes linear time.
 ENCODED_WORD = re.compile(r"=\?([^=?*\s]+)(?:\*[\w-]*)?\?([BbQq])\?((?:(?!=\?[^=]).)*?)\?=")
+PARAMETER = re.compile(rb'(?:[^;"]+|"(?:[^"\\]+|\\.)*"?)+')
+# RFC 2231. A value may come in numbered sections, and a star at the end marks one that's escaped.
+SECTION = re.compile(rb"(\w+)(?:\*(\d+))?(\*)?")
 
 
 class LentFile(io.RawIOBase):
@@ -405,3 +409,75 @@ def word_bytes(word):
         return base64.b64decode(digits + "=" * (-len(digits) % 4), validate=True)
     except ValueError:
         return None
+
+
+def names(stretches):
+    parts, moved = parse_stretches(stretches)
+    found, waiting = [], [(part, 0) for part in parts]
+    while waiting:
+        part, depth = waiting.pop()
+        found.append(names_of(part))
+        if is_encoded_forward(part) and depth < sys.getrecursionlimit():
+            part.replace_header("Content-Transfer-Encoding", transfer_encoding(part))
+            inside, _ = parse_stretches([part.get_payload(decode=True) or b""])
+            waiting.extend((inner, depth + 1) for inner in inside)
+    return Names(found, [names_of(part) for part in moved])
+
+
+class CutHeaders(email.policy.Compat32):
+    """Shows the parser just the start of a long header, where an outline would give up."""
+
+    def header_fetch_parse(self, name, value):
+        return super().header_fetch_parse(name, value[:MAX_HEADER_LENGTH])
+
+
+def parse_stretches(stretches):
+    """Returns the parts that can be reached, and the one that each stretch but the last ends in."""
+    parts, ends = [], [email.message.Message()] * len(stretches)
+
+    def new_part(policy):
+        parts.append(SealedForwards(policy))
+        return parts[-1]
+
+    parser = email.parser.BytesFeedParser(new_part, policy=CutHeaders())
+    # The parser gives up at deep nesting, and at a boundary that it can't decode.
+    with contextlib.suppress(RecursionError, TypeError, ValueError):
+        for at, stretch in enumerate(stretches):
+            parser.feed(stretch)
+            ends[at] = parts[-1]
+        parser.close()
+    return parts, ends[:-1]
+
+
+def names_of(part):
+    return PartNames(
+        filename=parameter(raw_header(part, "content-disposition"), b"filename"),
+        type_name=parameter(raw_header(part, "content-type"), b"name"),
+    )
+
+
+def parameter(header, wanted):
+    """Like the email module's get_param, which is quadratic and forgets how a value was written."""
+    sections = {}
+    for pair in PARAMETER.findall(header):
+        key, _, value = pair.partition(b"=")
+        section = SECTION.fullmatch(key.strip().lower())
+        if section and section[1] == wanted:
+            _, number, star = section.groups(b"")
+            value = email.utils.unquote(value.strip().decode("latin-1")).encode("latin-1")
+            if not number and not star:
+                return header_text(value)
+            sections.setdefault((len(number), number), (value, bool(star)))
+    return join_sections([sections[number] for number in sorted(sections)])
+
+
+def join_sections(sections):
+    charset, pieces = b"", []
+    for value, is_escaped in sections:
+        if is_escaped and not pieces and value.count(b"'") >= 2:
+            charset, _language, value = value.split(b"'", 2)
+        pieces.append(urllib.parse.unquote_to_bytes(value) if is_escaped else value)
+    if not charset:
+        return header_text(b"".join(pieces))
+    text = decode_exactly(b"".join(pieces), raw_text(charset))
+    return header_text(b"".join(value for value, _ in sections) if text is None else text.encode())

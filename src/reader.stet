@@ -40,6 +40,14 @@ pub data Headers {
   people: List<Text> = [],  // every From, To, Cc and Bcc
 }
 
+// The two names that a sender can give a part, decoded. One that's missing is empty.
+pub data PartNames { filename: Text = "", type_name: Text = "" }
+
+pub data Names {
+  parts: List<PartNames>,  // those in forwards too
+  moved: List<PartNames>,  // for each body that was taken out, those of the part that it was in
+}
+
 // Where a message lies in its mailbox, without the blank line that follows it.
 pub data Extent { start: Size, end: Size } where start <= end
 
@@ -52,4 +60,8 @@ pub port Reader {
 
   // This works on any message, however defective. It needs none of the body.
   headers(message: [u8]) readonly -> Headers
+
+  // So does this. `stretches` is what's left of the message before, between and after any bodies
+  // that were taken out of it.
+  names(stretches: [List<u8>]) readonly -> Names
 }
