@@ -3,15 +3,27 @@ import io
 import system
 import ./labels
 import ./mbox { Mbox }
-import ./notes
+import ./notes { Problem }
+import ./restore { Unrestored }
 import ./slimming { Outcome }
+import ./store { Store }
 
-pub fn list(path: Path) {
+// If there's a folder, returns the listed messages that it can't restore.
+pub fn list(path: Path, folder: Path?) -> List<Unrestored> {
   mailbox = Mbox.open(path)
+  store = folder.map(given => Store.open_to_read(given))
+  var unrestorable = List<Unrestored>()
   for index in 0..mailbox.message_count() {
     message = mailbox.message(index)
     io.write_stdout(entry(index + 1, message, mailbox.size_without_blank_line(index, message)))
+    if store is some(opened) {
+      _ = restore.restore_from(opened, message) catch Problem(problem) {
+        unrestorable.push(Unrestored { number: index + 1, problem })
+      }
+    }
   }
+
+  unrestorable
 }
 
 fn entry(number: Int, message: [u8], size: Int) -> Text {

@@ -1,6 +1,6 @@
 // detacher detach MAILBOX SLIM FOLDER [--min-size BYTES]
 // detacher restore SLIM RESTORED FOLDER
-// detacher list MAILBOX
+// detacher list MAILBOX [FOLDER]
 //
 // Exits with 1 if some messages can't be restored, and with 2 for any other failure.
 import cli
@@ -42,8 +42,8 @@ type Command =
   | detach(mailbox: cli.File, slim: cli.File, folder: cli.File, DetachOptions)
   // write a copy of SLIM that has its attachments back from FOLDER
   | restore(slim: cli.File, restored: cli.File, folder: cli.File)
-  // print a line for each message
-  | list(mailbox: cli.File)
+  // print a line for each message and note, and check that FOLDER can restore them
+  | list(mailbox: cli.File, folder: cli.File?)
 
 data DetachOptions {
   min_size: Size = 10_000,  // leave attachments that are smaller than this
@@ -79,9 +79,10 @@ fn run(command: Command) -> u8 {
       )
       if summary.unrestored.is_empty() { 0 } else { 1 }
     }
-    :list(mailbox) => {
-      listing.list(mailbox.path())
-      0
+    :list(mailbox, folder) => {
+      unrestorable = listing.list(mailbox.path(), folder?.path())
+      for message in unrestorable { complain(message, "can't be restored") }
+      if unrestorable.is_empty() { 0 } else { 1 }
     }
   }
 }

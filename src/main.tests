@@ -639,3 +639,28 @@ test "a slim message's notes are listed after it, unless they can't be read" wit
     }
   })
 }
+
+test "listing with a folder reports just the messages that restoring refuses" (
+  letters: Letters,
+  holdings: [Holding; 2],
+) with scenarios {
+  set_time_limit(120s)
+  with_mailbox(letters.map(mail_of).join(""), () => {
+    write_file("files/readme", "")
+    for pdf in Pdf.all { stock_folder(pdf, holdings[Int(pdf)]) }
+
+    restored = run_command("restore in out files")
+    expect run_command("list in files") == CommandResult {
+      exit_code: restored.exit_code,
+      stdout: run_command("list in").stdout,
+      stderr: restored.stderr.replace("wasn't restored", "can't be restored"),
+    }
+  })
+}
+
+test "listing refuses a folder that isn't there" with scenarios {
+  with_mailbox(slim_plan, () => {
+    expect run_command("list in gone")
+      == CommandResult { exit_code: 2, stderr: "detacher: \"gone\": no such file or folder\n" }
+  })
+}
