@@ -1,6 +1,7 @@
 // The list command.
 import io
 import system
+import ./filters { Filters }
 import ./labels
 import ./mbox { Mbox }
 import ./notes { Problem }
@@ -9,11 +10,12 @@ import ./slimming { Outcome }
 import ./store { Store }
 
 // If there's a folder, returns the listed messages that it can't restore.
-pub fn list(path: Path, folder: Path?) -> List<Unrestored> {
+pub fn list(path: Path, folder: Path?, filters: Filters) -> List<Unrestored> {
   mailbox = Mbox.open(path)
   store = folder.map(given => Store.open_to_read(given))
   var unrestorable = List<Unrestored>()
-  for index in 0..mailbox.message_count() {
+  for index, is_chosen in filters.choose(mailbox) {
+    if not is_chosen { continue }
     message = mailbox.message(index)
     io.write_stdout(entry(index + 1, message, mailbox.size_without_blank_line(index, message)))
     if store is some(opened) {

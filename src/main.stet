@@ -1,6 +1,6 @@
 // detacher detach MAILBOX SLIM FOLDER [--min-size BYTES]
 // detacher restore SLIM RESTORED FOLDER
-// detacher list MAILBOX [FOLDER]
+// detacher list MAILBOX [FOLDER] [FILTERS]
 //
 // Exits with 1 if some messages can't be restored, and with 2 for any other failure.
 import cli
@@ -11,6 +11,7 @@ import sha256
 import system
 import ./attachment
 import ./detach
+import ./filters { Filters }
 import ./listing
 import ./mbox
 import ./restore
@@ -42,8 +43,8 @@ type Command =
   | detach(mailbox: cli.File, slim: cli.File, folder: cli.File, DetachOptions)
   // write a copy of SLIM that has its attachments back from FOLDER
   | restore(slim: cli.File, restored: cli.File, folder: cli.File)
-  // print a line for each message and note, and check that FOLDER can restore them
-  | list(mailbox: cli.File, folder: cli.File?)
+  // print a line for each chosen message and its notes, and check that FOLDER can restore them
+  | list(mailbox: cli.File, folder: cli.File?, Filters)
 
 data DetachOptions {
   min_size: Size = 10_000,  // leave attachments that are smaller than this
@@ -79,8 +80,8 @@ fn run(command: Command) -> u8 {
       )
       if summary.unrestored.is_empty() { 0 } else { 1 }
     }
-    :list(mailbox, folder) => {
-      unrestorable = listing.list(mailbox.path(), folder?.path())
+    :list(mailbox, folder, filters) => {
+      unrestorable = listing.list(mailbox.path(), folder?.path(), filters)
       for message in unrestorable { complain(message, "can't be restored") }
       if unrestorable.is_empty() { 0 } else { 1 }
     }

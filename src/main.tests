@@ -664,3 +664,100 @@ test "listing refuses a folder that isn't there" with scenarios {
       == CommandResult { exit_code: 2, stderr: "detacher: \"gone\": no such file or folder\n" }
   })
 }
+
+// Returns the numbers of the messages that `list` prints, as in "1 3".
+fn listed(arguments: Str) -> Text {
+  run = run_command("list {arguments}")
+  expect run.exit_code == 0 and run.stderr == ""
+  run.stdout.lines().map(line => line.cut('\t').0).filter(number => not number.has('.')).join(" ")
+}
+
+// Filters, and the numbers of the messages that they choose from `archive`.
+const choices: List<(Text, Text)> = [
+  ("", "1 2 3 4 5 6"),
+  ("--message 4-9 --message 1 --message 5", "1 4 5 6"),
+  ("--message 2-2 --message 06-99999999999999999999", "2 6"),
+  ("--message 7 --message 99999999999999999999", ""),
+  ("--since 2010-01-01", "2 6"),
+  ("--before 2010-01-01", "1 3 5"),
+  ("--since 2011-01-01 --since 2009-06-15 --before 2010-01-02 --before 2000-01-01", "1 2 3"),
+  ("--since 2011-01-01 --before 2010-01-01", ""),
+  ("--person BOB@", "1 2 3"),
+  ("--person JÜRGEN --person zoË", "2 6"),
+  ("--person 'org> bob'", ""),
+  ("--subject 'übersicht AND costs' --subject -x", "2"),
+  ("--subject ' c'", "2 6"),
+  ("--subject budget", ""),
+  ("--name plan", "1 3"),
+  ("--name 'übersicht 2' --name BUDGET", "2 4"),
+  ("--name f1314549 --name moved --name utf-8", ""),
+  ("--name costs --person cat@ --message 3-6", "5"),
+]
+
+test "a message is chosen if it meets every kind of filter, by any of its values" with scenarios {
+  with_mailbox(archive().join(""), () => {
+    expect run_command(detach_command).exit_code == 0
+    (filters, numbers) = each(choices)
+    expect listed("in {filters}") == numbers and listed("slim {filters}") == numbers
+  })
+}
+
+test "case is ignored where a letter has several forms" with scenarios {
+  with_mailbox("From a\nSubject: Straße οδός\n\n", () => {
+    expect listed("in --subject {each("STRASSE", "straße", "ΟΔΌΣ", "Σ")}") == "1"
+  })
+}
+
+test "a filter that makes no sense is refused, and nothing is written" with scenarios {
+  with_mailbox(plan_mail(), () => {
+    (option, value) = each(
+      ("--message", "0"),
+      ("--message", "0-2"),
+      ("--message", "10-9"),
+      ("--message", "99999999999999999999-99999999999999999998"),
+      ("--message", "1-"),
+      ("--message", "1-2-3"),
+      ("--message", "+1"),
+      ("--since", "2010-02-29"),
+      ("--before", "2010-1-1"),
+      ("--person", "''"),
+      ("--subject", "''"),
+      ("--name", "''"),
+    )
+    run = run_command("list in {option} {value}")
+    expect run.exit_code == 2 and run.stdout == "" and run.stderr.contains(option)
+  })
+}
+
+// Leaves the slim copy of `archive` in "slim", and all of its files but the budget in "some".
+fn with_budget_lost(scene: fn()) {
+  with_mailbox(archive().join(""), () => {
+    expect run_command(detach_command).exit_code == 0
+    for item in ["plan", "costs"] { write_file("some/{ledger_file(item)}", samples.ledger(item)) }
+    scene()
+  })
+}
+
+fn ledger_file(item: Str) -> Text {
+  Attachment("{item}.csv", samples.ledger(item).bytes).file_name
+}
+
+test "listing checks only the chosen messages, and finds a name whose file is lost" with scenarios {
+  with_budget_lost(() => {
+    expect run_command("list slim some --name 'übersicht 2' --name BUDGET") == CommandResult {
+      exit_code: 1,
+      stdout: """
+        2\t2010-01-01\t1575\tslim\tJürgen <j@example.org>\tÜbersicht and costs
+        2.1\tÜbersicht 2010.csv\t{ledger_file("plan")}
+        2.2\tcosts.csv\t{ledger_file("costs")}
+        4\t-\t1054\tslim\tcat@example.org\t-
+        4.1\tbudget.csv\t{ledger_file("budget")}
+
+        """,
+      stderr: "detacher: message 4 can't be restored: \"{ledger_file("budget")}\" is missing\n",
+    }
+
+    expect listed("slim some --name costs") == "2 5 6"
+    expect run_command("list slim some --subject budget") == CommandResult {}
+  })
+}
