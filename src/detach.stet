@@ -35,7 +35,7 @@ pub fn detach(
   mailbox = Mbox.open(original)
   var store = Store.open_to_add(folder), report = Report(mailbox.size)
   unrestorable = file_changes.save_many(batch => {
-    mailbox.stage_rewritten(edit batch, slim, message => {
+    mailbox.stage_rewritten(edit batch, slim, (_, message) => {
       copy slim_and_store(message, min_size, edit store, edit report).message
     })
 

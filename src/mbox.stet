@@ -62,11 +62,12 @@ pub fn Mbox.size_without_blank_line(self, index: Size, message: [u8]) -> Int {
   if not has_gap and message.ends_with("\n\r\n") { message.size - 2 } else { message.size }
 }
 
-// Passes the whole mailbox to `add`, with what `change` returns in place of each message.
+// Passes the whole mailbox to `add`, with what `change` returns in place of each message. That is
+// given the message's index too.
 fn Mbox.rewrite<E>(
   self,
   add: fn([u8]) fails io.Error,
-  change: fn([u8]) -> List<u8> fails E | io.Error,
+  change: fn(Size, [u8]) -> List<u8> fails E | io.Error,
 ) {
   // The file is read from start to end with nothing skipped, and each read is followed by a write.
   claim before read_range(_, start, _) { is_done_up_to(start) } except [add, change]
@@ -81,7 +82,7 @@ fn Mbox.rewrite<E>(
     invariant is_done_up_to(at) and write_message.calls.size == done
 
     write_gap(read_range(@file, at, extent.start), add)
-    write_message(change(read_range(@file, extent.start, extent.end)), add)
+    write_message(change(done, read_range(@file, extent.start, extent.end)), add)
     at = extent.end
   }
 
@@ -103,7 +104,11 @@ fn write_gap(gap: [u8], add: fn([u8]) fails io.Error) { add(gap) }
 fn write_message(message: [u8], add: fn([u8]) fails io.Error) { add(message) }
 
 // Saves the rewritten mailbox under a name that has to be free. It appears whole or not at all.
-pub fn Mbox.save_rewritten<E>(self, path: Path, change: fn([u8]) -> List<u8> fails E | io.Error) {
+pub fn Mbox.save_rewritten<E>(
+  self,
+  path: Path,
+  change: fn(Size, [u8]) -> List<u8> fails E | io.Error,
+) {
   file_changes.save_many(batch => @stage_rewritten(edit batch, path, change))
 }
 
@@ -112,7 +117,7 @@ pub fn Mbox.stage_rewritten<E>(
   self,
   edit batch: SaveBatch,
   path: Path,
-  change: fn([u8]) -> List<u8> fails E | io.Error,
+  change: fn(Size, [u8]) -> List<u8> fails E | io.Error,
 ) {
   // The save would refuse the name too, but only after minutes of work.
   if io.stat_no_follow(path) is not none { fail io.error(path, :exists) }

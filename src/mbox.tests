@@ -2,7 +2,7 @@ import system { FakeDisk }
 
 with Fs, Disk, FileInfo, FileControl = FakeDisk.new()
 
-fn rewritten(mailbox: Mbox, change: fn([u8]) -> List<u8> fails io.Error) -> Text {
+fn rewritten(mailbox: Mbox, change: fn(Size, [u8]) -> List<u8> fails io.Error) -> Text {
   var out = List<u8>()
   mailbox.rewrite(piece => out.extend(piece), change)
   out.utf8_lossy()
@@ -10,7 +10,7 @@ fn rewritten(mailbox: Mbox, change: fn([u8]) -> List<u8> fails io.Error) -> Text
 
 fn bracketed(text: Str) -> Text {
   io.save("in", text)
-  rewritten(Mbox.open("in"), message => concat(["<", message, ">"]))
+  rewritten(Mbox.open("in"), (_, message) => concat(["<", message, ">"]))
 }
 
 test "each message is changed, and what lies between them is kept" {
@@ -30,7 +30,7 @@ test "a mailbox larger than Python's buffer is read whole" {
 
 test "mail that is delivered meanwhile is noticed" {
   io.save("in", "From a\n\n")
-  expect rewritten(Mbox.open("in"), message => {
+  expect rewritten(Mbox.open("in"), (_, message) => {
     io.append_lines("in", "From b\n\n")
     copy message
   }) fails io.Error { reason: :changed, .. }
@@ -39,7 +39,7 @@ test "mail that is delivered meanwhile is noticed" {
 test "a mailbox that is replaced or removed meanwhile is noticed" {
   io.save("in", "From a\n\n")
   is_removed = each(false, true)
-  expect rewritten(Mbox.open("in"), message => {
+  expect rewritten(Mbox.open("in"), (_, message) => {
     if is_removed { io.remove("in") } else { io.save("in", "From a\n\nFrom b\n\n") }
     copy message
   }) fails io.Error { reason: :changed, .. }
@@ -47,7 +47,7 @@ test "a mailbox that is replaced or removed meanwhile is noticed" {
 
 test "a file that takes the output's name meanwhile isn't replaced" {
   io.save("in", "From a\n\n")
-  expect Mbox.open("in").save_rewritten("out", message => {
+  expect Mbox.open("in").save_rewritten("out", (_, message) => {
     io.create_new("out", replacing: none).add("mine")
     copy message
   }) fails io.Error { reason: :exists, .. }
@@ -58,7 +58,7 @@ test "a file that takes the output's name meanwhile isn't replaced" {
 test "a save that fails names the output by its whole path" {
   io.save("in", "From a\n\n")
   io.make_folders("mail")
-  expect Mbox.open("in").save_rewritten("mail/out", message => {
+  expect Mbox.open("in").save_rewritten("mail/out", (_, message) => {
     _ = io.create_new("mail/out", replacing: none)
     copy message
   }) fails io.Error { path: "mail/out", reason: :exists, .. }
@@ -68,7 +68,7 @@ test "a staged mailbox isn't saved if mail is delivered before a message is read
   io.save("in", "From a\n\n")
   mailbox = Mbox.open("in")
   expect file_changes.save_many(batch => {
-    mailbox.stage_rewritten(edit batch, "out", message => copy message)
+    mailbox.stage_rewritten(edit batch, "out", (_, message) => copy message)
     io.append_lines("in", "From b\n\n")
     _ = mailbox.message(0)
   }) fails io.Error { reason: :changed, .. }

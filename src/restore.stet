@@ -9,7 +9,7 @@ import ./store { Store }
 // A slim message that can't be restored. The first message is number 1.
 pub data Unrestored { number: Int, problem: Problem }
 
-pub data Summary { messages: Int = 0, restored: Int = 0, unrestored: List<Unrestored> = [] }
+pub data Summary { restored: Int = 0, unrestored: List<Unrestored> = [] }
 
 // One lost file shouldn't keep a whole mailbox from its owner. So a message that can't be restored
 // is copied with its notes, and can be restored from that copy once the file is found.
@@ -17,8 +17,10 @@ pub fn restore(slim: Path, restored: Path, folder: Path) -> Summary {
   // What's written in each message's place is what `restore_message` made of it.
   claim before mbox.write_message(written, _) {
     last mbox.read_range returned message
-      and any restore_message(given, _, _) returned made { given == message and written == made }
+      and any restore_message(given, _, _, _) returned made { given == message and written == made }
   }
+
+  claim before restore_message(_, number, _, _) { number == mbox.write_message.calls.size + 1 }
 
   // It never reports success for a part of the mailbox.
   claim if succeeds { Mbox.rewrite returned _ }
@@ -26,11 +28,14 @@ pub fn restore(slim: Path, restored: Path, folder: Path) -> Summary {
   mailbox = Mbox.open(slim)
   store = Store.open_to_read(folder)
   var summary = Summary {}
-  mailbox.save_rewritten(restored, message => restore_message(message, store, edit summary))
+  mailbox.save_rewritten(restored, (index, message) => {
+    restore_message(message, index + 1, store, edit summary)
+  })
+
   summary
 }
 
-fn restore_message(message: [u8], store: Store, edit summary: Summary) -> List<u8> {
+fn restore_message(message: [u8], number: Int, store: Store, edit summary: Summary) -> List<u8> {
   // A message that passed the check when it was slimmed comes back as it was, so long as the folder
   // still gives the files that were moved out of it.
   claim every original: List<u8> {
@@ -45,25 +50,23 @@ fn restore_message(message: [u8], store: Store, edit summary: Summary) -> List<u
 
   // Any message is either restored, or else copied as it is and listed by its number.
   claim if succeeds {
-    summary.messages == old summary.messages + 1
-      and if notes.restore returned _ {
-        summary.unrestored == old summary.unrestored
-          and any notes.restore(given, _) returned original {
-            given == message and original == result
-          }
-      } else {
-        result == message
-          and summary.unrestored.size == old summary.unrestored.size + 1
-          and summary.unrestored[summary.unrestored.size - 1].number == summary.messages
-      }
+    if notes.restore returned _ {
+      summary.unrestored == old summary.unrestored
+        and any notes.restore(given, _) returned original {
+          given == message and original == result
+        }
+    } else {
+      result == message
+        and summary.unrestored.size == old summary.unrestored.size + 1
+        and summary.unrestored[summary.unrestored.size - 1].number == number
+    }
   }
 
   // Whoever wrote its notes, one message never becomes two.
   claim if succeeds and result.contains("\nFrom ") { result == message }
 
-  summary.messages += 1
   original = restore_from(store, message) catch Problem(problem) {
-    summary.unrestored.push(Unrestored { number: summary.messages, problem })
+    summary.unrestored.push(Unrestored { number, problem })
     return copy message
   }
 
