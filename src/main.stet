@@ -1,6 +1,7 @@
 // detacher detach MAILBOX SLIM FOLDER [--min-size BYTES]
 // detacher restore SLIM RESTORED FOLDER
 // detacher list MAILBOX [FOLDER] [FILTERS]
+// detacher fetch MAILBOX OUT FOLDER [FILTERS]
 //
 // Exits with 1 if some messages can't be restored, and with 2 for any other failure.
 import cli
@@ -45,6 +46,8 @@ type Command =
   | restore(slim: cli.File, restored: cli.File, folder: cli.File)
   // print a line for each chosen message and its notes, and check that FOLDER can restore them
   | list(mailbox: cli.File, folder: cli.File?, Filters)
+  // write a mailbox of just the chosen messages, with their attachments back from FOLDER
+  | fetch(mailbox: cli.File, out: cli.File, folder: cli.File, Filters)
 
 data DetachOptions {
   min_size: Size = 10_000,  // leave attachments that are smaller than this
@@ -71,21 +74,31 @@ fn run(command: Command) -> u8 {
       io.write_stdout(report.text())
       if unrestorable.is_empty() { 0 } else { 1 }
     }
-    :restore(slim, restored, folder) => {
-      summary = restore.restore(slim.path(), restored.path(), folder.path())
-      for message in summary.unrestored { complain(message, "wasn't restored") }
-      slim_count = summary.restored + summary.unrestored.size
-      io.write_stdout(
-        "Restored {summary.restored.with_commas()} of {slim_count.with_noun("slim message", "slim messages")}.\n"
-      )
-      if summary.unrestored.is_empty() { 0 } else { 1 }
-    }
+    :restore(slim, restored, folder) =>
+      report_restored(restore.restore(slim.path(), restored.path(), folder.path()))
     :list(mailbox, folder, filters) => {
       unrestorable = listing.list(mailbox.path(), folder?.path(), filters)
       for message in unrestorable { complain(message, "can't be restored") }
       if unrestorable.is_empty() { 0 } else { 1 }
     }
+    :fetch(mailbox, out, folder, filters) => {
+      fetched = restore.fetch(mailbox.path(), out.path(), folder.path(), filters)
+      io.write_stdout(
+        "Fetched {fetched.chosen.with_commas()} of {fetched.messages.with_noun("message")}.\n"
+      )
+      report_restored(fetched.summary)
+    }
   }
+}
+
+// Returns the exit code.
+fn report_restored(summary: restore.Summary) -> u8 {
+  for message in summary.unrestored { complain(message, "wasn't restored") }
+  slim_count = summary.restored + summary.unrestored.size
+  io.write_stdout(
+    "Restored {summary.restored.with_commas()} of {slim_count.with_noun("slim message", "slim messages")}.\n"
+  )
+  if summary.unrestored.is_empty() { 0 } else { 1 }
 }
 
 fn complain(message: restore.Unrestored, verdict: LogLine) {
@@ -99,6 +112,7 @@ fn main() -> u8 {
     match e {
       io.Error(failure) => io.report(2, "detacher: {failure}")
       mbox.NotAMailbox(file) => io.report(2, "detacher: {file.path} isn't an mbox file")
+      restore.NoMatch(_) => io.report(2, "detacher: no message matches")
       store.AlteredFile(file) => io.report(
         2,
         "detacher: {file.path} has been altered, so move it out of the folder and try again",

@@ -1,6 +1,6 @@
 // These tests run the real main, and the real Python, on a simulated machine.
 import server/scenarios {
-  CommandResult, check_concurrent, power_loss, read_file, run_command, write_file,
+  CommandResult, check_concurrent, power_loss, read_file, read_file_bytes, run_command, write_file,
 }
 import sim
 import ./attachment { Attachment }
@@ -71,6 +71,9 @@ test "mistakes are refused, and nothing is overwritten" with scenarios {
       ("detach in other files", "\"other\": it already exists"),
       ("restore in other .", "\"other\": it already exists"),
       ("restore in slim gone", "\"gone\": no such file or folder"),
+      ("fetch in in .", "\"in\": it already exists"),
+      ("fetch in slim gone", "\"gone\": no such file or folder"),
+      ("list letter", "letter isn't an mbox file"),
       ("detach gone slim files", "\"gone\": no such file or folder"),
       ("detach letter slim files", "letter isn't an mbox file"),
     )
@@ -283,7 +286,7 @@ test "two commands at once act as if one ran after the other" with scenarios {
 test "a file that takes the output's name at any moment isn't replaced" with scenarios {
   with_office(() => {
     expect run_command("detach other slim files").exit_code == 0
-    command = each("detach other out files", "restore slim out files")
+    command = each("detach other out files", "restore slim out files", "fetch slim out files")
     operation = each(1..=45)
     (run, is_mine) = sim.pause_at_file_operation(
       operation,
@@ -724,8 +727,9 @@ test "a filter that makes no sense is refused, and nothing is written" with scen
       ("--subject", "''"),
       ("--name", "''"),
     )
-    run = run_command("list in {option} {value}")
+    run = run_command("{each("list in", "fetch in out .")} {option} {value}")
     expect run.exit_code == 2 and run.stdout == "" and run.stderr.contains(option)
+    expect read_file("out") is none
   })
 }
 
@@ -759,5 +763,90 @@ test "listing checks only the chosen messages, and finds a name whose file is lo
 
     expect listed("slim some --name costs") == "2 5 6"
     expect run_command("list slim some --subject budget") == CommandResult {}
+  })
+}
+
+test "fetching writes just the chosen messages, and needs only their files" with scenarios {
+  with_budget_lost(() => {
+    expect run_command("fetch slim bob some --person BOB@")
+      == CommandResult { stdout: "Fetched 3 of 6 messages.\nRestored 2 of 2 slim messages.\n" }
+    expect read_file("bob") == archive()[..3].join("")
+    expect run_command("list bob --since 2009-12-31 --name plan")
+      == CommandResult { stdout: "1\t2009-12-31\t2577\twhole\tAnn <ann@example.org>\tPlan\n" }
+  })
+}
+
+test "a fetched message that can't be restored stays slim, and is named by its old number"
+    with scenarios {
+  with_budget_lost(() => {
+    expect run_command("fetch slim out some --message 4-9 --message 1 --message 5")
+      == CommandResult {
+        exit_code: 1,
+        stdout: "Fetched 4 of 6 messages.\nRestored 2 of 3 slim messages.\n",
+        stderr: "detacher: message 4 wasn't restored: \"{ledger_file("budget")}\" is missing\n",
+      }
+
+    mail = archive()
+    still_slim = slimming.slim(mail[3], 1000).message.utf8_lossy()
+    expect read_file("out") == mail[0] + still_slim + mail[4] + mail[5]
+  })
+}
+
+test "fetching writes nothing if nothing is chosen" with scenarios {
+  with_budget_lost(() => {
+    write_file("empty", "")
+    expect run_command(each("fetch slim out some --subject budget", "fetch empty out some"))
+      == CommandResult { exit_code: 2, stderr: "detacher: no message matches\n" }
+    expect read_file("out") is none
+  })
+}
+
+test "a message that an earlier release slimmed is fetched by its attachment's name"
+    with scenarios {
+  with_mailbox(slim_plan, () => {
+    write_file("files/{plan_file}", rooms())
+    expect run_command("fetch in out files --name plan.csv")
+      == CommandResult { stdout: "Fetched 1 of 1 message.\nRestored 1 of 1 slim message.\n" }
+    expect run_command("restore in all files").exit_code == 0
+      and read_file("out") == read_file("all")
+  })
+}
+
+type Position = Int where 1 <= it <= 6
+type Ranges = List<(Position, Position)> where it.size <= 3
+
+test "a fetched mailbox has each chosen message once and nothing else, however they're joined" (
+  scraps: Scraps,
+  ends: Ranges,
+) with scenarios {
+  set_time_limit(120s)
+  mailbox = "no message's text\n" + text_of(:mail) + scraps.map(text_of).join("")
+  ranges = ends.map(((a, b)) => (min(a, b), max(a, b)))
+  var expected = List<u8>(), number = 0
+  for line in mailbox.bytes.split_inclusive('\n') {
+    if line.starts_with("From ") { number += 1 }
+    if number > 0 and (ranges.is_empty() or ranges.any(range => range.0 <= number <= range.1)) {
+      expected.extend(line)
+    }
+  }
+
+  with_mailbox(mailbox, () => {
+    expect run_command("detach in slim files --min-size 0").exit_code == 0
+    filters = ranges.map(range => "--message {range.0}-{range.1}").join(" ")
+    run = run_command("fetch slim out files {filters}")
+    if expected.is_empty() {
+      expect run.exit_code == 2 and read_file("out") is none
+    } else {
+      expect run.exit_code == 0 and read_file_bytes("out") == expected
+    }
+  })
+}
+
+test "whatever fails, the fetched mailbox is whole or missing" with scenarios {
+  set_time_limit(120s)
+  with_mailbox(archive().join(""), () => {
+    expect run_command(detach_command).exit_code == 0
+    simulate(() => { _ = run_command("fetch slim out files --person bob@") })
+    if read_file("out") is some(fetched) { expect fetched == archive()[..3].join("") }
   })
 }

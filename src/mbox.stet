@@ -99,6 +99,22 @@ spec fn is_done_up_to(at: Int) -> Bool {
     }
 }
 
+// Like `rewrite`, for just the chosen messages.
+fn Mbox.extract<E>(
+  self,
+  chosen: [Bool],
+  add: fn([u8]) fails io.Error,
+  change: fn(Size, [u8]) -> List<u8> fails E | io.Error,
+) {
+  for index, extent in @messages {
+    if not chosen[index] { continue }
+    write_message(change(index, read_range(@file, extent.start, extent.end)), add)
+    write_gap(read_range(@file, extent.end, @gap_end(index)), add)
+  }
+
+  @check_unchanged()
+}
+
 // A claim can't name the calls of `add`, so all output goes through these two.
 fn write_gap(gap: [u8], add: fn([u8]) fails io.Error) { add(gap) }
 fn write_message(message: [u8], add: fn([u8]) fails io.Error) { add(message) }
@@ -119,15 +135,33 @@ pub fn Mbox.stage_rewritten<E>(
   path: Path,
   change: fn(Size, [u8]) -> List<u8> fails E | io.Error,
 ) {
-  // The save would refuse the name too, but only after minutes of work.
-  if io.stat_no_follow(path) is not none { fail io.error(path, :exists) }
-
-  (folder, name) = place_of(path)
+  (folder, name) = free_place(path)
   batch.stage(folder, name, SaveOptions { overwrite: :nothing }, add => @rewrite(add, change))
 }
 
+// Saves just the chosen messages in the same way, each with the blank line that follows it.
+pub fn Mbox.save_chosen<E>(
+  self,
+  path: Path,
+  chosen: [Bool],
+  change: fn(Size, [u8]) -> List<u8> fails E | io.Error,
+) {
+  (folder, name) = free_place(path)
+  file_changes.save_many(batch => {
+    batch.stage(
+      folder,
+      name,
+      SaveOptions { overwrite: :nothing },
+      add => @extract(chosen, add, change),
+    )
+  })
+}
+
 // Opens the folder that `path` is in, for that one name alone, which is all that our limits allow.
-fn place_of(path: Path) -> (io.Folder, Text) {
+fn free_place(path: Path) -> (io.Folder, Text) {
+  // The save would refuse the name too, but only after minutes of work.
+  if io.stat_no_follow(path) is not none { fail io.error(path, :exists) }
+
   name = system.decode_file_name(path.name()?.bytes else fail io.error(path, :invalid))
   parent = path.display().strip_suffix(name) else fail io.error(path, :is_folder)
   folder_name = if parent.is_empty() { "." } else { parent }

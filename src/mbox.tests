@@ -75,3 +75,13 @@ test "a staged mailbox isn't saved if mail is delivered before a message is read
 
   expect io.list_names(".") == ["in"]
 }
+
+test "chosen messages aren't saved if the mailbox changes meanwhile" {
+  io.save("in", "From a\n\nFrom b\n\n")
+  expect Mbox.open("in").save_chosen("out", [true, false], (_, message) => {
+    io.append_lines("in", "From c\n\n")
+    copy message
+  }) fails io.Error { reason: :changed, .. }
+
+  expect io.list_names(".") == ["in"]
+}

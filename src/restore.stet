@@ -1,6 +1,7 @@
-// The restore command.
+// The restore and fetch commands.
 import io
 import ./attachment { Attachment }
+import ./filters { Filters }
 import ./mbox { Mbox }
 import ./notes { Files, Problem }
 import ./slimming
@@ -33,6 +34,25 @@ pub fn restore(slim: Path, restored: Path, folder: Path) -> Summary {
   })
 
   summary
+}
+
+pub data Fetched { chosen: Int, messages: Int, summary: Summary }
+
+pub data NoMatch {}
+
+// Restores just the chosen messages, into a mailbox of their own.
+pub fn fetch(slim: Path, out: Path, folder: Path, filters: Filters) -> Fetched {
+  mailbox = Mbox.open(slim)
+  store = Store.open_to_read(folder)
+  chosen = filters.choose(mailbox)
+  if not chosen.has(true) { fail NoMatch {} }
+
+  var summary = Summary {}
+  mailbox.save_chosen(out, chosen, (index, message) => {
+    restore_message(message, index + 1, store, edit summary)
+  })
+
+  Fetched { chosen: chosen.count(is_chosen => is_chosen), messages: chosen.size, summary }
 }
 
 fn restore_message(message: [u8], number: Int, store: Store, edit summary: Summary) -> List<u8> {
