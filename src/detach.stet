@@ -1,6 +1,7 @@
 // The detach command.
 import file_changes
 import ./attachment { Attachment, Digest }
+import ./filters { Filters }
 import ./mbox { Mbox }
 import ./notes { Problem }
 import ./report { Report }
@@ -15,12 +16,20 @@ pub fn detach(
   slim: Path,
   folder: Path,
   min_size: Size,
+  filters: Filters = Filters {},
 ) -> (Report, List<Unrestored>) {
-  // What's written in each message's place is what `slim` made of it, and its files are kept first.
+  // What's written in a chosen message's place is what `slim` made of it, and its files are kept
+  // first. Any other is written as it was read.
   claim before mbox.write_message(written, _) {
-    last mbox.read_range returned message and any slimming.slim(given, _, _) returned made {
-      given == message and written == made.message and are_kept(made.attachments)
-    }
+    last mbox.read_range returned message
+      and last Filters.choose returned chosen
+      and if chosen.get(mbox.write_message.calls.size) == true {
+        any slimming.slim(given, _, _) returned made {
+          given == message and written == made.message and are_kept(made.attachments)
+        }
+      } else {
+        written == message
+      }
   }
 
   // It never reports success for a part of the mailbox.
@@ -28,19 +37,21 @@ pub fn detach(
 
   // Messages that were already slim are checked before the mailbox appears, and no failure is lost.
   claim before check_already_slim(_, _) { file_changes.SaveBatch.commit never called }
-  claim if succeeds and result.0.has(:already_slim) {
+  claim if succeeds and (result.0.has(:already_slim) or result.0.has(:not_chosen)) {
     any check_already_slim(_, _) returned failed { failed == result.1 }
   }
 
   mailbox = Mbox.open(original)
+  chosen = filters.choose(mailbox)
   var store = Store.open_to_add(folder), report = Report(mailbox.size)
   unrestorable = file_changes.save_many(batch => {
-    mailbox.stage_rewritten(edit batch, slim, (_, message) => {
-      copy slim_and_store(message, min_size, edit store, edit report).message
+    mailbox.stage_rewritten(edit batch, slim, (index, message) => {
+      copy slim_and_store(message, chosen[index], min_size, edit store, edit report).message
     })
 
     // This comes last, since a later message may supply a file that an earlier one needs.
-    if report.has(:already_slim) { check_already_slim(mailbox, store) } else { [] }
+    may_have_slim = report.has(:already_slim) or report.has(:not_chosen)
+    if may_have_slim { check_already_slim(mailbox, store) } else { [] }
   })
 
   (report, unrestorable)
@@ -93,6 +104,7 @@ spec fn are_kept(files: [Attachment]) -> Bool {
 
 fn slim_and_store(
   message: [u8],
+  is_chosen: Bool,
   min_size: Size,
   edit store: Store,
   edit report: Report,
@@ -102,16 +114,25 @@ fn slim_and_store(
     every file in result.attachments { store.names.has(file.digest) }
   }
 
-  claim if succeeds {
+  claim if succeeds and is_chosen {
     are_kept(result.attachments)
       and any slimming.slim(given, _, _) returned made { given == message and made == result }
   }
 
+  claim if not is_chosen { Store.keep never called }
+  claim if succeeds and not is_chosen { result.message == message and report.has(:not_chosen) }
+  claim if succeeds and (old report).has(:not_chosen) { report.has(:not_chosen) }
   claim if succeeds {
-    report.has(:already_slim) == ((old report).has(:already_slim) or notes.is_slim(message))
+    report.has(:already_slim)
+      == ((old report).has(:already_slim) or (is_chosen and notes.is_slim(message)))
   }
 
-  made = slimming.slim(message, min_size, store.names)
+  made = if is_chosen {
+    slimming.slim(message, min_size, store.names)
+  } else {
+    slimming.not_chosen(message)
+  }
+
   for file in made.attachments { report.add_attachment(store.keep(file), file.content.size) }
 
   report.add_message(made.outcome, message.size, made.message.size)

@@ -44,10 +44,10 @@ fn entry(number: Int, message: [u8], size: Int) -> Text {
 }
 
 table state_of(outcome: Outcome) -> Str {
-  :already_slim                                   => "slim"
-  :signed                                         => "signed"
-  :defective                                      => "defective"
-  :slimmed or :nothing_to_move or :not_restorable => "whole"
+  :already_slim => "slim"
+  :signed       => "signed"
+  :defective    => "defective"
+  :slimmed or :nothing_to_move or :not_restorable or :not_chosen => "whole"
 }
 
 fn line(fields: [Text]) -> Text {

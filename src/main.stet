@@ -1,4 +1,4 @@
-// detacher detach MAILBOX SLIM FOLDER [--min-size BYTES]
+// detacher detach MAILBOX SLIM FOLDER [--min-size BYTES] [FILTERS]
 // detacher restore SLIM RESTORED FOLDER
 // detacher list MAILBOX [FOLDER] [FILTERS]
 // detacher fetch MAILBOX OUT FOLDER [FILTERS]
@@ -40,8 +40,8 @@ claim before io.Folder.save_new(_, name, content, _, _) {
 
 // Moves bulky attachments out of an mbox file into a folder, and puts them back.
 type Command =
-  // write a slim copy of MAILBOX, and store its attachments in FOLDER
-  | detach(mailbox: cli.File, slim: cli.File, folder: cli.File, DetachOptions)
+  // write a slim copy of MAILBOX, and store the chosen messages' attachments in FOLDER
+  | detach(mailbox: cli.File, slim: cli.File, folder: cli.File, DetachOptions, Filters)
   // write a copy of SLIM that has its attachments back from FOLDER
   | restore(slim: cli.File, restored: cli.File, folder: cli.File)
   // print a line for each chosen message and its notes, and check that FOLDER can restore them
@@ -67,9 +67,9 @@ fn run(command: Command) -> u8 {
   }
 
   match command {
-    :detach(mailbox, slim, folder, options) => {
+    :detach(mailbox, slim, folder, options, filters) => {
       (report, unrestorable) =
-        detach.detach(mailbox.path(), slim.path(), folder.path(), options.min_size)
+        detach.detach(mailbox.path(), slim.path(), folder.path(), options.min_size, filters)
       for message in unrestorable { complain(message, "is already slim and can't be restored") }
       io.write_stdout(report.text())
       if unrestorable.is_empty() { 0 } else { 1 }

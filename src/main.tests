@@ -727,9 +727,9 @@ test "a filter that makes no sense is refused, and nothing is written" with scen
       ("--subject", "''"),
       ("--name", "''"),
     )
-    run = run_command("{each("list in", "fetch in out .")} {option} {value}")
+    run = run_command("{each("list in", "fetch in out .", "detach in out files")} {option} {value}")
     expect run.exit_code == 2 and run.stdout == "" and run.stderr.contains(option)
-    expect read_file("out") is none
+    expect read_file("out") is none and run_command("list in files").stderr.contains("no such")
   })
 }
 
@@ -848,5 +848,76 @@ test "whatever fails, the fetched mailbox is whole or missing" with scenarios {
     expect run_command(detach_command).exit_code == 0
     simulate(() => { _ = run_command("fetch slim out files --person bob@") })
     if read_file("out") is some(fetched) { expect fetched == archive()[..3].join("") }
+  })
+}
+
+test "detaching slims only the chosen messages, and checks every slim one" with scenarios {
+  with_mailbox(archive().join(""), () => {
+    expect run_command("detach in old files --min-size 1000 --before 2010-01-01") == CommandResult {
+      stdout: """
+        Messages                    6
+          slimmed                   1
+          signed or encrypted       1
+          defective                 1
+          not chosen                3
+        Attachments moved           1
+          stored as new files       1
+        Original mailbox       19,055  bytes
+        Slim mailbox           17,343  bytes
+        Added to the folder     2,238  bytes
+        Space saved              -526  bytes (-2%)
+
+        """,
+    }
+
+    expect run_command("detach old again other --min-size 1000 --name budget") == CommandResult {
+      exit_code: 1,
+      stdout: """
+        Messages                    6
+          slimmed                   1
+          not chosen                5
+        Attachments moved           1
+          stored as new files       1
+        Original mailbox       17,343  bytes
+        Slim mailbox           15,299  bytes
+        Added to the folder     2,578  bytes
+        Space saved              -534  bytes (-3%)
+
+        """,
+      stderr: "detacher: message 1 is already slim and can't be restored: \"{ledger_file("plan")}\" is missing\n",
+    }
+
+    for item in ["plan", "costs", "budget"] {
+      expect (read_file("files/{ledger_file(item)}") is not none) == (item == "plan")
+      expect (read_file("other/{ledger_file(item)}") is not none) == (item == "budget")
+    }
+  })
+}
+
+test "fetching and detaching choose what listing does, whatever the folder holds" with scenarios {
+  set_time_limit(120s)
+  with_mailbox(archive().join(""), () => {
+    expect run_command(detach_command).exit_code == 0
+    (filters, numbers) = each(choices)
+    chosen = numbers.words().filter_map(word => word.to_int())
+    wanted = chosen.map(number => copy archive()[number - 1]).join("")
+    write_file("bare/readme", "")
+    for (mailbox, folder) in [("in", "bare"), ("slim", "bare"), ("slim", "files")] {
+      out = "{mailbox}-{folder}"
+      _ = run_command("fetch {mailbox} {out} {folder} {filters}")
+      _ = run_command("restore {out} {out}-whole files")
+      expect read_file("{out}-whole") == if chosen.is_empty() { none } else { some(wanted) }
+    }
+
+    _ = run_command("detach in partly new --min-size 1000 {filters}")
+    partly = read_file("partly") else panic("it was written")
+    for at, mail in archive() {
+      expect partly.contains(mail) == (at + 1 is 3 | 5 or not chosen.has(at + 1))
+    }
+
+    expect run_command("restore partly out new").exit_code == 0
+      and read_file("out") == read_file("in")
+    report = run_command("detach slim again bare {filters}").stdout.words().list().join(" ")
+    expect report.contains("not chosen {6 - chosen.size} Attachments") == (chosen.size < 6)
   })
 }

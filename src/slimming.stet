@@ -14,6 +14,7 @@ pub table Outcome | label: Str {
   defective       | "defective"
   already_slim    | "already slim"
   not_restorable  | "that wouldn't restore exactly"
+  not_chosen      | "not chosen"
 }
 
 pub type Slimming {
@@ -69,6 +70,8 @@ pub fn slim(message: [u8], min_size: Size, stored: FileNames = FileNames()) -> S
 
   Slimming { outcome: :slimmed, message: slim_message, attachments }
 }
+
+pub fn not_chosen(message: [u8]) -> Slimming { untouched(message, :not_chosen) }
 
 fn untouched(message: [u8], outcome: Outcome) -> Slimming { Slimming { outcome, message } }
 
