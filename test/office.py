@@ -41,6 +41,10 @@ def leaves(message):
     return [part for part in message.walk() if not part.is_multipart()]
 
 
+def is_named(message, text):
+    return any(text.lower() in part.get_filename("").lower() for part in message.walk())
+
+
 def run(*arguments):
     subprocess.run([os.environ["PROGRAM"], *arguments], check=True)
 
@@ -66,3 +70,13 @@ for before, after in zip(mailbox.mbox("in"), mailbox.mbox("slim"), strict=True):
 
 run("restore", "slim", "out", "files")
 subprocess.run(["cmp", "in", "out"], check=True)
+
+# The filters choose what Python's own reader would, in the mailbox and in its slim copy.
+original = mailbox.mbox("in")
+for text in ["ÜBERSICHT übersicht", "q1 fig", "logo"]:
+    keys = [key for key, message in original.items() if is_named(message, text)]
+    for source in ["in", "slim"]:
+        run("fetch", source, "fetched", "files", "--name", text)
+        fetched = pathlib.Path("fetched")
+        assert fetched.read_bytes() == b"".join(original.get_bytes(key, from_=True) + b"\n" for key in keys)
+        fetched.unlink()

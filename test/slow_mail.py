@@ -16,3 +16,13 @@ with open("in", "w") as out:
 
 subprocess.run([os.environ["PROGRAM"], "detach", "in", "slim", "files"], check=True, timeout=60)
 subprocess.run(["cmp", "in", "slim"], check=True)
+
+# Filters and lists read headers of any length.
+with open("headers", "w") as out:
+    for start in ["Subject: ", "Date: ", "Content-Type: multipart/mixed; name=", "Content-Transfer-Encoding: "]:
+        for filler in [";", '";', '"\\', "(", "=?", "=?a?q?", "=?utf-8?q?=C3?= ", "9", ";name*1*=%"]:
+            out.write(f"{FROM}{start}{filler * 100_000}\nContent-Type: message/rfc822\n\nHello\n\n")
+
+for filters, count in [([], 36), (["--name", "absent"], 0)]:
+    listing = subprocess.check_output([os.environ["PROGRAM"], "list", "headers", *filters], timeout=60)
+    assert listing.count(b"\n") == count
