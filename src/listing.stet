@@ -14,16 +14,18 @@ pub fn list(path: Path, folder: Path?, filters: Filters) -> List<Unrestored> {
   mailbox = Mbox.open(path)
   store = folder.map(given => Store.open_to_read(given))
   var unrestorable = List<Unrestored>()
-  for index, is_chosen in filters.choose(mailbox) {
-    if not is_chosen { continue }
-    message = mailbox.message(index)
-    io.write_stdout(entry(index + 1, message, mailbox.size_without_blank_line(index, message)))
-    if store is some(opened) {
-      _ = restore.restore_from(opened, message) catch Problem(problem) {
-        unrestorable.push(Unrestored { number: index + 1, problem })
+  io.with_stdout(add => {
+    for index, is_chosen in filters.choose(mailbox) {
+      if not is_chosen { continue }
+      message = mailbox.message(index)
+      add(entry(index + 1, message, mailbox.size_without_blank_line(index, message)))
+      if store is some(opened) {
+        _ = restore.restore_from(opened, message) catch Problem(problem) {
+          unrestorable.push(Unrestored { number: index + 1, problem })
+        }
       }
     }
-  }
+  })
 
   unrestorable
 }

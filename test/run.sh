@@ -25,3 +25,12 @@ code=0
 cat in | "$PROGRAM" detach /dev/stdin piped files 2> errors || code=$?
 test "$code" = 2
 test ! -e piped
+
+# A list ends quietly when its reader has had enough, but not when its output is lost.
+yes 'From ann' | head -n 20000 > many
+"$PROGRAM" list many 2> errors | head -n 1 > first
+test -s first
+test ! -s errors
+code=0
+"$PROGRAM" list in > /dev/full 2> errors || code=$?
+test "$code" = 2
