@@ -57,6 +57,16 @@ fn significant_digits(text: Str) -> Str? {
 
 // Says of each message whether it's chosen. It reads only those that it has to.
 pub fn Filters.choose(self, mailbox: Mbox) -> List<Bool> {
+  claim if succeeds { result.size == mailbox.message_count() }
+
+  // The numbers decide alone if they're the only filter, and no other filter can overrule them.
+  claim if succeeds {
+    every index, is_chosen in result { agrees_with_numbers(self, index + 1, is_chosen) }
+  }
+
+  // What a folder holds can't matter.
+  claim never uses files except [Mbox.message]
+
   looks_inside = @needs_headers() or not @names.is_empty()
   var chosen = List<Bool>()
   for index in 0..mailbox.message_count() {
@@ -66,6 +76,17 @@ pub fn Filters.choose(self, mailbox: Mbox) -> List<Bool> {
   }
 
   chosen
+}
+
+spec fn agrees_with_numbers(filters: Filters, number: Int, is_chosen: Bool) -> Bool {
+  is_in_range = filters.numbers.is_empty()
+    or any range in filters.numbers { range.first <= number and number <= range.last }
+
+  if filters == (Filters { numbers: filters.numbers }) {
+    is_chosen == is_in_range
+  } else {
+    is_in_range or not is_chosen
+  }
 }
 
 fn Filters.needs_headers(self) -> Bool {
@@ -84,10 +105,22 @@ fn Filters.allows_message(self, message: [u8]) -> Bool {
 }
 
 fn Filters.allows_headers(self, headers: Headers) -> Bool {
+  // Mail of unknown age is never taken for old or new.
+  claim if result and headers.day is none { @since.is_empty() and @before.is_empty() }
+
   meets(@since, since => headers.day is some(day) and since <= day)
     and meets(@before, before => headers.day is some(day) and day < before)
     and meets(@people, phrase => headers.people.any(person => mentions(person, phrase)))
     and meets(@subjects, phrase => mentions(headers.subject, phrase))
+}
+
+// `--before` and `--since` split dated mail at the start of their day, with none in both or
+// neither.
+pub proof fn a_day_splits_dated_mail(headers: Headers, day: time.Date) {
+  claim if headers.day is some(written) {
+    Filters { before: [day] }.allows_headers(headers) == written.is_before(day)
+      and Filters { since: [day] }.allows_headers(headers) != written.is_before(day)
+  }
 }
 
 fn Filters.allows_names(self, names: [Text]) -> Bool {

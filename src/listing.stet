@@ -11,6 +11,8 @@ import ./store { Store }
 
 // If there's a folder, returns the listed messages that it can't restore.
 pub fn list(path: Path, folder: Path?, filters: Filters) -> List<Unrestored> {
+  claim never uses files except [files.read, io.Folder.lock]
+
   mailbox = Mbox.open(path)
   store = folder.map(given => Store.open_to_read(given))
   var unrestorable = List<Unrestored>()

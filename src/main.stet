@@ -66,6 +66,14 @@ fn run(command: Command) -> u8 {
     every detach.detach returned detached { detached.1.is_empty() }
   }
 
+  claim if succeeds and result == 0 {
+    every listing.list returned unrestorable { unrestorable.is_empty() }
+  }
+
+  claim if succeeds and result == 0 {
+    every restore.fetch returned fetched { fetched.summary.unrestored.is_empty() }
+  }
+
   match command {
     :detach(mailbox, slim, folder, options, filters) => {
       (report, unrestorable) =

@@ -106,7 +106,35 @@ fn Mbox.extract<E>(
   add: fn([u8]) fails io.Error,
   change: fn(Size, [u8]) -> List<u8> fails E | io.Error,
 ) {
+  require chosen.size == @messages.size
+
+  // The nth message that's read is the nth chosen one, and nothing else is read but the gap after
+  // each.
+  claim before read_range(_, start, end) {
+    any index in 0..@messages.size {
+      chosen.get(index) == true
+        and write_gap.calls.size == count_chosen(chosen[..index])
+        and if write_message.calls.size == write_gap.calls.size {
+          start == @messages[index].start and end == @messages[index].end
+        } else {
+          start == @messages[index].end
+            and end == if index + 1 < @messages.size { @messages[index + 1].start } else { @size }
+        }
+    }
+  } except [add, change]
+
+  claim before write_gap(gap, _) { last read_range returned gap } except [add, change]
+  claim if succeeds {
+    write_message.calls.size == count_chosen(chosen)
+      and write_gap.calls.size == count_chosen(chosen)
+      and read_range.calls.size == 2 * count_chosen(chosen)
+  } except [add, change]
+
   for index, extent in @messages {
+    invariant write_message.calls.size == count_chosen(chosen[..index])
+      and write_gap.calls.size == write_message.calls.size
+      and read_range.calls.size == 2 * write_message.calls.size
+
     if not chosen[index] { continue }
     write_message(change(index, read_range(@file, extent.start, extent.end)), add)
     write_gap(read_range(@file, extent.end, @gap_end(index)), add)
@@ -114,6 +142,8 @@ fn Mbox.extract<E>(
 
   @check_unchanged()
 }
+
+spec fn count_chosen(chosen: [Bool]) -> Int { chosen.count(is_chosen => is_chosen) }
 
 // A claim can't name the calls of `add`, so all output goes through these two.
 fn write_gap(gap: [u8], add: fn([u8]) fails io.Error) { add(gap) }

@@ -42,6 +42,17 @@ pub data NoMatch {}
 
 // Restores just the chosen messages, into a mailbox of their own.
 pub fn fetch(slim: Path, out: Path, folder: Path, filters: Filters) -> Fetched {
+  // What's written for each message is what restoring would write.
+  claim before mbox.write_message(written, _) {
+    last mbox.read_range returned message
+      and any restore_message(given, _, _, _) returned made { given == message and written == made }
+  }
+
+  // The messages that are written are those that the filters chose, and there's at least one.
+  claim if succeeds { Mbox.extract returned _ }
+  claim before Mbox.extract(_, wanted, _, _) { last Filters.choose returned wanted }
+  claim before Mbox.save_chosen(_, _, wanted, _) { wanted.has(true) }
+
   mailbox = Mbox.open(slim)
   store = Store.open_to_read(folder)
   chosen = filters.choose(mailbox)
