@@ -276,6 +276,7 @@ test "whatever fails, the restored mailbox is whole or missing" with scenarios {
 table Concurrent | arguments: Str {
   first          | "detach in slim files"
   second         | "detach other other-slim files"
+  third          | "fetch in out files --message 1"
 }
 
 test "two commands at once act as if one ran after the other" with scenarios {
