@@ -94,3 +94,5 @@ None.
 - Where a mailbox's lines end in CR LF, a size leaves out both bytes of the blank line.
 - Fetching leaves out any text before the first message, and adds no blank line to a message that had
   none.
+- `fetch`, and `list` with a folder, open it as restoring does, whatever is chosen. So they exit with 2
+  if it's missing, or if they can't read a file that shares its SHA256 with another.
