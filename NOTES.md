@@ -1,7 +1,12 @@
 # Notes
 
 ## Open questions
-None.
+- Two different files can share eight digits, by chance or by a sender's design. If their stems and
+  extensions match too, they can't both have the short name, and rules 5 and 6 outrank the option. So
+  the later one gets its long name, even with `--short-names`. Would you rather the run stopped?
+- Eight digits can't tell an altered file from one of your own, such as scan.20240101.pdf, whose
+  digits happen to be an attachment's. `--short-names` takes it for altered, as with long names, and
+  stops until it's moved. Would you rather it carried on?
 
 ## Rules that must always hold
 1. Restoring gives me each message back as it was, so every attachment has its name, its position
@@ -17,6 +22,8 @@ None.
 8. The same filters choose the same messages in a mailbox and in its slim copy, whether I list, fetch
    or detach, and whatever the folder holds.
 9. A fetched mailbox has each chosen message once, and nothing of any other.
+10. A short name differs from the long one only in its number of digits.
+11. The slim mailboxes and folders that I already have keep working, with nothing to convert.
 
 ## Other rules
 - A mailbox is one mbox file, and not a Maildir or a PST.
@@ -70,6 +77,17 @@ None.
 - Notes count as damaged if a slim message has none, or if they'd restore to more than one message.
 - A file is named STEM.SHA256.EXTENSION, from the first name that it was seen under. It's read-only,
   and all that we write is private to its owner.
+- With `--short-names`, a new file's name has just the first eight digits, unless a different file
+  already has that very name. Then it gets its long name.
+- Contents that the folder has keep their name, long or short, with the option or without. New notes
+  give that name.
+- A file with a short name is used only if its contents have the whole SHA256 that's needed. It's read
+  only when contents with its eight digits are needed, and the run exits with 2 if it can't be.
+- If no file has the contents that a note with a short name needs, its file "has been altered" if one
+  by that name is there, and otherwise "is missing".
+- Before detaching adds a file, it looks for an altered copy with a short name. That's one that has
+  the same eight digits in its name, and whose own SHA256 doesn't begin with them. Without
+  `--short-names`, it only counts if its stem and extension are the new file's too.
 - People may keep things of their own in the folder. Folders and links there are ignored. If several
   files have the same SHA256 in their names, one whose contents match it is used.
 - If a file that a newly slimmed message needs has been altered, detaching stops and writes no
