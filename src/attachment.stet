@@ -5,20 +5,36 @@ import unicode
 
 const max_stem_bytes = 60
 const max_extension_bytes = 10
+const short_sum_bytes = 4  // That's eight digits.
 
 // A SHA-256 sum. Files are told apart by this alone.
 pub type Digest = [u8; 32]
 
-// The name of each file in a folder.
-pub type FileNames { pub readonly by_digest: Map<Digest, Text> = Map() }
+// The name of each file in a folder. A short name doesn't tell which contents its file has, since
+// different ones can have the same eight digits.
+pub type FileNames {
+  pub readonly by_digest: Map<Digest, Text> = Map(),
+  pub readonly by_short_sum: Map<List<u8>, List<Text>> = Map(),
+}
   claim every digest, name in @by_digest { digest_in(name) == digest }
 
 pub fn FileNames.new() -> FileNames { FileNames {} }
 pub fn FileNames.has(self, digest: Digest) -> Bool { @by_digest.has(digest) }
 
-// Lets `name` stand for the digest that it has in it, in place of any other name.
+// A long name stands for the digest that it has in it, in place of any other name. A short one
+// joins those that have the same digits.
 pub fn FileNames.add(edit self, name: Str) {
   if digest_in(name) is some(digest) { @by_digest[digest] = name }
+  if short_sum_in(name) is some(sum) { @by_short_sum.get_or_insert(sum, []).push(name) }
+}
+
+// Returns the short names that have this digest's first eight digits.
+pub fn FileNames.short_for(self, digest: Digest) -> List<Text> {
+  @by_short_sum.get(digest[..short_sum_bytes]) else []
+}
+
+pub fn FileNames.has_short(self, name: Str) -> Bool {
+  short_sum_in(name) is some(sum) and @by_short_sum.get(sum) is some(names) and names.has(name)
 }
 
 pub type Attachment {
@@ -74,12 +90,19 @@ fn safe_word(text: Str, max_bytes: Size) -> Text {
   word.first_bytes(max_bytes).trim_suffix("-")
 }
 
-// Returns the digest in a name that `file_name_for` made. A hidden file is a save that didn't
-// finish.
-pub fn digest_in(file_name: Str) -> Digest? {
+// Returns the digits in a name that `file_name_for` made, as bytes. A hidden file is a save that
+// didn't finish.
+fn sum_in(file_name: Str) -> List<u8>? {
   if file_name.starts_with(".") { return none }
   rest = try file_name.cut('.').1
-  as_digest(try codec.from_hex(rest.cut('.').0))
+  codec.from_hex(rest.cut('.').0)
+}
+
+pub fn digest_in(file_name: Str) -> Digest? { as_digest(try sum_in(file_name)) }
+
+pub fn short_sum_in(file_name: Str) -> List<u8>? {
+  sum = try sum_in(file_name)
+  if sum.size == short_sum_bytes { sum } else { none }
 }
 
 fn as_digest(sum: [u8]) -> Digest? {

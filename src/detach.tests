@@ -20,3 +20,15 @@ test "files that were only just copied into the folder survive a power cut" {
   _ = restore.restore("slim", "out", "files")
   expect io.read_text("out") == mail
 }
+
+test "so do files with short names that already slim messages need" {
+  mail = message(samples.attachment("a.csv", samples.twins().0))
+  io.save("in", slimming.slim(mail, 0).message)
+  io.make_folders("files")
+  io.save("files/a.fd8f5df3.csv", samples.twins().0, durable: false)
+
+  expect detach("in", "slim", "files", 0).1.is_empty()
+  Disk.restart(each(0..10))
+  _ = restore.restore("slim", "out", "files")
+  expect io.read_text("out") == mail
+}

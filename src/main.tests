@@ -1,6 +1,8 @@
 // These tests run the real main, and the real Python, on a simulated machine.
+import codec
 import server/scenarios {
-  CommandResult, check_concurrent, power_loss, read_file, read_file_bytes, run_command, write_file,
+  CommandResult, check_concurrent, power_loss, read_file, read_file_bytes, remove_file, run_command,
+  write_file,
 }
 import sim
 import ./attachment { Attachment }
@@ -920,5 +922,158 @@ test "fetching and detaching choose what listing does, whatever the folder holds
       and read_file("out") == read_file("in")
     report = run_command("detach slim again bare {filters}").stdout.words().list().join(" ")
     expect report.contains("not chosen {6 - chosen.size} Attachments") == (chosen.size < 6)
+  })
+}
+
+// The owner's example for short names is four messages, each with these headers and attachments.
+fn example_mail(number: Int, files: [Text]) -> Text {
+  (sender, day, subject) = [
+    ("ann", "4 Jan 2010", "Plan"),
+    ("bob", "5 Jan 2010", "Re: Plan"),
+    ("cat", "6 Jan 2010", "Data"),
+    ("ann", "1 Mar 2011", "Budget"),
+  ][number - 1]
+  headers = "From: {sender}@example.org\nDate: {day} 09:00:00 +0000\nSubject: {subject}"
+  office_mail([hello.replace("Hello", "See attached.")] + files)
+    .replace("From office@", "From ann@")
+    .replace("From: office@example.org\nSubject: Plan", headers)
+    .replace("=_b0_", "=_b{number - 1}_")
+}
+
+fn rows(item: Str) -> Text {
+  List.filled_by(200, row => "{row},{item},{row * 7}\n").join("")
+}
+
+fn example_headers(name: Str) -> Text {
+  encoding = "Content-Transfer-Encoding: base64\n"
+  if name.is_empty() { return "Content-Type: application/octet-stream\n{encoding}" }
+  "Content-Type: text/csv\n{encoding}Content-Disposition: attachment; filename=\"{name}\"\n"
+}
+
+fn example_file(name: Str, item: Str) -> Text {
+  "{example_headers(name)}\n{codec.base64_wrapped(rows(item), 76, "\n")}"
+}
+
+fn example() -> List<Text> {
+  [
+    example_mail(1, [example_file("plan.csv", "plan")]),
+    example_mail(2, [
+      example_file("copy of plan.csv", "plan"),
+      example_file("plan.csv", "revised"),
+    ]),
+    example_mail(3, [example_file("", "raw")]),
+    example_mail(4, [example_file("budget.csv", "budget")]),
+  ]
+}
+
+table ExampleFile | stored_name: Str      | recipe: Str {
+  plan            | "plan.ec0c5ec6.csv"   | plan_recipe
+  revised         | "plan.789388e5.csv"   | revised_recipe
+  raw             | "attachment.d1a864c9" | raw_recipe
+}
+
+const plan_recipe = """
+  hBpUKV35rD62WCDUxjcihgkAqMGu+isX/dGXqtzWMWVzMoUE2fl0e5n4jVFwbGFuLmVjMGM1ZWM2
+   LmNzdlgg7Axexr3jjpOUkaMt+Ii+vfi9k1MJbi9FBu77dQ3xPXyDfErXn1qnYIRqFrFXC2+Y+0AA
+   wPSeGExA
+  """
+
+const revised_recipe = """
+  hBpUKV35rD62WCD+BZv5f4sevEWT70Xxikqnn5HpYLUibbVasxB6Zl2NNlFwbGFuLjc4OTM4OGU1
+   LmNzdlggeJOI5bfjCO7y3kO8iwmYqpHfCVxwJzVR2ywPFSU9e+qDfErXn1qnYIRqFrFXC2+Y+0AA
+   wPSeGExA
+  """
+
+const raw_recipe = """
+  hBpUKV35rD62WCDa18nqIp3qGVs6WqN9uoqcp0dZmr6RkjANjhefjjUnClNhdHRhY2htZW50LmQx
+   YTg2NGM5WCDRqGTJe+vZPnmaJuAS2reZ41tmoXgrcd8YYorUA7hcbIN8StefWqdghGoWsVcLb5j7
+   QADA9J4YTEA=
+  """
+
+fn example_note(name: Str, file: ExampleFile) -> Text {
+  quoted_name = if name.is_empty() { "" } else { " \"{name}\"" }
+  size = rows(file.name).size.with_commas()
+  example_headers(name).replace("Content-", "X-Detacher-Was-Content-")
+    + "X-Detacher-Recipe:\n {file.recipe}\n"
+    + "Content-Type: text/plain; charset=utf-8\nContent-Transfer-Encoding: 8bit\n\n"
+    + "[The attachment{quoted_name} ({size} bytes) was moved to {file.stored_name}]\n"
+}
+
+fn noted_mail(number: Int, notes: [Text]) -> Text {
+  example_mail(number, notes).replace_first("\n", "\nX-Detacher-Notes: {notes.size}\n")
+}
+
+fn slim_example() -> Text {
+  noted_mail(1, [example_note("plan.csv", :plan)])
+    + noted_mail(2, [example_note("copy of plan.csv", :plan), example_note("plan.csv", :revised)])
+    + noted_mail(3, [example_note("", :raw)])
+    + example()[3]
+}
+
+fn with_slim_example(scene: fn()) {
+  with_mailbox(slim_example(), () => {
+    for file in ExampleFile.all { write_file("files/{file.stored_name}", rows(file.name)) }
+    scene()
+  })
+}
+
+test "every command works with short names, and needs no option" with scenarios {
+  with_slim_example(() => {
+    expect run_command("list in files") == CommandResult {
+      stdout: """
+        1\t2010-01-04\t797\tslim\tann@example.org\tPlan
+        1.1\tplan.csv\tplan.ec0c5ec6.csv
+        2\t2010-01-05\t1312\tslim\tbob@example.org\tRe: Plan
+        2.1\tcopy of plan.csv\tplan.ec0c5ec6.csv
+        2.2\tplan.csv\tplan.789388e5.csv
+        3\t2010-01-06\t740\tslim\tcat@example.org\tData
+        3.1\t-\tattachment.d1a864c9
+        4\t2011-03-01\t4366\twhole\tann@example.org\tBudget
+
+        """,
+    }
+
+    expect run_command("restore in back files")
+      == CommandResult { stdout: "Restored 3 of 3 slim messages.\n" }
+    expect read_file("back") == example().join("")
+    expect run_command("fetch in bob files --name copy")
+      == CommandResult { stdout: "Fetched 1 of 4 messages.\nRestored 1 of 1 slim message.\n" }
+    expect read_file("bob") == example()[1]
+    expect run_command("detach in again files") == CommandResult {
+      stdout: """
+        Messages                    4
+          with nothing to move      1
+          already slim              3
+        Attachments moved           0
+        Original mailbox        7,219  bytes
+        Slim mailbox            7,219  bytes
+        Added to the folder         0  bytes
+        Space saved                 0  bytes (0%)
+
+        """,
+    }
+  })
+}
+
+test "a missing or altered file is reported by its short name" with scenarios {
+  with_slim_example(() => {
+    path = "files/plan.789388e5.csv"
+    fault = each("is missing", "has been altered")
+    if fault == "is missing" {
+      remove_file(path)
+    } else {
+      write_file(path, rows("revised") + "200,added,0\n")
+    }
+
+    reason = "\"plan.789388e5.csv\" {fault}\n"
+    expect run_command("restore in back files") == CommandResult {
+      exit_code: 1,
+      stdout: "Restored 2 of 3 slim messages.\n",
+      stderr: "detacher: message 2 wasn't restored: {reason}",
+    }
+
+    expect run_command("list in files").stderr == "detacher: message 2 can't be restored: {reason}"
+    expect run_command("detach in again files").stderr
+      == "detacher: message 2 is already slim and can't be restored: {reason}"
   })
 }

@@ -145,7 +145,11 @@ pub fn restore_from(store: Store, message: [u8]) -> List<u8> {
     notes.needs_no_other_files(message, checked, files, original)
   }
 
-  notes.restore(message, files)
+  // The store gives a file with a short name only if it's intact.
+  notes.restore(message, files) catch Problem.missing_file(name) {
+    if store.names.has_short(name) { fail Problem.altered_file(name) }
+    fail Problem.missing_file(name)
+  }
 }
 
 pub fn Unrestored.reason(self) -> LogLine {

@@ -112,3 +112,8 @@ pub fn archive() -> List<Text> {
     ),
   ]
 }
+
+// Two different files whose SHA-256 sums both begin with fd8f5df3.
+pub fn twins() -> (Text, Text) {
+  ("row\n".repeat(400) + "101931\n", "row\n".repeat(400) + "150461\n")
+}

@@ -45,11 +45,15 @@ pub fn Store.open_to_read(path: Path) -> Store {
 
 // People save things of their own here, and programs name those after the file that they came from,
 // as in plan.DIGEST.pdf.txt or ~$plan.DIGEST.doc. So where names share a digest, contents decide.
+// Files with short names aren't read yet, since any dated file, such as scan.20240101.pdf, has one.
 fn names_in(folder: io.Folder) -> FileNames {
-  // Every file in the folder whose name has a digest is found, and nothing else is.
+  // Every file in the folder whose name has a digest or eight digits is found, and nothing else is.
   claim if succeeds {
     any io.Folder.list(listed, below) returned entries {
-      listed.name == folder.name and below == "" and are_names_of(entries, result)
+      listed.name == folder.name
+        and below == ""
+        and are_names_of(entries, result)
+        and are_short_names_of(entries, result)
     }
   }
 
@@ -64,12 +68,17 @@ fn names_in(folder: io.Folder) -> FileNames {
   entries = folder.list()
   for at, entry in entries {
     invariant are_names_of(entries[..at], names)
+    invariant are_short_names_of(entries[..at], names)
     invariant every disk: Map<Text, List<u8>> {
       if reads_agree_with(disk) { prefers_intact(entries[..at], names, disk) }
     }
 
-    digest = digest_of(entry) else continue
-    if not names.has(digest) or is_intact(folder, entry.name, digest) { names.add(entry.name) }
+    if entry.stat.kind is not :file { continue }
+    if attachment.digest_in(entry.name) is some(digest) and names.has(digest) {
+      if not is_intact(folder, entry.name, digest) { continue }
+    }
+
+    names.add(entry.name)
   }
 
   names
@@ -90,6 +99,19 @@ spec fn are_names_of(entries: [io.Entry], names: FileNames) -> Bool {
     }
 }
 
+spec fn are_short_names_of(entries: [io.Entry], names: FileNames) -> Bool {
+  (every entry in entries {
+    if entry.stat.kind is :file and attachment.short_sum_in(entry.name) is not none {
+      names.has_short(entry.name)
+    }
+  })
+    and every _, short in names.by_short_sum {
+      every name in short {
+        any entry in entries { entry.name == name and entry.stat.kind is :file }
+      }
+    }
+}
+
 // `disk` has the contents of each file, by its name.
 spec fn reads_agree_with(disk: Map<Text, List<u8>>) -> Bool {
   every io.Folder.read(_, name, _) returned content { disk.get(name) == content }
@@ -107,12 +129,24 @@ spec fn prefers_intact(entries: [io.Entry], names: FileNames, disk: Map<Text, Li
   }
 }
 
-fn digest_of(entry: io.Entry) -> Digest? {
-  if entry.stat.kind is :file { attachment.digest_in(entry.name) } else { none }
-}
-
 fn is_intact(folder: io.Folder, name: Str, digest: Digest) -> Bool {
   sha256.sha256(folder.read(name)) == digest
+}
+
+// Returns the name of the file that has these contents, or else of an altered one whose long name
+// stands for them.
+fn Store.find(self, digest: Digest) -> Text? {
+  known = @names.by_digest.get(digest)
+  short = @names.short_for(digest)
+  if short.is_empty() { return known }
+  if known is some(name) and is_intact(@folder, name, digest) { return name }
+
+  // Of several intact copies the last is used, as with long names.
+  for name in reverse short {
+    if is_intact(@folder, name, digest) { return name }
+  }
+
+  known
 }
 
 // Once this returns, the folder has the attachment's contents, and will after a power cut.
@@ -163,28 +197,41 @@ spec fn is_safely_in(name: Str, content: [u8]) -> Bool {
 
 // Returns none if the folder has no file by that digest.
 pub fn Store.read(self, digest: Digest) -> List<u8>? {
-  claim if succeeds { (result is not none) == @names.has(digest) }
-  claim if succeeds and result is some(content) {
-    any io.Folder.read(_, name, _) returned data {
-      @names.by_digest.get(digest) == name and data == content
+  claim if succeeds {
+    any Store.find(_, sought) returned found {
+      sought == digest and (result is none) == (found is none)
     }
   }
 
-  @folder.read(try @names.by_digest.get(digest))
+  claim if succeeds and result is some(content) {
+    any io.Folder.read(_, name, _) returned data {
+      may_have(@names, name, digest) and data == content
+    }
+  }
+
+  @folder.read(try @find(digest))
+}
+
+// Whether its name says that a file may have the contents with this digest.
+spec fn may_have(names: FileNames, name: Str, digest: Digest) -> Bool {
+  names.by_digest.get(digest) == name or names.short_for(digest).has(name)
 }
 
 // Makes sure that the files it has by these digests will still be there after a power cut.
 pub fn Store.sync(self, digests: Set<Digest>) {
   claim if succeeds {
     io.Folder.sync(path: "") returned _ and every digest in digests {
-      if @names.by_digest.get(digest) is some(name) {
-        any io.Folder.sync(_, synced) returned _ { synced == name }
+      every name: Text {
+        if may_have(@names, name, digest) {
+          any io.Folder.sync(_, synced) returned _ { synced == name }
+        }
       }
     }
   }
 
   for digest in digests {
     if @names.by_digest.get(digest) is some(name) { @folder.sync(name) }
+    for name in @names.short_for(digest) { @folder.sync(name) }
   }
 
   @folder.sync()

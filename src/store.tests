@@ -1,4 +1,5 @@
 import system { FakeDisk }
+import ./samples { twins }
 
 with Fs, Disk, FileInfo, FileControl = FakeDisk.new()
 
@@ -72,4 +73,38 @@ test "a folder that a stopped run made, and never synced, survives a power cut" 
   expect keep_all([file]) == [:added]
   Disk.restart(each(0..10))
   expect io.read("files/{file.file_name}") == file.content
+}
+
+test "files that share eight digits are told apart by their contents" {
+  (first, second) = (Attachment("a.csv", twins().0.bytes), Attachment("b.csv", twins().1.bytes))
+  io.make_folders("files")
+  io.save("files/a.fd8f5df3.csv", first.content)
+  expect Store.open_to_read("files").read(second.digest) is none
+
+  io.save("files/b.fd8f5df3.csv", second.content)
+  io.save("files/~$b.fd8f5df3.csv", "my own")
+  store = Store.open_to_read("files")
+  expect store.read(first.digest) == first.content and store.read(second.digest) == second.content
+}
+
+test "an intact file stands in for an edited one, whichever has the short name" {
+  file = Attachment("a.pdf", "abc".bytes)
+  (short, long) = each(("abc", "edited"), ("edited", "abc"))
+  io.make_folders("files")
+  io.save("files/a.ba7816bf.pdf", short)
+  io.save("files/{file.file_name}", long)
+  expect Store.open_to_read("files").read(file.digest) == file.content
+}
+
+test "the user's dated files aren't read, though their names look short" {
+  file = Attachment("a.pdf", "abc".bytes)
+  _ = keep_all([file])
+  folder = io.Folder.open_to_edit("files")
+  for name in ["scan.20240101.pdf", "minutes.20240101.txt"] {
+    folder.save(name, "mine", mode: 0o200)
+  }
+
+  store = Store.open_to_read("files")
+  expect store.read(file.digest) == file.content
+  expect folder.read("scan.20240101.pdf") fails io.Error { reason: :denied, .. }
 }
