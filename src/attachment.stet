@@ -16,7 +16,10 @@ pub type FileNames {
   pub readonly by_digest: Map<Digest, Text> = Map(),
   pub readonly by_short_sum: Map<List<u8>, List<Text>> = Map(),
 }
-  claim every digest, name in @by_digest { digest_in(name) == digest }
+  claim every digest, name in @by_digest { is_name_for(name, digest) }
+  claim every sum, names in @by_short_sum {
+    every name in names { short_sum_in(name) == sum }
+  }
 
 pub fn FileNames.new() -> FileNames { FileNames {} }
 pub fn FileNames.has(self, digest: Digest) -> Bool { @by_digest.has(digest) }
@@ -26,6 +29,14 @@ pub fn FileNames.has(self, digest: Digest) -> Bool { @by_digest.has(digest) }
 pub fn FileNames.add(edit self, name: Str) {
   if digest_in(name) is some(digest) { @by_digest[digest] = name }
   if short_sum_in(name) is some(sum) { @by_short_sum.get_or_insert(sum, []).push(name) }
+}
+
+// Records that the file by this name has the contents with this digest.
+pub fn FileNames.assign(edit self, digest: Digest, name: Str) {
+  proved require is_name_for(name, digest)
+
+  if not @has_short(name) { @add(name) }
+  @by_digest[digest] = name
 }
 
 // Returns the short names that have this digest's first eight digits.
@@ -43,9 +54,9 @@ pub type Attachment {
   pub readonly digest: Digest,
   pub readonly file_name: Text,  // in the folder
 }
-  // Whatever the sender called it, a later run can tell from its file's name what it holds.
+  // Whatever the sender called it, a later run can find its file by the digits in the name.
   claim @digest == sha256.sha256(@content)
-  claim digest_in(@file_name) == @digest
+  claim is_name_for(@file_name, @digest)
 
 pub fn Attachment.new(take name: Text, take content: List<u8>) -> Attachment {
   digest = sha256.sha256(content)
@@ -58,17 +69,25 @@ pub fn Attachment.share_name(edit self, names: FileNames) {
   if names.by_digest.get(@digest) is some(name) { @file_name = name }
 }
 
-// Returns STEM.DIGEST.EXTENSION, so that a person can find the file and open it.
-fn file_name_for(name: Str, digest: Digest) -> Text {
-  claim digest_in(result) == digest
+pub fn Attachment.rename(edit self, file_name: Str) {
+  proved require is_name_for(file_name, @digest)
+
+  @file_name = file_name
+}
+
+pub fn Attachment.short_name(self) -> Text { file_name_for(@name, @digest[..short_sum_bytes]) }
+
+// Returns STEM.SUM.EXTENSION, so that a person can find the file and open it.
+fn file_name_for(name: Str, sum: [u8]) -> Text {
+  claim sum_in(result) is some(found) and found == sum
 
   (stem, extension) = name.cut_last('.')
   safe_stem = safe_word(stem, max_stem_bytes)
   safe_extension = safe_word(extension else "", max_extension_bytes)
   first = if safe_stem.is_empty() { copy "attachment" } else { safe_stem }
-  sum = codec.hex(digest)
-  rest = if safe_extension.is_empty() { copy sum } else { "{sum}.{safe_extension}" }
-  prove not sum.has('.')  // Nor has the stem, so the digest is the name's second word.
+  digits = codec.hex(sum)
+  rest = if safe_extension.is_empty() { copy digits } else { "{digits}.{safe_extension}" }
+  prove not digits.has('.')  // Nor has the stem, so the digits are the name's second word.
   "{first}.{rest}"
 }
 
@@ -103,6 +122,12 @@ pub fn digest_in(file_name: Str) -> Digest? { as_digest(try sum_in(file_name)) }
 pub fn short_sum_in(file_name: Str) -> List<u8>? {
   sum = try sum_in(file_name)
   if sum.size == short_sum_bytes { sum } else { none }
+}
+
+// Whether the name has all of the digest's digits, or else just the first eight.
+pub fn is_name_for(file_name: Str, digest: Digest) -> Bool {
+  digest_in(file_name) == digest
+    or (short_sum_in(file_name) is some(sum) and sum == digest[..short_sum_bytes])
 }
 
 fn as_digest(sum: [u8]) -> Digest? {

@@ -19,3 +19,12 @@ test "any name gives a plain file name that tells its digest" (name: Text, conte
   expect file_name.size <= 140 and not file_name.starts_with("-")
   expect not file_name.bytes.any(byte => byte <= ' ' or byte is '/' | '\\' | ':')
 }
+
+test "a short name is the long one with just its first eight digits" (
+  name: Text,
+  content: List<u8>,
+) {
+  attachment = Attachment(name, content)
+  digits = codec.hex(attachment.digest)
+  expect attachment.short_name() == attachment.file_name.replace(digits, digits[..8])
+}

@@ -128,7 +128,7 @@ fn slim_and_store(
   }
 
   made = if is_chosen {
-    slimming.slim(message, min_size, store.names)
+    slimming.slim(message, min_size, (edit file, planned) => store.choose_name(edit file, planned))
   } else {
     slimming.not_chosen(message)
   }

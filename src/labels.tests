@@ -136,7 +136,7 @@ test "a stored name can't add a field or a line to a list" {
   sum = codec.hex(Attachment("a.pdf", noise(2000)).digest)
   var stored = FileNames()
   stored.add("a\tb\u{b}c.{sum}")
-  slim = slimming.slim(message(pdf("a.pdf")), 0, stored).message
+  slim = slimming.slim(message(pdf("a.pdf")), 0, (edit file, _) => file.share_name(stored)).message
   expect moved_from(skeleton_of(slim)) == [Moved { sent_name: "a.pdf", stored_name: "a b c.{sum}" }]
 }
 

@@ -33,9 +33,9 @@ claim never uses files except [
 
 claim before file_changes.SaveBatch.stage(_, _, _, options, _) { options.overwrite is :nothing }
 
-// Each file that's added to the folder has the SHA-256 of its contents in its name.
+// Each file that's added to the folder has its contents' SHA-256, or the start of it, in its name.
 claim before io.Folder.save_new(_, name, content, _, _) {
-  attachment.digest_in(name) == sha256.sha256(content)
+  attachment.is_name_for(name, sha256.sha256(content))
 }
 
 // Moves bulky attachments out of an mbox file into a folder, and puts them back.

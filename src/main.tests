@@ -1077,3 +1077,26 @@ test "a missing or altered file is reported by its short name" with scenarios {
       == "detacher: message 2 is already slim and can't be restored: {reason}"
   })
 }
+
+test "new notes give the short names that their files already have" with scenarios {
+  with_slim_example(() => {
+    write_file("whole", example().join(""))
+    run = run_command("detach whole slim files --min-size 1000 --before 2011-01-01")
+    expect run.exit_code == 0 and not run.stdout.contains("stored as new files")
+    expect read_file("slim") == slim_example()
+  })
+}
+
+test "detaching stops at an altered file with a short name" with scenarios {
+  with_slim_example(() => {
+    write_file("whole", example().join(""))
+    path = "files/plan.789388e5.csv"
+    write_file(path, "edited")
+    expect run_command("detach whole slim files --min-size 1000") == CommandResult {
+      exit_code: 2,
+      stderr: "detacher: {path} has been altered, so move it out of the folder and try again\n",
+    }
+
+    expect read_file("slim") is none and read_file(path) == "edited"
+  })
+}

@@ -23,18 +23,23 @@ pub type Slimming {
   pub readonly attachments: List<Attachment> = [],  // what goes in the folder
 }
 
-// `stored` is what the folder already has, so that a note can name the file that's really there.
-pub fn slim(message: [u8], min_size: Size, stored: FileNames = FileNames()) -> Slimming {
+// `choose_name` gives an attachment its name in the folder, so that a note can name the file that's
+// really there. It's also given the names of the message's earlier attachments.
+pub fn slim<E>(
+  message: [u8],
+  min_size: Size,
+  choose_name: fn(edit Attachment, FileNames) fails E = name_without_folder,
+) -> Slimming {
   // Whatever Python answers, the message can be put back together.
-  claim if result.outcome is :slimmed {
+  claim if succeeds and result.outcome is :slimmed {
     restores_to(message, result.message, result.attachments) and result.message.size < message.size
-  } else {
+  } else if succeeds {
     result.message == message and result.attachments.is_empty()
   }
 
   // The reader is asked once, and a message that it shows to be signed or defective isn't slimmed.
-  claim Reader.outline.calls.size <= 1
-  claim if result.outcome is :slimmed {
+  claim Reader.outline.calls.size <= 1 except [choose_name]
+  claim if succeeds and result.outcome is :slimmed {
     any Reader.outline(outlined) returned outline {
       outlined == message
         and outline.defects.is_empty()
@@ -44,7 +49,7 @@ pub fn slim(message: [u8], min_size: Size, stored: FileNames = FileNames()) -> S
 
   // The text, and each part that it links to, has the same headers and bytes in the slim message.
   // So has a part with a bare CR in its headers.
-  claim if result.outcome is :slimmed {
+  claim if succeeds and result.outcome is :slimmed {
     any Reader.outline(_) returned outline {
       keeps_what_must_stay(message, outline.parts, result.message)
     }
@@ -59,7 +64,7 @@ pub fn slim(message: [u8], min_size: Size, stored: FileNames = FileNames()) -> S
     return untouched(message, :defective)
   }
 
-  (slim_message, attachments) = take_out(message, outline.parts, min_size, stored)
+  (slim_message, attachments) = take_out(message, outline.parts, min_size, choose_name)
   if attachments.is_empty() or slim_message.size >= message.size {
     return untouched(message, :nothing_to_move)
   }
@@ -70,6 +75,8 @@ pub fn slim(message: [u8], min_size: Size, stored: FileNames = FileNames()) -> S
 
   Slimming { outcome: :slimmed, message: slim_message, attachments }
 }
+
+pub fn name_without_folder(edit file: Attachment, planned: FileNames) { file.share_name(planned) }
 
 pub fn not_chosen(message: [u8]) -> Slimming { untouched(message, :not_chosen) }
 
@@ -118,19 +125,21 @@ spec fn lies_apart(message: [u8], parts: [Part], at: Int, span: Span) -> Bool {
     }
 }
 
-fn take_out(
+fn take_out<E>(
   message: [u8],
   parts: [Part],
   min_size: Size,
-  stored: FileNames,
+  choose_name: fn(edit Attachment, FileNames) fails E,
 ) -> (List<u8>, List<Attachment>) {
   proved require are_apart(message, parts)
-  claim result.1.is_empty() or keeps_what_must_stay(message, parts, result.0)
+  claim if succeeds {
+    result.1.is_empty() or keeps_what_must_stay(message, parts, result.0)
+  }
 
   // No note is made for a part that has to stay.
   claim before Note.of(_, span, _, _) {
     any part in parts { part.span == span and not rules.has_to_stay(parts, part) }
-  }
+  } except [choose_name]
 
   moves = choice.which_move(parts, min_size)
   var made = List<Note>(), attachments = List<Attachment>(), planned = FileNames()
@@ -150,11 +159,11 @@ fn take_out(
     if has_bare_cr(message, span) { continue }
     encoding = layout.encoding_named(part.transfer_encoding) else continue
     var attachment = Attachment(part.name, part.content)
-    attachment.share_name(if stored.has(attachment.digest) { stored } else { planned })
+    choose_name(edit attachment, planned)
     note = Note.of(message, span, attachment, encoding)
     if note.text.size < note.end - note.start {
       made.push(note)
-      planned.add(attachment.file_name)
+      planned.assign(attachment.digest, attachment.file_name)
       attachments.push(attachment)
     }
   }

@@ -196,5 +196,6 @@ test "every note for the same contents names the same file" {
   earlier = Attachment("earlier.pdf", noise(3000)).file_name
   var stored = FileNames()
   stored.add(earlier)
-  expect slim(mail, 0, stored).message.utf8_lossy().count("moved to {earlier}]") == 2
+  made = slim(mail, 0, (edit file, _) => file.share_name(stored))
+  expect made.message.utf8_lossy().count("moved to {earlier}]") == 2
 }

@@ -136,9 +136,15 @@ fn is_intact(folder: io.Folder, name: Str, digest: Digest) -> Bool {
 // Returns the name of the file that has these contents, or else of an altered one whose long name
 // stands for them.
 fn Store.find(self, digest: Digest) -> Text? {
+  claim if succeeds and result is some(name) {
+    may_have(@names, name, digest) and attachment.is_name_for(name, digest)
+  }
+
+  claim if succeeds and @names.has(digest) { result is not none }
+
   known = @names.by_digest.get(digest)
   short = @names.short_for(digest)
-  if short.is_empty() { return known }
+  if short.is_empty() or @confirmed.has(digest) { return known }
   if known is some(name) and is_intact(@folder, name, digest) { return name }
 
   // Of several intact copies the last is used, as with long names.
@@ -147,6 +153,15 @@ fn Store.find(self, digest: Digest) -> Text? {
   }
 
   known
+}
+
+// Gives the attachment the name that its contents already have, in `planned` or in the folder.
+pub fn Store.choose_name(self, edit file: Attachment, planned: FileNames) {
+  if planned.has(file.digest) {
+    file.share_name(planned)
+  } else if @find(file.digest) is some(name) {
+    file.rename(name)
+  }
 }
 
 // Once this returns, the folder has the attachment's contents, and will after a power cut.
@@ -167,9 +182,10 @@ pub fn Store.keep(edit self, file: Attachment) -> Kept {
     (old @confirmed).has(digest) or (succeeds and digest == file.digest)
   }
 
-  name = @names.by_digest.get(file.digest) else {
+  name = @find(file.digest) else {
+    @check_no_altered_copy(file)
     @folder.save_new(file.file_name, file.content, mode: read_only)
-    @names.add(file.file_name)
+    @names.assign(file.digest, file.file_name)
     @confirmed.add(file.digest)
     return :added
   }
@@ -180,8 +196,19 @@ pub fn Store.keep(edit self, file: Attachment) -> Kept {
   // Whatever put it there may have been stopped before it synced.
   @folder.sync(name)
   @folder.sync()
+  @names.assign(file.digest, name)
   @confirmed.add(file.digest)
   :found
+}
+
+// A file whose contents do have the eight digits in its name is intact, and just a different one.
+fn Store.check_no_altered_copy(self, file: Attachment) {
+  for name in @names.short_for(file.digest) {
+    if name != file.short_name() { continue }
+    if not attachment.is_name_for(name, sha256.sha256(@folder.read(name))) {
+      fail AlteredFile { path: @folder.name_of(name) }
+    }
+  }
 }
 
 spec fn is_safely_in(name: Str, content: [u8]) -> Bool {

@@ -108,3 +108,27 @@ test "the user's dated files aren't read, though their names look short" {
   expect store.read(file.digest) == file.content
   expect folder.read("scan.20240101.pdf") fails io.Error { reason: :denied, .. }
 }
+
+test "contents that have a short name aren't stored again, and survive a power cut" {
+  io.make_folders("files")
+  io.save("files/a.ba7816bf.pdf", "abc", durable: false)
+  file = Attachment("b.doc", "abc".bytes)
+  expect keep_all([file, file]) == [:found, :repeated]
+  Disk.restart(each(0..10))
+  expect io.list_names("files") == ["a.ba7816bf.pdf"]
+    and io.read_text("files/a.ba7816bf.pdf") == "abc"
+}
+
+test "a different file with the same eight digits is neither used nor called altered" {
+  io.make_folders("files")
+  io.save("files/a.fd8f5df3.csv", twins().0)
+  file = Attachment("a.csv", twins().1.bytes)
+  expect keep_all([file]) == [:added]
+  expect Store.open_to_read("files").read(file.digest) == file.content
+}
+
+test "a file of the user's that has an attachment's eight digits doesn't hold up its long name" {
+  io.make_folders("files")
+  io.save("files/minutes.ba7816bf.txt", "my own")
+  expect keep_all([Attachment("a.pdf", "abc".bytes)]) == [:added]
+}
