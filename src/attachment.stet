@@ -75,7 +75,11 @@ pub fn Attachment.rename(edit self, file_name: Str) {
   @file_name = file_name
 }
 
-pub fn Attachment.short_name(self) -> Text { file_name_for(@name, @digest[..short_sum_bytes]) }
+pub fn Attachment.short_name(self) -> Text {
+  claim is_name_for(result, @digest)
+
+  file_name_for(@name, @digest[..short_sum_bytes])
+}
 
 // Returns STEM.SUM.EXTENSION, so that a person can find the file and open it.
 fn file_name_for(name: Str, sum: [u8]) -> Text {

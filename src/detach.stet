@@ -17,6 +17,7 @@ pub fn detach(
   folder: Path,
   min_size: Size,
   filters: Filters = Filters {},
+  uses_short_names: Bool = false,
 ) -> (Report, List<Unrestored>) {
   // What's written in a chosen message's place is what `slim` made of it, and its files are kept
   // first. Any other is written as it was read.
@@ -43,7 +44,7 @@ pub fn detach(
 
   mailbox = Mbox.open(original)
   chosen = filters.choose(mailbox)
-  var store = Store.open_to_add(folder), report = Report(mailbox.size)
+  var store = Store.open_to_add(folder, uses_short_names), report = Report(mailbox.size)
   unrestorable = file_changes.save_many(batch => {
     mailbox.stage_rewritten(edit batch, slim, (index, message) => {
       copy slim_and_store(message, chosen[index], min_size, edit store, edit report).message

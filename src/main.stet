@@ -1,4 +1,4 @@
-// detacher detach MAILBOX SLIM FOLDER [--min-size BYTES] [FILTERS]
+// detacher detach MAILBOX SLIM FOLDER [--min-size BYTES] [--short-names] [FILTERS]
 // detacher restore SLIM RESTORED FOLDER
 // detacher list MAILBOX [FOLDER] [FILTERS]
 // detacher fetch MAILBOX OUT FOLDER [FILTERS]
@@ -51,6 +51,7 @@ type Command =
 
 data DetachOptions {
   min_size: Size = 10_000,  // leave attachments that are smaller than this
+  short_names: Bool,        // name new files with 8 digits of their checksum, and not all 64
 }
 
 Command is cli.Cli
@@ -76,8 +77,14 @@ fn run(command: Command) -> u8 {
 
   match command {
     :detach(mailbox, slim, folder, options, filters) => {
-      (report, unrestorable) =
-        detach.detach(mailbox.path(), slim.path(), folder.path(), options.min_size, filters)
+      (report, unrestorable) = detach.detach(
+        mailbox.path(),
+        slim.path(),
+        folder.path(),
+        options.min_size,
+        filters,
+        options.short_names,
+      )
       for message in unrestorable { complain(message, "is already slim and can't be restored") }
       io.write_stdout(report.text())
       if unrestorable.is_empty() { 0 } else { 1 }

@@ -1,12 +1,12 @@
 // These tests run the real main, and the real Python, on a simulated machine.
 import codec
 import server/scenarios {
-  CommandResult, check_concurrent, power_loss, read_file, read_file_bytes, remove_file, run_command,
-  write_file,
+  CommandResult, check_concurrent, main_host, power_loss, read_file, read_file_bytes, remove_file,
+  run_command, write_file,
 }
 import sim
 import ./attachment { Attachment }
-import ./samples { archive, base64_part, message, multipart, noise, words }
+import ./samples { archive, base64_part, message, multipart, noise, twins, words }
 import ./slimming
 
 fn mail_with(name: Str, size: Size) -> Text {
@@ -278,10 +278,12 @@ test "whatever fails, the restored mailbox is whole or missing" with scenarios {
 table Concurrent | arguments: Str {
   first          | "detach in slim files"
   second         | "detach other other-slim files"
+  short          | "detach other short-slim files --short-names"
   third          | "fetch in out files --message 1"
 }
 
 test "two commands at once act as if one ran after the other" with scenarios {
+  set_time_limit(120s)
   (first, second) = (each(Concurrent.all), each(Concurrent.all))
   with_office(() => check_concurrent(first.arguments, second.arguments))
 }
@@ -1098,5 +1100,177 @@ test "detaching stops at an altered file with a short name" with scenarios {
     }
 
     expect read_file("slim") is none and read_file(path) == "edited"
+  })
+}
+
+const short_command = "detach in slim files --min-size 1000 --short-names"
+
+// Returns the contents of each file in the folder, by its name.
+fn folder_contents() -> Map<Text, Text> {
+  var contents = Map<Text, Text>()
+  main_host().edit_disk(disk => {
+    for path, content in disk.files {
+      if path.strip_prefix("files/") is some(name) { contents[name] = content.utf8_lossy() }
+    }
+  })
+
+  contents
+}
+
+test "new files get short names when that's asked for" with scenarios {
+  with_mailbox(example().join(""), () => {
+    expect run_command("{short_command} --before 2011-01-01") == CommandResult {
+      stdout: """
+        Messages                    4
+          slimmed                   3
+          not chosen                1
+        Attachments moved           4
+          stored as new files       3
+          repeats of those          1
+        Original mailbox       19,893  bytes
+        Slim mailbox            7,219  bytes
+        Added to the folder     7,990  bytes
+        Space saved             4,684  bytes (23%)
+
+        """,
+    }
+
+    expect read_file("slim") == slim_example()
+    expect folder_contents()
+      == Map.of(ExampleFile.all, file => (copy file.stored_name, rows(file.name)))
+  })
+}
+
+test "a file that has a long name keeps it, and gets no short copy" with scenarios {
+  with_mailbox(slim_plan, () => {
+    write_file("files/{plan_file}", rooms())
+    expect run_command("restore in whole files").exit_code == 0
+    expect run_command("detach whole slim files --min-size 1000 --short-names").exit_code == 0
+    expect read_file("slim") == slim_plan and folder_contents().keys() == [plan_file]
+  })
+}
+
+test "of two files that would have the same short name, the later gets its long one"
+    with scenarios {
+  (first, second) = (sheet("a.csv", twins().0), sheet("a.csv", twins().1))
+  mailbox = each(office_mail([first, second]), office_mail([first]) + office_mail([second]))
+  with_mailbox(mailbox, () => {
+    if each(false, true) {
+      write_file("earlier", office_mail([first]))
+      expect run_command("detach earlier old files --min-size 1000 --short-names").exit_code == 0
+    }
+
+    expect run_command(short_command).exit_code == 0
+    long = Attachment("a.csv", twins().1.bytes).file_name
+    expect folder_contents() == Map.of_pairs([("a.fd8f5df3.csv", twins().0), (long, twins().1)])
+    expect run_command("list slim").stdout.contains("\ta.csv\t{long}\n")
+    expect run_command("restore slim out files").exit_code == 0 and read_file("out") == mailbox
+  })
+}
+
+test "a file with the same eight digits is never restored in place of a lost one" with scenarios {
+  mailbox = office_mail([sheet("a.csv", twins().0)]) + office_mail([sheet("b.csv", twins().1)])
+  with_mailbox(mailbox, () => {
+    expect run_command(short_command).exit_code == 0
+    expect folder_contents().keys().sorted() == ["a.fd8f5df3.csv", "b.fd8f5df3.csv"]
+    fault = each("is missing", "has been altered")
+    remove_file("files/a.fd8f5df3.csv")
+    if fault == "has been altered" { write_file("files/a.fd8f5df3.csv", twins().1) }
+    expect run_command("restore slim out files") == CommandResult {
+      exit_code: 1,
+      stdout: "Restored 1 of 2 slim messages.\n",
+      stderr: "detacher: message 1 wasn't restored: \"a.fd8f5df3.csv\" {fault}\n",
+    }
+  })
+}
+
+test "asking for short names stops at an altered copy, whatever its stem" with scenarios {
+  with_mailbox(plan_mail(), () => {
+    name = "{each("plan", "renamed")}.57f2afea.csv"
+    write_file("files/{name}", "edited")
+    expect run_command(short_command) == CommandResult {
+      exit_code: 2,
+      stderr: "detacher: files/{name} has been altered, so move it out of the folder and try again\n",
+    }
+
+    expect read_file("slim") is none and folder_contents() == Map.of_pairs([(name, "edited")])
+  })
+}
+
+// An attachment that is one of the twins, under one of two names.
+data Twin { is_first: Bool, is_renamed: Bool, starts_message: Bool }
+
+data TwinRun { files: Twins, is_short: Bool }
+type Twins = List<Twin> where it.size <= 4
+type TwinRuns = List<TwinRun> where it.size <= 3
+
+fn Twin.content(self) -> Text {
+  if @is_first { twins().0 } else { twins().1 }
+}
+
+fn Twin.stem(self) -> Text {
+  if @is_renamed { "b" } else { "a" }
+}
+
+fn TwinRun.mailbox(self) -> Text {
+  var mailbox = "", parts: List<Text> = [hello]
+  for twin in @files {
+    if twin.starts_message { mailbox.add(office_mail(replace(edit parts, [hello]))) }
+    parts.push(sheet("{twin.stem()}.csv", twin.content()))
+  }
+
+  mailbox + office_mail(parts)
+}
+
+test "any mix of runs stores each file once, names it in its notes and can restore it" (
+  runs: TwinRuns,
+) with scenarios {
+  set_time_limit(120s)
+  with_mailbox("", () => {
+    var names = Map<Text, Text>()  // by contents
+    for at, run in runs {
+      write_file("in{at}", run.mailbox())
+      option = if run.is_short { "--short-names" } else { "" }
+      expect run_command("detach in{at} slim{at} files --min-size 0 {option}").exit_code == 0
+
+      for twin in run.files {
+        short = "{twin.stem()}.fd8f5df3.csv"
+        long = "{twin.stem()}.{codec.hex(sha256.sha256(twin.content()))}.csv"
+        name = if run.is_short and not names.values().has(short) { short } else { long }
+        if not names.has(twin.content()) { names[twin.content()] = name }
+      }
+
+      expect folder_contents()
+        == Map.of_pairs(names.map((content, name) => (copy name, copy content)))
+      slim = read_file("slim{at}") else panic("it was written")
+      expect slim.lines().filter_map(line => line.cut_text("was moved to ").1?.trim_suffix("]"))
+        == run.files.map(twin => names[twin.content()][..])
+    }
+
+    for at, run in runs {
+      expect run_command("restore slim{at} out{at} files").exit_code == 0
+      expect read_file("out{at}") == run.mailbox()
+    }
+  })
+}
+
+test "whatever fails, files that want the same short name are both kept, and each once"
+    with scenarios {
+  set_time_limit(120s)
+  mailbox = office_mail([sheet("a.csv", twins().0), sheet("a.csv", twins().1)])
+  with_mailbox(mailbox, () => {
+    simulate(() => { _ = run_command(short_command) })
+    if read_file("slim") is none { expect run_command(short_command).exit_code == 0 }
+    power_loss()
+    if read_file("slim") is none { expect run_command(short_command).exit_code == 0 }
+    expect run_command("restore slim out files").exit_code == 0 and read_file("out") == mailbox
+    expect folder_contents().count((name, _) => not name.starts_with(".")) == 2
+  })
+}
+
+test "two runs at once can want the same short name" with scenarios {
+  with_mailbox(office_mail([sheet("a.csv", twins().0)]), () => {
+    write_file("other", office_mail([sheet("a.csv", twins().1)]))
+    check_concurrent(short_command, "detach other other-slim files --min-size 1000 --short-names")
   })
 }

@@ -11,6 +11,7 @@ pub type Store {
   _lock: io.Lock,
   pub readonly names: FileNames,
   confirmed: Set<Digest> = Set(),  // the files that this run has written or compared
+  uses_short_names: Bool = false,  // for the files that this run adds
 }
 
 // A file in the folder no longer has the contents that its name stands for.
@@ -19,7 +20,7 @@ pub data AlteredFile { path: Text }
 pub type Kept = added | found | repeated
 
 // Waits for any other run that has the folder, since both might add the same file under two names.
-pub fn Store.open_to_add(path: Path) -> Store {
+pub fn Store.open_to_add(path: Path, uses_short_names: Bool = false) -> Store {
   claim before names_in(_) { io.Folder.lock(shared: false) returned _ }
   claim if succeeds {
     result.confirmed.is_empty()
@@ -29,7 +30,7 @@ pub fn Store.open_to_add(path: Path) -> Store {
   folder = io.Folder.open_or_create(path)
   lock = folder.lock()
   names = names_in(folder)
-  Store { folder, _lock: lock, names }
+  Store { folder, _lock: lock, names, uses_short_names }
 }
 
 pub fn Store.open_to_read(path: Path) -> Store {
@@ -155,12 +156,16 @@ fn Store.find(self, digest: Digest) -> Text? {
   known
 }
 
-// Gives the attachment the name that its contents already have, in `planned` or in the folder.
+// Gives the attachment the name that its contents already have, in `planned` or in the folder. New
+// contents keep their long name if a different file has the short one.
 pub fn Store.choose_name(self, edit file: Attachment, planned: FileNames) {
   if planned.has(file.digest) {
     file.share_name(planned)
   } else if @find(file.digest) is some(name) {
     file.rename(name)
+  } else if @uses_short_names {
+    short = file.short_name()
+    if not @names.has_short(short) and not planned.has_short(short) { file.rename(short) }
   }
 }
 
@@ -204,7 +209,8 @@ pub fn Store.keep(edit self, file: Attachment) -> Kept {
 // A file whose contents do have the eight digits in its name is intact, and just a different one.
 fn Store.check_no_altered_copy(self, file: Attachment) {
   for name in @names.short_for(file.digest) {
-    if name != file.short_name() { continue }
+    // Any other name may be the user's own, which mustn't stop a run that asks for long names.
+    if not @uses_short_names and name != file.short_name() { continue }
     if not attachment.is_name_for(name, sha256.sha256(@folder.read(name))) {
       fail AlteredFile { path: @folder.name_of(name) }
     }

@@ -71,6 +71,15 @@ for before, after in zip(mailbox.mbox("in"), mailbox.mbox("slim"), strict=True):
 run("restore", "slim", "out", "files")
 subprocess.run(["cmp", "in", "out"], check=True)
 
+# Short names change nothing but the number of digits.
+run("detach", "in", "short-slim", "short", "--short-names")
+shortened = {re.sub(r"(\.[0-9a-f]{8})[0-9a-f]{56}", r"\1", name): content for name, content in stored.items()}
+assert {path.name: path.read_bytes() for path in pathlib.Path("short").iterdir()} == shortened
+for source, folder in [("short-slim", "short"), ("short-slim", "files"), ("slim", "short")]:
+    os.remove("out")
+    run("restore", source, "out", folder)
+    subprocess.run(["cmp", "in", "out"], check=True)
+
 # The filters choose what Python's own reader would, in the mailbox and in its slim copy.
 original = mailbox.mbox("in")
 for text in ["ÜBERSICHT übersicht", "q1 fig", "logo"]:

@@ -17,6 +17,11 @@ cmp in out
 # Mail stays private, and a stored file is read-only.
 test "$(ls -ld files files/* slim | cut -c1-10 | paste -sd" " -)" = 'drwx------ -r-------- -rw-------'
 
+# So is one with a short name, which is all that the folder holds.
+"$PROGRAM" detach in short-slim short --short-names > report
+test "$(ls -A short)" = "scan.$(seq 5000 | sha256sum | cut -c1-8).pdf"
+test "$(ls -l short/* | cut -c1-10)" = '-r--------'
+
 # A Maildir is refused for what it is.
 "$PROGRAM" detach files other files 2>&1 | grep -q 'a folder'
 
