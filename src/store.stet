@@ -13,6 +13,7 @@ pub type Store {
   confirmed: Set<Digest> = Set(),  // the files that this run has written or compared
   uses_short_names: Bool = false,  // for the files that this run adds
 }
+  claim every digest in @confirmed { @names.has(digest) }
 
 // A file in the folder no longer has the contents that its name stands for.
 pub data AlteredFile { path: Text }
@@ -138,15 +139,36 @@ fn is_intact(folder: io.Folder, name: Str, digest: Digest) -> Bool {
 // stands for them.
 fn Store.find(self, digest: Digest) -> Text? {
   claim if succeeds and result is some(name) {
-    may_have(@names, name, digest) and attachment.is_name_for(name, digest)
+    attachment.is_name_for(name, digest)
+      and (@names.by_digest.get(digest) == name or @names.short_for(digest).has(name))
   }
 
   claim if succeeds and @names.has(digest) { result is not none }
 
+  // Where no short name has these eight digits, the long name settles it, and nothing is read.
+  claim if @names.short_for(digest).is_empty() {
+    succeeds and result == @names.by_digest.get(digest) and io.Folder.read never called
+  }
+
+  // If nothing changes meanwhile, a short name is found if its file has the whole digest, and is
+  // never taken on its eight digits alone.
+  claim every disk: Map<Text, List<u8>> {
+    if succeeds and reads_agree_with(disk) {
+      if result is some(name) {
+        @names.by_digest.get(digest) == name or holds(disk, name, digest)
+      } else {
+        not has_short_copy(@names, disk, digest)
+      }
+    }
+  }
+
   known = @names.by_digest.get(digest)
   short = @names.short_for(digest)
-  if short.is_empty() or @confirmed.has(digest) { return known }
-  if known is some(name) and is_intact(@folder, name, digest) { return name }
+  if known is some(name) {
+    if short.is_empty() or @confirmed.has(digest) or is_intact(@folder, name, digest) {
+      return name
+    }
+  }
 
   // Of several intact copies the last is used, as with long names.
   for name in reverse short {
@@ -154,6 +176,10 @@ fn Store.find(self, digest: Digest) -> Text? {
   }
 
   known
+}
+
+spec fn has_short_copy(names: FileNames, disk: Map<Text, List<u8>>, digest: Digest) -> Bool {
+  any name in names.short_for(digest) { holds(disk, name, digest) }
 }
 
 // Gives the attachment the name that its contents already have, in `planned` or in the folder. New
@@ -173,6 +199,12 @@ pub fn Store.choose_name(self, edit file: Attachment, planned: FileNames) {
 pub fn Store.keep(edit self, file: Attachment) -> Kept {
   // Contents that the folder has are never saved again.
   claim if (old @names).has(file.digest) { io.Folder.save_new never called }
+  claim every disk: Map<Text, List<u8>> {
+    if reads_agree_with(disk) and has_short_copy(old @names, disk, file.digest) {
+      io.Folder.save_new never called
+    }
+  }
+
   claim if succeeds { @names.has(file.digest) }
   claim every digest: Digest {
     if (old @names).has(digest) { @names.has(digest) }
@@ -232,33 +264,24 @@ spec fn is_safely_in(name: Str, content: [u8]) -> Bool {
 pub fn Store.read(self, digest: Digest) -> List<u8>? {
   claim if succeeds {
     any Store.find(_, sought) returned found {
-      sought == digest and (result is none) == (found is none)
-    }
-  }
-
-  claim if succeeds and result is some(content) {
-    any io.Folder.read(_, name, _) returned data {
-      may_have(@names, name, digest) and data == content
+      sought == digest
+        and if result is some(content) {
+          any io.Folder.read(_, name, _) returned data { found == name and data == content }
+        } else {
+          found is none
+        }
     }
   }
 
   @folder.read(try @find(digest))
 }
 
-// Whether its name says that a file may have the contents with this digest.
-spec fn may_have(names: FileNames, name: Str, digest: Digest) -> Bool {
-  names.by_digest.get(digest) == name or names.short_for(digest).has(name)
-}
-
 // Makes sure that the files it has by these digests will still be there after a power cut.
 pub fn Store.sync(self, digests: Set<Digest>) {
   claim if succeeds {
     io.Folder.sync(path: "") returned _ and every digest in digests {
-      every name: Text {
-        if may_have(@names, name, digest) {
-          any io.Folder.sync(_, synced) returned _ { synced == name }
-        }
-      }
+      (if @names.by_digest.get(digest) is some(name) { was_synced(name) })
+        and every name in @names.short_for(digest) { was_synced(name) }
     }
   }
 
@@ -268,4 +291,8 @@ pub fn Store.sync(self, digests: Set<Digest>) {
   }
 
   @folder.sync()
+}
+
+spec fn was_synced(name: Str) -> Bool {
+  any io.Folder.sync(_, synced) returned _ { synced == name }
 }
