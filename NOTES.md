@@ -84,7 +84,7 @@
 - A file with a short name is used only if its contents have the whole SHA256 that's needed. It's read
   only when contents with its eight digits are needed, and the run exits with 2 if it can't be.
 - If no file has the contents that a note with a short name needs, its file "has been altered" if one
-  by that name is there, and otherwise "is missing".
+  by that name is there, or by a long name for those contents. Otherwise it "is missing".
 - Before detaching adds a file, it looks for an altered copy with a short name. That's one that has
   the same eight digits in its name, and whose own SHA256 doesn't begin with them. Without
   `--short-names`, it only counts if its stem and extension are the new file's too.
