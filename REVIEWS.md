@@ -75,3 +75,107 @@ of them loses data.
   filename*=UTF-8''r%C3%A9sum%C3%A9.pdf`, `--name résumé` chooses nothing.
 - **A TIFF isn't "named like" a picture.** scan.tif, sent as application/octet-stream, moves in spite
   of `<img src="scan.tif">`.
+
+## 2027-01-07, second review, at 947944a
+
+### What I tried
+I looked where the review above didn't, and don't repeat its findings, which are all still open. I
+tried a 5.4 GB mailbox, 200,000 messages, a folder of 40,000 files, memory over a long run, stray
+lines among headers, more kinds of link and container, headers added to slim mail, odd arguments, and
+odd entries in the folder. The first release's mailbox and folder still work, and a mailbox with long
+names restores from a folder of short ones, and the other way round. On 600 messages that Python
+wrote, the folder and the report's sizes matched my own count.
+
+I found five bugs. Every mailbox that I restored as `detach` wrote it came back byte for byte.
+
+### Bugs
+
+**1. After one stray line, the filters and `list` see none of a message's headers.**
+
+    printf 'From ann\n>From ann\nFrom: ann@example.org\nTo: bob@example.org\n' > in
+    printf 'Date: 1 Mar 2010 09:00 +0000\nSubject: Plan\n\nHello\n\n' >> in
+    printf 'From ann\nTo: bob@example.org\n\nHi\n' >> in
+    mkdir files; tmp/main fetch in out files --person bob
+
+- *Right:* both messages are fetched. README.md says that `--person` looks in "any From, To, Cc or Bcc
+  header", and gives no exception for defective mail. Old mailboxes often have such a `>From` line,
+  left by a second delivery.
+- *Seen:* "Fetched 1 of 2 messages", exit 0 and no warning, so a search for someone's mail comes out
+  short. `--subject`, `--before` and `--name` miss such a message too. `list` calls it `defective`,
+  with `-` for its day, sender and subject.
+- Every later header is lost in the same way after a folded line that lacks its indent, or after
+  `Comments : hi`, though RFC 5322's older form allows that space. After a header that ends in
+  CR CR LF they're lost too, and the message is listed as `whole`.
+
+**2. Memory grows with the number of large messages, to gigabytes.**
+
+    { printf 'From ann\nContent-Type: multipart/mixed; boundary=B\n\n--B\n\nHello\n--B\n'
+      printf 'Content-Type: application/pdf\nContent-Transfer-Encoding: base64\n\n'
+      head -c 18000000 /dev/urandom | base64; printf '%s\n\n' --B--; } > one
+    for i in $(seq 100); do cat one; done > in
+    tmp/main list in
+
+- *Right:* `in` takes about as much memory as `one`, since README.md says "Only one message is in
+  memory at a time". A scanner's mailbox looks like this.
+- *Seen:* the Python process peaked at 2,187 MB (its VmHWM), against about 240 MB for `one`. With
+  `detach` it took 1,635 MB. With 10 MB attachments, `detach` took 142 MB for one message, 405 MB for
+  10, 935 MB for 100 and 1,328 MB for 400. The main process stays level, and so does `restore`.
+
+**3. A picture that the body refers to is moved out, in two more cases.**
+
+    { printf 'From ann\nContent-Type: multipart/related; boundary=B\n\n--B\n'
+      printf 'Content-Type: text/html\n\n<img src="cid:pic@x">\n--B\n'
+      printf 'Content-Type: multipart/appledouble; boundary=C\nContent-ID: <pic@x>\n\n--C\n'
+      printf 'Content-Type: application/applefile\n\nx\n--C\nContent-Type: image/jpeg\n\n'
+      seq 5000; printf '\n--C--\n--B--\n'; } > in
+    tmp/main detach in slim files
+
+- *Right:* the picture stays, by SPEC.md and rule 2. The link is to the container that old Mac mail
+  wraps a file in, and NOTES.md says that a part with a `cid:` link to it stays.
+- *Seen:* exit 0 and "slimmed 1", with a note where the JPEG was. Restoring brings it back.
+- In a multipart/mixed, a picture also moves when the link to its Content-Location isn't spelled like
+  that location's end. I saw it with `src="http://x/pic?size=2&amp;name=caf%E9"` for the location
+  `http://x/pic?size=2&name=caf%E9`, and with `src="?id=5"` for `http://x/i.php?id=5`.
+
+**4. Restoring drops a `Content-` header that a mail program added, if the message is all one part.**
+
+    { printf 'From ann\nContent-Disposition: attachment; filename=a.csv\n\n'; seq 5000; } > in
+    tmp/main detach in slim files
+    sed '0,/^$/s//Content-Language: en\nStatus: RO\n/' slim > edited
+    tmp/main restore edited out files
+
+- *Right:* `out` has both new headers. NOTES.md says that added headers are kept, "apart from a
+  Content-Length or Lines".
+- *Seen:* exit 0, and `out` has Status but no Content-Language. It's the same with Content-Class, and
+  when Python's mailbox module adds the header.
+
+**5. Where lines end in CR LF, a stored file can gain two bytes, and so be stored twice.**
+
+    { printf 'From ann\nContent-Disposition: attachment; filename=a.csv\n\n'; seq 5000; echo
+      printf 'From bob\nContent-Type: multipart/mixed; boundary=B\n\n--B\n'
+      printf 'Content-Disposition: attachment; filename=a.csv\n\n'; seq 5000; printf '\n--B--\n\n'
+    } | sed 's/$/\r/' > in
+    tmp/main detach in slim files
+
+- *Right:* one file of 28,893 bytes, by rule 4. The blank line between messages is no part of the
+  attachment, and the same two messages with LF give one file.
+- *Seen:* two files. The first message's has 28,895 bytes, and ends with that blank line.
+
+### For the owner to decide
+- **A note can become a message's preferred version.** Some senders put an attachment last in a
+  multipart/alternative. It moves, and its note is then the last alternative, as plain text. RFC 2046
+  has a mail program show the last one that it can, so it may show the note and hide the message's
+  text. I saw the slim message, but had no mail program to try. Should such an attachment stay?
+- **A body line that begins with "From " splits its message**, even if a Content-Length covers it, as
+  in the mailboxes that mutt writes. README.md leaves this to Python. `fetch --subject` then wrote
+  "Hi Bob," without the "From now on, …" that followed, and exited with 0. Should it warn?
+- **Some signed or encrypted mail is slimmed**, though NOTES.md says "anywhere in the message". A
+  signed S/MIME message moves if it's attached as an .eml of type application/octet-stream. So does
+  plan.pdf.pgp, if it has no armor. Each is stored whole, and restores.
+- **A body in RTF moves.** A message that's just one inline application/rtf part, with no name, is left
+  with only a note.
+- **`list MAILBOX FOLDER` holds up `detach`** for as long as its output goes unread, as in a pager.
+  NOTES.md only has a run wait for one that's adding. `detach` does say that it's waiting.
+- **Some stored names are hard to use.** Accents and vowel signs that are separate marks are lost, so a
+  Mac's résumé.pdf is stored as re-sume.….pdf, and हिन्दी.pdf as ह-न-द.….pdf. With `filename=""` and
+  `name=plan.pdf`, the note has no name and the file no extension, though `list` shows plan.pdf.
