@@ -1274,3 +1274,25 @@ test "two runs at once can want the same short name" with scenarios {
     check_concurrent(short_command, "detach other other-slim files --min-size 1000 --short-names")
   })
 }
+
+const mark = "\u{feff}"
+
+test "every command sees the message after a byte order mark" with scenarios {
+  costs = office_mail([hello, sheet("costs.csv", rows("costs"))])
+  with_mailbox(plan_mail() + costs, () => {
+    expect run_command(detach_command).exit_code == 0
+    write_file("marked", mark + (read_file("slim") else panic("it was written")))
+    expect run_command("restore marked back files")
+      == CommandResult { stdout: "Restored 2 of 2 slim messages.\n" }
+    expect read_file("back") == mark + plan_mail() + costs
+    expect run_command("list marked") == run_command("list slim")
+    expect run_command("fetch marked first files --message 1").exit_code == 0
+    expect read_file("first") == plan_mail()
+
+    remove_file("files/{plan_file}")
+    again = run_command("detach marked again files")
+    expect again.exit_code == 1 and read_file("again") == read_file("marked")
+    expect again.stderr
+      == "detacher: message 1 is already slim and can't be restored: \"{plan_file}\" is missing\n"
+  })
+}
