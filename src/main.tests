@@ -1296,3 +1296,41 @@ test "every command sees the message after a byte order mark" with scenarios {
       == "detacher: message 1 is already slim and can't be restored: \"{plan_file}\" is missing\n"
   })
 }
+
+// What an editor or an export may leave before the first message.
+table Litter | text: Str {
+  mark       | "\u{feff}"
+  line_break | "\n"
+  crlf       | "\r\n"
+  spaces     | " \t"
+  quote      | ">"
+  zero       | "\u{0}"
+  title      | "Exported mail\n"
+}
+
+type Preamble = List<Litter> where it.size <= 3
+
+const preamble_warning = "detacher: the text before the first \"From \" line isn't a message\n"
+
+test "whatever comes before a message, every command sees the message or warns" (start: Preamble)
+    with scenarios {
+  set_time_limit(120s)
+  preamble = start.map(litter => litter.text).join("")
+  text = preamble.trim_prefix(mark)
+  is_seen = text.is_empty() or text.ends_with("\n")
+  stderr = if is_seen and text.is_blank() { "" } else { preamble_warning }
+  with_mailbox(preamble + plan_mail() + plan_mail(), () => {
+    for command in [detach_command, "restore slim back files", "fetch slim out files"] {
+      run = run_command(command)
+      expect run.exit_code == 0 and run.stderr == stderr
+    }
+
+    expect read_file("slim")
+      == preamble + (if is_seen { slim_plan } else { plan_mail() }) + slim_plan
+    expect read_file("back") == read_file("in")
+    seen = if is_seen { 2 } else { 1 }
+    expect read_file("out") == plan_mail().repeat(seen)
+    listing = run_command("list in")
+    expect listing.stdout.count("\n") == seen and listing.stderr == stderr
+  })
+}
