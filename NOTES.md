@@ -27,6 +27,9 @@
 
 ## Other rules
 - A mailbox is one mbox file, and not a Maildir or a PST.
+- A UTF-8 byte order mark at the very start of a mailbox is text before the first message, and
+  doesn't hide that message. If any other text there isn't just spaces, tabs and line or page breaks,
+  every command warns on standard error, and goes on with the same exit code.
 - "Bulky" means 10,000 decoded bytes or more, unless `--min-size` changes that.
 - An inline photo that's never referred to moves, unless it's packed with the body in a
   multipart/related or multipart/alternative.

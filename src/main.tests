@@ -1318,15 +1318,15 @@ test "whatever comes before a message, every command sees the message or warns" 
   preamble = start.map(litter => litter.text).join("")
   text = preamble.trim_prefix(mark)
   is_seen = text.is_empty() or text.ends_with("\n")
-  stderr = if is_seen and text.is_blank() { "" } else { preamble_warning }
+  stderr = if is_seen and text.trim().is_empty() { "" } else { preamble_warning }
   with_mailbox(preamble + plan_mail() + plan_mail(), () => {
     for command in [detach_command, "restore slim back files", "fetch slim out files"] {
       run = run_command(command)
       expect run.exit_code == 0 and run.stderr == stderr
     }
 
-    expect read_file("slim")
-      == preamble + (if is_seen { slim_plan } else { plan_mail() }) + slim_plan
+    slim = slimming.slim(plan_mail(), 0).message.utf8_lossy()
+    expect read_file("slim") == preamble + (if is_seen { copy slim } else { plan_mail() }) + slim
     expect read_file("back") == read_file("in")
     seen = if is_seen { 2 } else { 1 }
     expect read_file("out") == plan_mail().repeat(seen)

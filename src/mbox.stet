@@ -5,6 +5,8 @@ import io
 import system { Disk }
 import ./reader { Extent, Reader }
 
+const byte_order_mark = "\u{feff}"
+
 pub type Mbox {
   path: Path,
   file: io.File,
@@ -15,6 +17,7 @@ pub type Mbox {
 
 pub data NotAMailbox { path: Text }
 
+// Warns if there's text before the first message, since that may be mail that no command will see.
 pub fn Mbox.open(path: Path) -> Mbox {
   claim if succeeds {
     any io.File.size(_) returned whole { whole == result.size }
@@ -25,9 +28,35 @@ pub fn Mbox.open(path: Path) -> Mbox {
   if stat.kind is :folder { fail file.error(:is_folder) }
   if stat.kind is not :file { fail file.error(:not_file) }
   size = file.size()
-  messages = Reader.find_messages((at, most) => read_range(file, at, max(at, min(at + most, size))))
+
+  // Python would take a mark for the start of the first line, so it's only shown what follows.
+  has_mark = file.read_exact(0, byte_order_mark.size) == byte_order_mark.bytes
+  start = if has_mark { byte_order_mark.size } else { 0 }
+  messages = find_messages(file, start, size)
   if messages.is_empty() and size > 0 { fail NotAMailbox { path: file.name } }
+  if messages.first() is some(first) and not is_blank(file, start, first.start) {
+    Log.line("detacher: the text before the first \"From \" line isn't a message")
+  }
+
   Mbox { path, file, size, stat, messages }
+}
+
+fn find_messages(file: io.File, start: Size, end: Size) -> List<Extent> {
+  found = Reader.find_messages((offset, most) => {
+    at = start + offset
+    read_range(file, at, max(at, min(at + most, end)))
+  })
+
+  found.map(extent => Extent { start: start + extent.start, end: start + extent.end })
+}
+
+fn is_blank(file: io.File, start: Size, end: Size) -> Bool {
+  var has_text = false
+  file.read_with(at: start, max_bytes: end - start, chunk => {
+    if not chunk.trim().is_empty() { has_text = true }
+  })
+
+  not has_text
 }
 
 fn read_range(file: io.File, start: Size, end: Size) -> List<u8> {
