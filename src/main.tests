@@ -1334,3 +1334,36 @@ test "whatever comes before a message, every command sees the message or warns" 
     expect listing.stdout.count("\n") == seen and listing.stderr == stderr
   })
 }
+
+// This is фото.jpg in Windows-1251, as quoted-printable spells it.
+const photo_link = "Content-Type: text/html; charset=windows-1251\n"
+  + "Content-Transfer-Encoding: quoted-printable\n\n<img src=3D\"cid:=F4=EE=F2=EE.jpg\">\n"
+
+test "a picture stays if it's linked to in an old charset or by its container, or has a location"
+    with scenarios {
+  wrapped = multipart("appledouble", ["Content-Type: application/applefile\n\nx", picture("p.png")])
+  mailbox = office_mail(
+    each(
+      [photo_link, picture("p.png", "\nContent-ID: <%F4%EE%F2%EE.jpg>")],
+      [page("<img src=\"cid:pic@x\">"), "Content-ID: <pic@x>\n{wrapped}"],
+      [page("<img src=\"?id=5\">"), picture("p.png", "\nContent-Location: http://x/i.php?id=5")],
+      [page("<img src=\"logo.png\">"), picture("p.png", "\nContent-Location: C:\\pics\\logo.png")],
+      [page("<p>Hello</p>"), picture("p.png", "\nContent-Location: photo.png")],
+    )
+  )
+  with_mailbox(mailbox, () => {
+    expect run_command(detach_command).stdout.contains("with nothing to move")
+    expect read_file("slim") == mailbox
+  })
+}
+
+test "a location keeps no picture in mail that has no page, and no document" with scenarios {
+  mailbox = office_mail([hello, picture("photo.png", "\nContent-Location: photo.png")])
+    + office_mail([
+      page("<p>Hello</p>"),
+      "Content-Location: plan.csv\n{sheet("plan.csv", rooms())}",
+    ])
+  with_mailbox(mailbox, () => {
+    expect run_command(detach_command).exit_code == 0 and folder_contents().size == 2
+  })
+}
