@@ -4,8 +4,10 @@ import ./reader { Reader }
 import ./samples { attachment, base64_part, encoded_forward, forwarded, message, multipart, words }
 
 // Returns the contents of the parts that would be moved.
-fn moved(part: Str, min_size: Size = 1) -> List<Text> {
-  parts = Reader.outline(message(part)).parts
+fn moved(part: Str, min_size: Size = 1) -> List<Text> { moved_from(message(part), min_size) }
+
+fn moved_from(mail: [u8], min_size: Size = 1) -> List<Text> {
+  parts = Reader.outline(mail).parts
   var contents = List<Text>()
   for at, moves in which_move(parts, min_size) {
     if moves { contents.push(parts[at].content.utf8_lossy()) }
@@ -164,12 +166,12 @@ data Style { is_escaped: Bool, is_lower_case: Bool, is_after_break: Bool }
 
 type Styles = List<Style> where it.size > 0
 
-fn escaped(text: Str, mark: u8, line_break: Str, styles: Styles) -> Text {
+fn escaped(text: [u8], mark: u8, line_break: Str, styles: Styles) -> Text {
   var out = ""
-  for at, byte in text.bytes {
+  for at, byte in text {
     style = styles[at % styles.size]
     if style.is_after_break { out.add(line_break) }
-    if byte == mark or style.is_escaped {
+    if byte == mark or byte > '~' or style.is_escaped {
       hex = codec.hex([byte])
       out.add("{Char(mark)}{if style.is_lower_case { hex } else { hex.upper_ascii() }}")
     } else {
@@ -188,6 +190,82 @@ test "a picture stays however its id and its link are escaped" (in_id: Styles, i
   mail =
     multipart("mixed", [body, logo("Content-ID: <{written}{stray}>"), attachment("a.pdf", "PDF")])
   expect moved(mail) == ["PDF"]
+}
+
+type ShortBytes = List<u8> where it.size <= 12
+
+// The bytes of an older charset can be anything but a line break. Shift_JIS has backslashes among
+// them, and ISO-2022-JP has quotes and angle brackets too.
+test "a picture stays if its id or name has the link's bytes, whatever they are" (
+  drawn: ShortBytes,
+  in_header: Styles,
+  in_link: Styles,
+) {
+  name = concat(["p", drawn.filter(byte => byte is not '\r' | '\n'), ".jpg"])
+  in_percents = escaped(name, '%', "", in_header)
+  all_percents = escaped(name, '%', "", [
+    Style { is_escaped: true, is_lower_case: false, is_after_break: false },
+  ])
+  word = "=?x-old?b?{codec.base64(name)}?="
+  written = each(copy name, copy in_percents.bytes, copy word.bytes)
+  header = each(
+    concat(["Content-ID: <", written, "> (ours)"]),
+    concat(["Content-Type: image/jpeg; name=\"", written, "\"; x=y"]),
+    concat(["Content-Disposition: attachment; filename=\"", written, "\"; size=3"]),
+    concat([
+      "Content-Disposition: inline; filename=x; filename*0*=x-old''{all_percents[..3]};\n filename*1*={all_percents[3..]}",
+    ]),
+  )
+  link = each(copy name, escaped(name, '%', "", in_link).into_bytes())
+  charset = each("", "; charset=windows-1251")
+  body = base64_part("Content-Type: text/html{charset}", concat(["<img src='cid:", link, "'>"]))
+  photo = "HEADER\nContent-Type: image/jpeg\n\nJPEG"
+  mail = message(multipart("mixed", [body, photo, attachment("a.pdf", "PDF")]))
+  expect moved_from(mail.bytes.replace("HEADER", header)) == ["PDF"]
+}
+
+test "the same bytes keep any part by its id or location, and other bytes keep nothing" {
+  (kind, header) = each(
+    ("text/html", "Content-ID: (<a>) <NAME@x> (<b>)"),
+    ("application/rtf", "Content-ID: NAME@x (ours)"),
+    ("text/html", "Content-Location: http://x/NAME@x"),
+  )
+  body = base64_part("Content-Type: {kind}", "<a href='cid:%F4%ee@x'>")
+  mail = message(multipart("mixed", [body, "{header}\n{attachment("a.pdf", "PDF")}"]))
+  expect not moved_from(mail.bytes.replace("NAME", [0xf4, 0xee])).has("PDF")
+  expect moved_from(mail.bytes.replace("NAME", [0xf4, 0xef])).has("PDF")
+}
+
+type Nest = file | pair(Id, Nest, Nest) | forward(Id, Nest)
+type Id = no_id | linked | unlinked
+
+// Returns the part, and adds the contents of each file that no link reaches to `free`.
+fn build(nest: Nest, path: Str, is_reached: Bool, edit free: List<Text>) -> Text {
+  match nest {
+    :file => {
+      if not is_reached { free.push("at{path}") }
+      attachment("a.pdf", "at{path}")
+    }
+    :pair(id, first, second) => id_header(id) + multipart("appledouble", [
+      build(first, "{path}1", is_reached or id is :linked, edit free),
+      build(second, "{path}2", is_reached or id is :linked, edit free),
+    ])
+    :forward(id, inner) =>
+      id_header(id) + forwarded(build(inner, path, is_reached or id is :linked, edit free))
+  }
+}
+
+table id_header(id: Id) -> Str {
+  :no_id    => ""
+  :linked   => "Content-ID: <box@x>\n"
+  :unlinked => "Content-ID: <other@x>\n"
+}
+
+test "just the files inside a linked container stay, at any depth" (nest: Nest) {
+  var free = List<Text>()
+  files = build(nest, "", false, edit free)
+  body = each(page("<img src='cid:box@x'>"), copy "\n[cid:box%40x]")
+  expect moved(multipart("mixed", [files, body])) == free
 }
 
 // Only the text is wrapped, since Python finds a defect in most headers that are.

@@ -58,12 +58,14 @@ spec fn is_body(part: Part) -> Bool {
       or part.parent_type == "multipart/related")
 }
 
+// There's no telling how a link to a location is spelled, so any page may show a picture with one.
 pub spec fn refers_to(source: Part, target: Part) -> Bool {
   (any id in target.content_ids {
     mentions(source, "cid:", id) or mentions(source, "cid:<", id)
   })
     or (is_page(source) and any url in target.locations { links_to(source, last_segment(url)) })
     or (is_page(source) and is_picture(target) and links_by_name(source, target))
+    or (is_page(source) and is_picture(target) and target.locations.size > 0)
 }
 
 spec fn links_by_name(page: Part, picture: Part) -> Bool {
