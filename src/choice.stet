@@ -147,6 +147,7 @@ fn Source.refers_to(self, target: Part) -> Bool {
 
   if target.content_ids.any(id => @mentions("cid:", id) or @mentions("cid:<", id)) { return true }
   if not @is_page { return false }
+  if is_picture(target) and not target.locations.is_empty() { return true }
 
   target.locations.any(url => @links_to_location(url))
     or (is_picture(target) and @links_by_name(target))

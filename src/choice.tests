@@ -136,6 +136,19 @@ test "a picture stays however its id or location is written" {
   expect moved(multipart("related", [body, logo(headers)])).is_empty()
 }
 
+test "a document stays only if a page links to its location" {
+  (link, location) = each(
+    ("chart.pdf", "http://example.org/ch\n art.pdf"),
+    ("http://example.org/chart/", "http://example.org/chart/"),
+    ("art/1.pdf", "http://example.org/art/1.pdf"),
+    ("our art.pdf", "our%2\n 0art.pdf"),
+    ("art(1).pdf", "(ours) \"art(1).pdf\" (new)"),
+  )
+  document = "Content-Location: {location}\n{attachment("a.pdf", "PDF")}"
+  expect moved(multipart("mixed", [page("<a href='{link}'>"), document])).is_empty()
+  expect moved(multipart("mixed", [page("<a href='other.pdf'>"), document])) == ["PDF"]
+}
+
 test "a picture that's linked to by name stays, whatever its type or its other name" {
   body = page("<img src='{each("", "cid:")}logo.png'>")
   headers = each(
