@@ -41,6 +41,7 @@
 - A part stays if any part of the message, of whatever type, has a `cid:` link to it, or if HTML,
   XHTML, SVG or CSS seems to link to its Content-Location or, for a picture, to its name or id.
   Spaces, line breaks and the case of ASCII letters don't count. In doubt, it stays.
+- So does everything inside a multipart or a forward that has a `cid:` link to it, at any depth.
 - A picture that has a Content-Location stays, linked or not, if any part of its message is HTML,
   XHTML, SVG or CSS. That part may be an attachment, or in a forward.
 - A picture is a part whose type is image/*, or that's named like one. Both of a part's names count,

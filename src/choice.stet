@@ -1,5 +1,5 @@
 // Decides which parts of a message are true attachments, and which messages must be left alone.
-import ./reader { Part }
+import ./reader { Part, Span }
 import ./rules
 
 const signed_types: List<Text> = [
@@ -139,13 +139,21 @@ fn Source.links_by_name(self, picture: Part) -> Bool {
     or picture.content_ids.any(id => @links_to(id))
 }
 
+fn Source.links_by_id(self, target: Part) -> Bool {
+  claim every part: Part {
+    if is_source_for(self, part) and rules.links_by_id(part, target) { result }
+  }
+
+  target.content_ids.any(id => @mentions("cid:", id) or @mentions("cid:<", id))
+}
+
 // This errs toward yes, since a part that stays only costs space.
 fn Source.refers_to(self, target: Part) -> Bool {
   claim every part: Part {
     if is_source_for(self, part) and rules.refers_to(part, target) { result }
   }
 
-  if target.content_ids.any(id => @mentions("cid:", id) or @mentions("cid:<", id)) { return true }
+  if @links_by_id(target) { return true }
   if not @is_page { return false }
   if is_picture(target) and not target.locations.is_empty() { return true }
 
@@ -169,18 +177,27 @@ pub fn which_move(parts: [Part], min_size: Size) -> List<Bool> {
         and part.content.size >= min_size
         and part.content_ids.is_empty()
         and part.locations.is_empty()
-        and not rules.is_picture(part) {
+        and not rules.is_picture(part)
+        and (every container in parts {
+          container.content_ids.is_empty() or not rules.is_inside(part, container)
+        }) {
       result[at]
     }
   }
 
   sources = parts.map(part => Source.of(part))
-  parts.map(part => should_move(sources, part, min_size))
+  linked_containers = parts.filter_map(part => {
+    span = try part.container_span
+    if sources.any(source => source.links_by_id(part)) { span } else { none }
+  })
+
+  parts.map(part => should_move(sources, linked_containers, part, min_size))
 }
 
-fn should_move(sources: [Source], part: Part, min_size: Size) -> Bool {
-  part.span is not none
+fn should_move(sources: [Source], linked_containers: [Span], part: Part, min_size: Size) -> Bool {
+  part.span is some(span)
     and part.content.size >= min_size
     and not is_body(part)
+    and not linked_containers.any(outer => outer.body <= span.headers and span.end <= outer.end)
     and not sources.any(source => source.refers_to(part))
 }

@@ -182,9 +182,9 @@ def describe(part, parent_type, message, span):
     types = [media_type(value) for value in headers.get_all("Content-Type", [])]
     kind = (types[0] or headers.get_content_type()) if types else part.get_default_type()
     encoding = transfer_encoding(part)
-    content, text = b"", ""
+    content, text, container_span = b"", "", None
     if part.is_multipart():
-        span = None
+        span, container_span = None, span
     else:
         # With no transfer encoding, the module gives the body's bytes just as it read them.
         del part["Content-Transfer-Encoding"]
@@ -210,6 +210,7 @@ def describe(part, parent_type, message, span):
         content=content,
         text=text,
         span=span,
+        container_span=container_span,
     )
 
 

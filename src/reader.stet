@@ -23,6 +23,7 @@ pub data Part {
   text: Text = "",
   // This is none for a part that holds others, and for one whose bytes can't be pointed to.
   span: Span? = none,
+  container_span: Span? = none,  // the span of a part that holds others, which lie in its body
 }
 
 pub data Outline {

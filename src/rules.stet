@@ -45,7 +45,18 @@ spec fn shows(part: Part, line: Str) -> Bool {
 }
 
 pub spec fn has_to_stay(parts: [Part], part: Part) -> Bool {
-  is_body(part) or any source in parts { refers_to(source, part) }
+  is_body(part)
+    or (any source in parts { refers_to(source, part) })
+    or any container in parts {
+      is_inside(part, container) and any source in parts { links_by_id(source, container) }
+    }
+}
+
+pub spec fn is_inside(part: Part, container: Part) -> Bool {
+  part.span is some(inner)
+    and container.container_span is some(outer)
+    and outer.body <= inner.headers
+    and inner.end <= outer.end
 }
 
 spec fn is_body(part: Part) -> Bool {
@@ -60,12 +71,14 @@ spec fn is_body(part: Part) -> Bool {
 
 // There's no telling how a link to a location is spelled, so any page may show a picture with one.
 pub spec fn refers_to(source: Part, target: Part) -> Bool {
-  (any id in target.content_ids {
-    mentions(source, "cid:", id) or mentions(source, "cid:<", id)
-  })
+  links_by_id(source, target)
     or (is_page(source) and any url in target.locations { links_to(source, last_segment(url)) })
     or (is_page(source) and is_picture(target) and links_by_name(source, target))
     or (is_page(source) and is_picture(target) and target.locations.size > 0)
+}
+
+pub spec fn links_by_id(source: Part, target: Part) -> Bool {
+  any id in target.content_ids { mentions(source, "cid:", id) or mentions(source, "cid:<", id) }
 }
 
 spec fn links_by_name(page: Part, picture: Part) -> Bool {

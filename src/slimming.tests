@@ -106,7 +106,8 @@ test "every attachment moves and every picture stays, in any nesting" (
     if part.content.starts_with("xxx") {
       expect after.parts[at].content.starts_with("[The attachment")
     } else {
-      expect Part { ..after.parts[at], span: none } == Part { ..part, span: none }
+      expect Part { ..after.parts[at], span: none, container_span: none }
+        == Part { ..part, span: none, container_span: none }
     }
   }
 }
