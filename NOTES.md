@@ -46,8 +46,10 @@
   XHTML, SVG or CSS. That part may be an attachment, or in a forward.
 - A picture is a part whose type is image/*, or that's named like one. Both of a part's names count,
   the one in its Content-Type and its filename.
-- What follows the last slash or backslash in a picture's name counts as its name too. An id counts
-  both as written and with its percent escapes undone.
+- What follows the last slash or backslash in a picture's name counts as its name too.
+- An id, a name or a location also matches a link that has the same bytes, whatever their charset.
+  Each side counts both as written and with its percent escapes undone. For links, a `filename*`
+  counts even beside a plain `filename`.
 - A forward that's encoded, as in quoted-printable, is searched for links and signatures both as
   written and decoded. Its own attachments stay.
 - "Signed" means S/MIME or PGP, anywhere in the message. Encrypted mail counts, since it may hide a

@@ -74,23 +74,23 @@ fn is_picture(part: Part) -> Bool {
 }
 
 // A part, as somewhere to look for links. The reader can be misled by a wrong type or charset, so
-// the part's own bytes are searched as well as the text that the reader found. Both are squeezed.
+// the part's own bytes are searched as well as the text that the reader found. All are squeezed.
 type Source {
   is_page: Bool,
   text: List<u8>,
-  bytes: List<u8>,  // empty if there can't be a link in them
+  bytes: List<u8>,      // empty if there can't be a link in them
+  unescaped: List<u8>,  // `bytes` with their percent escapes undone, or empty if they have none
 }
 
 fn Source.of(part: Part) -> Source {
   claim is_source_for(result, part)
 
   is_page = page_types.has(part.media_type)
-  bytes = squeezed(part.content)
-  Source {
-    is_page,
-    text: squeezed(part.text),
-    bytes: if is_page or bytes.contains("cid:") { bytes } else { [] },
-  }
+  var bytes = squeezed(part.content)
+  if not is_page and not bytes.contains("cid:") { bytes = [] }
+  plain = bytes.percent_decode_lenient()
+  unescaped = if plain.size < bytes.size { squeezed(plain) } else { [] }
+  Source { is_page, text: squeezed(part.text), bytes, unescaped }
 }
 
 spec fn is_source_for(source: Source, part: Part) -> Bool {
@@ -113,16 +113,18 @@ fn squeezed(text: [u8]) -> List<u8> {
 fn Source.mentions(self, opening: Str, name: [u8]) -> Bool {
   target = squeezed(name)
   link = concat([opening, target])
-  not target.is_empty() and (@text.contains(link) or @bytes.contains(link))
+  not target.is_empty()
+    and (@text.contains(link) or @bytes.contains(link) or @unescaped.contains(link))
 }
 
+// Most names aren't there at all, which takes one search to find out.
 fn Source.links_to(self, name: [u8]) -> Bool {
-  link_openings.any(opening => @mentions(opening, name))
+  @mentions("", name) and link_openings.any(opening => @mentions(opening, name))
 }
 
 // A link may be relative, so only the end of a location has to match.
-fn Source.links_to_location(self, url: Str) -> Bool {
-  (folder, after_slash) = url.trim_suffix("/").cut_last('/')
+fn Source.links_to_location(self, url: [u8]) -> Bool {
+  (folder, after_slash) = (url.strip_suffix("/") else url).cut_last('/')
   leaf = after_slash else folder
   @links_to(leaf) or (squeezed(leaf).percent_decode() is some(plain) and @links_to(plain))
 }
@@ -136,6 +138,7 @@ fn Source.links_to_file(self, name: [u8]) -> Bool {
 fn Source.links_by_name(self, picture: Part) -> Bool {
   @links_to_file(picture.name)
     or @links_to_file(picture.type_name)
+    or picture.other_names.any(name => @links_to_file(name))
     or picture.content_ids.any(id => @links_to(id))
 }
 

@@ -223,6 +223,7 @@ test "a picture stays if its id or name has the link's bytes, whatever they are"
   written = each(copy name, copy in_percents.bytes, copy word.bytes)
   header = each(
     concat(["Content-ID: <", written, "> (ours)"]),
+    concat(["Content-ID: ", written]),
     concat(["Content-Type: image/jpeg; name=\"", written, "\"; x=y"]),
     concat(["Content-Disposition: attachment; filename=\"", written, "\"; size=3"]),
     concat([
@@ -235,6 +236,12 @@ test "a picture stays if its id or name has the link's bytes, whatever they are"
   photo = "HEADER\nContent-Type: image/jpeg\n\nJPEG"
   mail = message(multipart("mixed", [body, photo, attachment("a.pdf", "PDF")]))
   expect moved_from(mail.bytes.replace("HEADER", header)) == ["PDF"]
+}
+
+test "a name that's an encoded word matches a link that's written the same" {
+  word = "=?koi8-r?B?xs/Uzw==?="
+  photo = base64_part("Content-Type: image/png; name=\"{word}\"", "PNG")
+  expect moved(multipart("mixed", [page("<img src='cid:{word}'>"), photo])).is_empty()
 }
 
 test "the same bytes keep any part by its id or location, and other bytes keep nothing" {

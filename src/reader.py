@@ -37,6 +37,8 @@ ENCODED_WORD = re.compile(r"=\?([^=?*\s]+)(?:\*[\w-]*)?\?([BbQq])\?((?:(?!=\?[^=
 PARAMETER = re.compile(rb'(?:[^;"]+|"(?:[^"\\]+|\\.)*"?)+')
 # RFC 2231. A value may come in numbered sections, and a star at the end marks one that's escaped.
 SECTION = re.compile(rb"(\w+)(?:\*(\d+))?(\*)?")
+# A backslash or a quote may be half of a character. Then this finds the start of the name, at least.
+UNPARSED_NAME = re.compile(rb'[;\s](?:file)?name\s*=\s*(?:"([^"]*)|([^;]*))', re.IGNORECASE)
 
 
 class LentFile(io.RawIOBase):
@@ -197,15 +199,21 @@ def describe(part, parent_type, message, span):
             has_mark = content.startswith((codecs.BOM_UTF16_LE, codecs.BOM_UTF16_BE))
             text = searchable(decode(content, "utf-16" if has_mark else part.get_content_charset()))
 
+    name = decode_words(headers.get_filename(""))
+    type_name = decode_words(email.utils.collapse_rfc2231_value(headers.get_param("name", "")))
+    known_names = (b"", name.encode(), type_name.encode())
+    ids = with_unescaped(readings(headers.get_all("Content-ID", []), bare_id))
+    locations = readings(headers.get_all("Content-Location", []), decode_words)
     return Part(
         media_type=kind,
         later_types=[later for later in types[1:] if later],
         parent_type=parent_type,
         is_marked_attachment=headers.get_content_disposition() == "attachment",
-        name=decode_words(headers.get_filename("")),
-        type_name=decode_words(email.utils.collapse_rfc2231_value(headers.get_param("name", ""))),
-        content_ids=with_unescaped(readings(headers.get_all("Content-ID", []), bare_id)),
-        locations=readings(headers.get_all("Content-Location", []), decode_words),
+        name=name,
+        type_name=type_name,
+        other_names=[other for other in spellings([], raw_names(part)) if other not in known_names],
+        content_ids=spellings(ids, raw_ids(part)),
+        locations=spellings(locations, raw_readings(part, "content-location")),
         transfer_encoding=encoding,
         content=content,
         text=text,
@@ -238,8 +246,52 @@ def with_unescaped(ids):
     return list(dict.fromkeys(ids + [guess_text(each) for each in plain]))
 
 
+# The sender's own bytes are read too, since a link may have them in a charset that nothing declares.
+def spellings(texts, raw_values):
+    """Returns the bytes of each text, and each raw value both with its percent escapes and without."""
+    unescaped = [urllib.parse.unquote_to_bytes(raw.translate(None, b" \t")) for raw in raw_values if b"%" in raw]
+    return list(dict.fromkeys([text.encode() for text in texts] + raw_values + unescaped))
+
+
+def raw_readings(part, wanted):
+    forms = []
+    for value in raw_headers(part, wanted):
+        forms += [value.strip(), as_read(without_comments(as_parsed(value), is_url=True))]
+    return with_words_undone(forms)
+
+
+def raw_ids(part):
+    # An angle bracket may be half of a character, so the id may begin at the first or before it.
+    starts = [form.partition(b">")[0] for form in raw_readings(part, "content-id")]
+    return [start.removeprefix(b"<") for start in starts] + [start.split(b"<", 1)[-1] for start in starts]
+
+
+def raw_names(part):
+    found = []
+    for header_name, wanted in [("content-disposition", b"filename"), ("content-type", b"name")]:
+        header = raw_header(part, header_name)
+        if wanted in header.lower():
+            found += [joined(sections)[1] for sections in values_of(header, wanted)]
+            found += [quoted or bare for quoted, bare in UNPARSED_NAME.findall(header)]
+    return with_words_undone(found)
+
+
+def with_words_undone(raw_values):
+    """Adds each value with the bytes of its encoded words in their place, whatever their charset."""
+    def undo(word):
+        return as_parsed(word_bytes(word) or b"")
+
+    return raw_values + [as_read(ENCODED_WORD.sub(undo, as_parsed(raw))) for raw in raw_values if b"=?" in raw]
+
+
 def plain_value(value, is_url=False):
-    """Undoes comments, encoded words and quotes. A URL keeps the brackets in a word like art(1)."""
+    return decode_words(without_comments(value, is_url))
+
+
+def without_comments(value, is_url):
+    """Leaves out comments and quotes. A URL keeps the brackets in a word like art(1)."""
+    if "(" not in value:
+        return value.strip().replace('"', "")
     kept, depth = [" "], 0
     for token in re.findall(r"\\?.", value, re.DOTALL):
         if token == "(" and not (is_url and kept[-1].isalnum()):
@@ -249,7 +301,7 @@ def plain_value(value, is_url=False):
             kept.append(token)
         elif token == ")":
             depth -= 1
-    return decode_words("".join(kept).strip().replace('"', ""))
+    return "".join(kept).strip().replace('"', "")
 
 
 def readable_headers(part):
@@ -269,6 +321,11 @@ def bare_id(value):
 def as_read(text):
     """Returns the bytes that the email module read as this text."""
     return text.encode("utf-8", "surrogateescape")
+
+
+def as_parsed(data):
+    """Returns the text that the email module would read these bytes as."""
+    return data.decode("ascii", "surrogateescape")
 
 
 def decode(data, charset):
@@ -404,7 +461,7 @@ def decode_run(words):
 def word_bytes(word):
     _charset, encoding, text = word.groups()
     if encoding in "Qq":
-        return binascii.a2b_qp(text.encode(), header=True)
+        return binascii.a2b_qp(as_read(text), header=True)
     digits = "".join(text.split()).rstrip("=")
     try:
         return base64.b64decode(digits + "=" * (-len(digits) % 4), validate=True)
@@ -459,6 +516,16 @@ def names_of(part):
 
 def parameter(header, wanted):
     """Like the email module's get_param, which is quadratic and forgets how a value was written."""
+    sections = next(values_of(header, wanted))
+    charset, data = joined(sections)
+    if not charset:
+        return header_text(data)
+    text = decode_exactly(data, raw_text(charset))
+    return header_text(b"".join(value for value, _ in sections) if text is None else text.encode())
+
+
+def values_of(header, wanted):
+    """Yields a list of sections for each plain value, and last for the one that RFC 2231 spells."""
     sections = {}
     for pair in PARAMETER.findall(header):
         key, _, value = pair.partition(b"=")
@@ -466,19 +533,18 @@ def parameter(header, wanted):
         if section and section[1] == wanted:
             _, number, star = section.groups(b"")
             value = email.utils.unquote(value.strip().decode("latin-1")).encode("latin-1")
-            if not number and not star:
-                return header_text(value)
-            sections.setdefault((len(number), number), (value, bool(star)))
-    return join_sections([sections[number] for number in sorted(sections)])
+            if number or star:
+                sections.setdefault((len(number), number), (value, bool(star)))
+            else:
+                yield [(value, False)]
+    yield [sections[number] for number in sorted(sections)]
 
 
-def join_sections(sections):
+def joined(sections):
+    """Returns the charset that a value's sections give, if any, and its bytes."""
     charset, pieces = b"", []
     for value, is_escaped in sections:
         if is_escaped and not pieces and value.count(b"'") >= 2:
             charset, _language, value = value.split(b"'", 2)
         pieces.append(urllib.parse.unquote_to_bytes(value) if is_escaped else value)
-    if not charset:
-        return header_text(b"".join(pieces))
-    text = decode_exactly(b"".join(pieces), raw_text(charset))
-    return header_text(b"".join(value for value, _ in sections) if text is None else text.encode())
+    return charset, b"".join(pieces)

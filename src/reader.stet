@@ -14,8 +14,11 @@ pub data Part {
   is_marked_attachment: Bool = false,  // by its Content-Disposition
   name: Text = "",
   type_name: Text = "",              // the name in its Content-Type, which may be another
-  content_ids: List<Text> = [],      // each way to read its Content-ID, without angle brackets
-  locations: List<Text> = [],        // each way to read its Content-Location
+  // A link may spell these three in any charset, so they're given in UTF-8 and in the sender's
+  // bytes.
+  other_names: List<List<u8>> = [],  // each other way to read either name
+  content_ids: List<List<u8>> = [],  // each way to read its Content-ID, without angle brackets
+  locations: List<List<u8>> = [],    // each way to read its Content-Location
   transfer_encoding: Text = "7bit",  // in lower case
   content: List<u8> = [],            // the decoded body
   // For text, XHTML or SVG, its words with ASCII in lower case. If they have HTML or URL escapes,

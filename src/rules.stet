@@ -45,11 +45,9 @@ spec fn shows(part: Part, line: Str) -> Bool {
 }
 
 pub spec fn has_to_stay(parts: [Part], part: Part) -> Bool {
-  is_body(part)
-    or (any source in parts { refers_to(source, part) })
-    or any container in parts {
-      is_inside(part, container) and any source in parts { links_by_id(source, container) }
-    }
+  is_body(part) or (any source in parts { refers_to(source, part) }) or any container in parts {
+    is_inside(part, container) and any source in parts { links_by_id(source, container) }
+  }
 }
 
 pub spec fn is_inside(part: Part, container: Part) -> Bool {
@@ -78,12 +76,15 @@ pub spec fn refers_to(source: Part, target: Part) -> Bool {
 }
 
 pub spec fn links_by_id(source: Part, target: Part) -> Bool {
-  any id in target.content_ids { mentions(source, "cid:", id) or mentions(source, "cid:<", id) }
+  any id in target.content_ids {
+    mentions(source, "cid:", id) or mentions(source, "cid:<", id)
+  }
 }
 
 spec fn links_by_name(page: Part, picture: Part) -> Bool {
   links_to_file(page, picture.name)
     or links_to_file(page, picture.type_name)
+    or (any name in picture.other_names { links_to_file(page, name) })
     or any id in picture.content_ids { links_to(page, id) }
 }
 
