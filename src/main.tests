@@ -1367,3 +1367,21 @@ test "a location keeps no picture in mail that has no page, and no document" wit
     expect run_command(detach_command).exit_code == 0 and folder_contents().size == 2
   })
 }
+
+test "a word that breaks Python's decoder counts as written, and stops no search" with scenarios {
+  word = "=?iso-2022-jp-2?Q?=1B.J=1BNA?="
+  from_line = "From ann@example.org Mon Jan  4 09:00:00 2010\n"
+  mailbox = "{from_line}From: eve@example.org\nSubject: {word}\n\nHello\n\n"
+    + "{from_line}From: bob@example.org\nSubject: Plan\n\nHello\n\n"
+  with_mailbox(mailbox, () => {
+    expect run_command("list in") == CommandResult {
+      stdout: "1\t-\t115\twhole\teve@example.org\t{word}\n2\t-\t89\twhole\tbob@example.org\tPlan\n",
+    }
+
+    expect listed("in --person bob") == "2" and listed("in --subject 1bna") == "1"
+
+    // The reader still fails on a part that has such a name.
+    write_file("named", office_mail([sheet(word, rooms())]))
+    expect run_command("list named --name 1bna").stdout.contains("\tdefective\t")
+  })
+}
