@@ -20,7 +20,7 @@
 6. Nothing that I already have is overwritten or removed.
 7. A missing or altered file is reported, and is never restored as if it were the original.
 8. The same filters choose the same messages in a mailbox and in its slim copy, whether I list, fetch
-   or detach, and whatever the folder holds.
+   or detach, and whatever the folder holds. No message's headers can stop a search.
 9. A fetched mailbox has each chosen message once, and nothing of any other.
 10. A short name differs from the long one only in its number of digits.
 11. The slim mailboxes and folders that I already have keep working, with nothing to convert.
@@ -107,7 +107,7 @@
 - The space saved is what the mailbox lost, less what this run added to the folder.
 - Filters and `list` see headers and names unfolded, decoded and trimmed, with one space for each run
   of white space or control characters. Raw bytes are UTF-8, or else Latin-1. An encoded word or name
-  counts as written if its charset is unknown, or its bytes don't fit that charset.
+  counts as written if it can't be decoded, for any reason.
 - The first of a repeated header counts, except that `--person` looks in all of them.
 - A filter's TEXT is taken as typed, spaces and all. Case is ignored as Unicode folds it, so `ss`
   finds `ß`. A letter with a separate accent mark isn't the same as the accented letter.

@@ -31,6 +31,7 @@ test "a word that can't be decoded counts as written, and its neighbors are stil
     "=?utf-7?Q?+2AA-?=",
     "=?punycode?Q?a?=",
     "=?hex?Q?41?=",
+    "=?iso-2022-jp-2?Q?=1B.J=1BNA?=",
     "=?utf-8?Q?unfinished",
   )
   expect headers_in("Subject: =?utf-8?Q?a?= {word} =?utf-8?Q?b?=").subject == "a {word} b"
@@ -88,6 +89,7 @@ test "a name is decoded however it's written, or else counts as written" {
     ("filename*=''caf%E9", "café"),
     ("filename*=x-unknown''caf%E9", "x-unknown''caf%E9"),
     ("filename*=utf-8''caf%E9", "utf-8''caf%E9"),
+    ("filename*=iso-2022-jp-2''%1B.J%1BNA", "iso-2022-jp-2''%1B.J%1BNA"),
   )
   expect names_of(message("Content-Disposition: inline; {parameter}\n\nHi")) == [name]
 }

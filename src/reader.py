@@ -115,7 +115,15 @@ def outline(message):
 
 def is_encoded_forward(part):
     kind = email.message.Message.get_content_type(part)
-    return kind.startswith("message/") and transfer_encoding(part) not in UNENCODED
+    return kind.startswith("message/") and forward_encoding(part) not in UNENCODED
+
+
+def forward_encoding(part):
+    """Searches need this too, so an encoding whose name can't be decoded is just an unknown one."""
+    try:
+        return transfer_encoding(part)
+    except Exception:
+        return "unknown"
 
 
 def decoded_forwards(message):
@@ -414,12 +422,12 @@ def raw_text(data):
 
 
 def decode_exactly(data, charset):
-    """Returns None if the charset is unknown, or the bytes don't fit it."""
+    """Returns None if the charset is unknown, or the bytes can't be decoded in it."""
     try:
         if codecs.lookup(charset).name in DOMAIN_CODECS + ESCAPE_CODECS:
             return None
         return data.decode(charset).encode().decode()  # UTF-7 can spell a lone surrogate.
-    except (LookupError, ValueError):
+    except Exception:  # A codec can fail in any way. ISO-2022-JP-2 raises a RuntimeError.
         return None
 
 
@@ -476,10 +484,17 @@ def names(stretches):
         part, depth = waiting.pop()
         found.append(names_of(part))
         if is_encoded_forward(part) and depth < sys.getrecursionlimit():
-            part.replace_header("Content-Transfer-Encoding", transfer_encoding(part))
-            inside, _ = parse_stretches([part.get_payload(decode=True) or b""])
+            inside, _ = parse_stretches([decoded_body(part)])
             waiting.extend((inner, depth + 1) for inner in inside)
     return Names(found, [names_of(part) for part in moved])
+
+
+def decoded_body(forward):
+    forward.replace_header("Content-Transfer-Encoding", forward_encoding(forward))
+    try:
+        return forward.get_payload(decode=True) or b""
+    except Exception:  # The parser gave up before the body.
+        return b""
 
 
 class CutHeaders(email.policy.Compat32):
@@ -499,7 +514,7 @@ def parse_stretches(stretches):
 
     parser = email.parser.BytesFeedParser(new_part, policy=CutHeaders())
     # The parser gives up at deep nesting, and at a boundary that it can't decode.
-    with contextlib.suppress(RecursionError, TypeError, ValueError):
+    with contextlib.suppress(Exception):
         for at, stretch in enumerate(stretches):
             parser.feed(stretch)
             ends[at] = parts[-1]

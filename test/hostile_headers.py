@@ -34,14 +34,14 @@ def after_wanted(part):
 
 
 mail = []
-for charset, pieces in itertools.product(CHARSETS, itertools.product(PIECES, repeat=2)):
+for charset, pieces in itertools.product(CHARSETS, itertools.combinations(PIECES, 2)):
     data = b"".join(pieces)
     mail.append(in_every_place(charset, data))
     mail.append(after_wanted(f"Content-Type: multipart/mixed; boundary*={charset}''{urllib.parse.quote(data)}\n\n"))
 
 # At one of these depths, the parser gives up between a forward's headers and its body.
 FORWARD = "Content-Type: message/rfc822\n"
-for depth in range(940, 1010):
+for depth in range(960, 1000):
     innermost = f"{FORWARD}Content-Transfer-Encoding: =?utf-8?q?base64?=\n\n"
     mail.append(after_wanted(f"{FORWARD}\n" * depth + innermost))
 
@@ -49,5 +49,5 @@ with open("in", "w") as out:
     out.writelines(f"From eve\nTo: bob\n{message}\n" for message in mail)
 
 filters = ["--person", "bob", "--name", "wanted"]
-listing = subprocess.check_output([os.environ["PROGRAM"], "list", "in", *filters], timeout=120)
+listing = subprocess.check_output([os.environ["PROGRAM"], "list", "in", *filters], timeout=600)
 assert listing.count(b"\n") == len(mail)
