@@ -1385,3 +1385,33 @@ test "a word that breaks Python's decoder counts as written, and stops no search
     expect run_command("list named --name 1bna").stdout.contains("\tdefective\t")
   })
 }
+
+test "a stray line hides none of the headers after it" with scenarios {
+  mailbox = [
+    ">From ann\nTo: bob@example.org\nSubject: Delivered twice",
+    "Subject: Badly\nfolded over\n three lines\nTo: bob@example.org\nSubject: Second subject",
+    "Comments : hi\nTo : bob@example.org\nSubject: Spaces",
+    "Comments: hi\r\r\nTo: bob@example.org\nSubject: Two CRs",
+    ">From ann\nTo: cat@example.org\nSubject: Only in the body\n\nTo: bob@example.org",
+  ].map(lines => "From x\n{lines}\nFrom: ann\nDate: 1 Mar 2010 09:00 +0000\n\nHello\n\n")
+  with_mailbox(mailbox.join(""), () => {
+    expect run_command("list in --person bob --before 2011-01-01") == CommandResult {
+      stdout: """
+        1\t2010-03-01\t108\tdefective\tann\tDelivered twice
+        2\t2010-03-01\t137\tdefective\tann\tBadly
+        3\t2010-03-01\t104\tdefective\tann\tSpaces
+        4\t2010-03-01\t105\twhole\tann\tTwo CRs
+
+        """,
+    }
+
+    expect run_command("fetch in out . --person bob").exit_code == 0
+    expect read_file("out") == mailbox[..4].join("")
+  })
+}
+
+test "a stray line hides no attachment's name" with scenarios {
+  with_mailbox(plan_mail().replace_first("\nMIME", "\n>From ann\nMIME"), () => {
+    expect listed("in --name plan.csv") == "1"
+  })
+}
