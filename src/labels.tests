@@ -196,3 +196,72 @@ test "a message and its slim copy have the same headers and names, in any nestin
   expect moved_from(skeleton_of(made.message)).map(file => copy file.sent_name)
     == made.attachments.map(file => copy file.name)
 }
+
+// How a careless program writes one header. The flaws in a list take turns.
+data Flaw { stray: Stray?, space: Space, ending: Ending }
+
+type Flaws = List<Flaw> where it.size > 0
+
+table Stray   | lines: Str {
+  second_from | ">From ann Mon Jan  4 09:00:00 2010"
+  lost_indent | "folded over\n To: decoy; name=decoy\n\tand on"
+  no_name     | ": decoy"
+  not_ascii   | "Zoë: decoy"
+  one_word    | "To"
+}
+
+table Space | text: Str {
+  tight     | ""
+  one       | " "
+  more      | " \t "
+}
+
+table Ending | text: Str {
+  lf         | "\n"
+  crlf       | "\r\n"
+  cr_cr_lf   | "\r\r\n"
+}
+
+// Spoils the message's own headers, and the blank line after them.
+fn flawed(mail: Str, flaws: Flaws) -> Text {
+  (from_line, some(rest)) = mail.cut('\n') else panic("it has a From line")
+  (head, some(body)) = rest.cut_text("\n\n") else panic("it has a blank line")
+  var out = "{from_line}\n"
+  for at, line in head.lines() {
+    flaw = flaws[at % flaws.size]
+    if flaw.stray is some(stray) and not line.starts_with(" ") { out.add("{stray.lines}\n") }
+    out.add(line.replace_first(":", "{flaw.space.text}:") + flaw.ending.text)
+  }
+
+  out + flaws[0].ending.text + body
+}
+
+test "no flaw in a message's own headers changes what a search sees, in it or its slim copy" (
+  shape: Shape,
+  flaws: Flaws,
+  sound_count: u8,
+) {
+  var names = List<Text>()
+  own = "To: bob,\n cat\nDate: 1 Mar 2010\n"
+  part = build(shape, edit names).replace("boundary=", "boundary= ")
+  mail = message(each(own + part, part.replace_first("\n\n", "\n{own}\n")))
+
+  // A message can only be slimmed if its flaws come after its Content-Type.
+  sound = List.filled(Int(sound_count) % 8, Flaw { stray: none, space: :tight, ending: :lf })
+  spoiled = flawed(mail, sound + flaws)
+  for version in [copy spoiled.bytes, copy slimming.slim(spoiled, 0).message] {
+    expect headers_of(skeleton_of(version)) == headers_of(skeleton_of(mail))
+    expect Set.of(names_of(version)) == Set.of(names_of(mail))
+  }
+}
+
+test "a message and its slim copy have the same names, even if its boundary can be read two ways" {
+  inside = "--B x\nContent-Type: a/b; name=hidden\n\n{"filler\n".repeat(300)}"
+  mail = message(
+    "Content-Type: multipart/mixed; boundary=B\r\r\n x\n\n"
+      + "--B\nContent-Type: a/b; name=moved\n\n{inside}\n--B--"
+  )
+  made = slimming.slim(mail, 0)
+  expect made.outcome == :slimmed and names_of(mail) == ["moved"]
+  expect names_of(made.message) == ["moved"]
+}
