@@ -108,6 +108,9 @@
 - Filters and `list` see headers and names unfolded, decoded and trimmed, with one space for each run
   of white space or control characters. Raw bytes are UTF-8, or else Latin-1. An encoded word or name
   counts as written if it can't be decoded, for any reason.
+- For filters and `list`, a message's own headers run to its first blank line. A line there that isn't
+  a header is skipped, with its indented continuations. Spaces and tabs may come before a colon, and
+  a line may end in CR CR LF. None of this changes what's defective, or how a part's headers are read.
 - The first of a repeated header counts, except that `--person` looks in all of them.
 - A filter's TEXT is taken as typed, spaces and all. Case is ignored as Unicode folds it, so `ss`
   finds `ß`. A letter with a separate accent mark isn't the same as the accented letter.

@@ -23,6 +23,10 @@ from stet import Extent, Headers, Names, Outline, Part, PartNames, Span
 
 # The email module ends a line at CR, LF or both, so these do too.
 LINE = re.compile(rb"[^\r\n]*(?:\r\n|\r|\n|\Z)")
+# A line with its indented continuations. Here CR CR LF is one line break, and not a blank line too.
+FOLDED_LINE = re.compile(rb"[^\r\n]+(?:\r*\n|\r|\Z)(?:[ \t][^\r\n]*(?:\r*\n|\r|\Z))*")
+BLANK_LINE = re.compile(rb"\r*\n|\r|\Z")
+HEADER = re.compile(rb"([!-9;-~]+)[ \t]*:(.*)")
 MEDIA_TYPE = re.compile(r"\s*([\w.+-]+)\s*/\s*([\w.+-]+)")
 UNENCODED = ("7bit", "8bit", "binary")
 XML_PAGES = ("application/xhtml+xml", "image/svg+xml")
@@ -378,14 +382,30 @@ def searchable(text):
 # What follows reads mail for filters and lists. An outline guesses at what it can't decode, so as
 # to miss no link. These leave it as written, and never fail.
 def headers(message):
-    parsed = email.parser.BytesHeaderParser().parsebytes(message)
-    people = [value for name in ("from", "to", "cc", "bcc") for value in raw_headers(parsed, name)]
+    fields, _body = own_headers(message)
+
+    def texts(wanted):
+        return (header_text(value) for name, value in fields if name == wanted)
+
     return Headers(
-        day=day_in(header_text(raw_header(parsed, "date"))),
-        sender=header_text(raw_header(parsed, "from")),
-        subject=header_text(raw_header(parsed, "subject")),
-        people=[header_text(value) for value in people],
+        day=day_in(next(texts(b"date"), "")),
+        sender=next(texts(b"from"), ""),
+        subject=next(texts(b"subject"), ""),
+        people=[text for name in (b"from", b"to", b"cc", b"bcc") for text in texts(name)],
     )
+
+
+def own_headers(message):
+    """Returns each header's name and unfolded value, and where the body begins.
+
+    The email module stops at the first line that isn't a header. This goes on to the blank line.
+    """
+    fields, at = [], FOLDED_LINE.match(message).end()  # That's the "From " line.
+    while line := FOLDED_LINE.match(message, at):
+        at = line.end()
+        if header := HEADER.match(line[0].translate(None, b"\r\n")):
+            fields.append((header[1].lower(), header[2].lstrip(b" \t")))
+    return fields, BLANK_LINE.match(message, at).end()
 
 
 def raw_headers(part, wanted):
@@ -478,7 +498,7 @@ def word_bytes(word):
 
 
 def names(stretches):
-    parts, moved = parse_stretches(stretches)
+    parts, moved = parse_past_stray_lines(stretches)
     found, waiting = [], [(part, 0) for part in parts]
     while waiting:
         part, depth = waiting.pop()
@@ -487,6 +507,20 @@ def names(stretches):
             inside, _ = parse_stretches([decoded_body(part)])
             waiting.extend((inner, depth + 1) for inner in inside)
     return Names(found, [names_of(part) for part in moved])
+
+
+def parse_past_stray_lines(stretches):
+    """Like `parse_stretches`, but all of the message's own headers count."""
+    parts, moved = parse_stretches(stretches)
+    if not parts[0].defects and b"\r\r\n" not in stretches[0]:
+        return parts, moved
+
+    fields, body = own_headers(stretches[0])
+    mended = b"".join(b"%b: %b\n" % field for field in fields) + b"\n"
+    # Slimming goes by the parts that the module finds. Any others could be inside a moved file.
+    if any(part.is_multipart() and part.get_content_maintype() == "multipart" for part in parts):
+        return parse_stretches([mended])[0] + parts[1:], moved
+    return parse_stretches([mended + stretches[0][body:], *stretches[1:]])
 
 
 def decoded_body(forward):
@@ -513,6 +547,7 @@ def parse_stretches(stretches):
         return parts[-1]
 
     parser = email.parser.BytesFeedParser(new_part, policy=CutHeaders())
+    parts.clear()  # It has made one just to try the function.
     # The parser gives up at deep nesting, and at a boundary that it can't decode.
     with contextlib.suppress(Exception):
         for at, stretch in enumerate(stretches):
