@@ -1415,3 +1415,29 @@ test "a stray line hides no attachment's name" with scenarios {
     expect listed("in --name plan.csv") == "1"
   })
 }
+
+test "a letter and its separate mark count as the one accented letter, on both sides"
+    with scenarios {
+  (joined, apart) = each(
+    ("Übersicht", "U\u{308}bersicht"),
+    ("café", "cafe\u{301}"),
+    ("việt", "vie\u{302}\u{323}t"),
+    ("ᾴ", "α\u{345}\u{301}"),
+  )
+  bare =
+    apart.chars.filter(char => char is not '\u{300}'..='\u{36f}').map(char => "{char}").join("")
+  mailbox = [joined, apart, bare]
+    .map(
+      text => office_mail([sheet(text, rooms())])
+        .replace("Subject: Plan", "Subject: {text}\nCc: {text}")
+    )
+    .join("")
+  with_mailbox(mailbox, () => {
+    expect run_command(detach_command).exit_code == 0
+    search = "{each("in", "slim")} {each("--name", "--subject", "--person")}"
+    expect listed("{search} {joined}") == "1 2"
+      and listed("{search} {apart.upper_ascii()}") == "1 2"
+    expect listed("{search} {bare}") == "3"
+    expect run_command("list slim --message 2").stdout.contains("\t{apart}\n2.1\t{apart}\t")
+  })
+}
