@@ -113,7 +113,8 @@
   a line may end in CR CR LF. None of this changes what's defective, or how a part's headers are read.
 - The first of a repeated header counts, except that `--person` looks in all of them.
 - A filter's TEXT is taken as typed, spaces and all. Case is ignored as Unicode folds it, so `ss`
-  finds `ß`. A letter with a separate accent mark isn't the same as the accented letter.
+  finds `ß`. A letter and its separate accent mark count as the one accented letter, in TEXT and in
+  the mail, so `cafe` finds `café` in neither form. What's printed and stored keeps its own form.
 - A Date is readable if it has a real day in one of mail's forms, with the month by name. It needs no
   time or zone. A year of two digits is from 1969 to 2068, and one of three counts from 1900.
 - A `--since` that's later than `--before` isn't a mistake, and chooses nothing.

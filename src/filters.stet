@@ -131,5 +131,8 @@ fn Filters.allows_names(self, names: [Text]) -> Bool {
 fn meets<T>(values: [T], is_met: fn(T) -> Bool) -> Bool { values.is_empty() or values.any(is_met) }
 
 fn mentions(text: Str, phrase: cli.AnyText) -> Bool {
-  unicode.fold_full(text).contains(unicode.fold_full(phrase.text()))
+  comparable(text).contains(comparable(phrase.text()))
 }
+
+// This is Unicode's caseless form, with accents joined on, so that "cafe" isn't found in "café".
+fn comparable(text: Str) -> Text { unicode.nfc(unicode.fold_full(unicode.nfd(text))) }

@@ -26,3 +26,9 @@ with open("headers", "w") as out:
 for filters, count in [([], 36), (["--name", "absent"], 0)]:
     listing = subprocess.check_output([os.environ["PROGRAM"], "list", "headers", *filters], timeout=60)
     assert listing.count(b"\n") == count
+
+# A letter may have any number of accents, which have to be put in order.
+with open("accents", "w", encoding="utf-8") as out:
+    out.write(f"{FROM}Subject: a" + "\u0301" * 500_000 + "\u0323" * 500_000 + " plan\n\n")
+
+subprocess.run([os.environ["PROGRAM"], "fetch", "accents", "found", ".", "--subject", "plan"], check=True, timeout=60)
