@@ -26,6 +26,19 @@ def attachment():
     )
 
 
+def encoded_forward():
+    return b"Content-Type: message/rfc822\nContent-Transfer-Encoding: base64\n\n" + base64.encodebytes(attachment())
+
+
+def stray_line():
+    return b">From ann\n" + attachment()
+
+
+def unreadable():
+    """The reader fails at this name, once it has parsed and decoded the rest."""
+    return attachment().replace(b"--B--", b"--B\nContent-Type: a/b; name*=iso-2022-jp-2''%1B.J%1BNA\n\n\n--B--")
+
+
 def record_peaks(pid, peaks):
     """Notes the most memory that a process has had so far, and so for each process below it."""
     with contextlib.suppress(OSError):  # It has ended.
@@ -69,4 +82,15 @@ if not os.path.exists(f"/proc/self/task/{os.getpid()}/children"):
     pathlib.Path(os.environ["SKIP_FILE"]).write_text("It reads each process's memory from Linux's /proc.")
     sys.exit()
 
-check(attachment, ["detach mail/in mail/slim mail/files", "list mail/in"])
+check(attachment, [
+    "detach mail/in mail/slim mail/files",
+    "detach mail/slim mail/again mail/files",
+    "restore mail/slim mail/restored mail/files",
+    "fetch mail/slim mail/fetched mail/files --subject scan",
+    "list mail/slim mail/files",
+    "list mail/in --name scan",
+])
+
+# This list asks each of the reader's questions about each message.
+for kind in [encoded_forward, stray_line, unreadable]:
+    check(kind, ["list mail/in --name scan"])
