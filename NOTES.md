@@ -103,6 +103,7 @@
   system won't let it read a file that any message needs.
 - A run fails if its mailbox is changed, replaced or moved while it's read. Files that a failed run
   stored stay in the folder, and the next run uses them.
+- Many large messages take at most twice the memory that one does, counting Python's process.
 - A run waits for any other that is adding to the same folder.
 - The space saved is what the mailbox lost, less what this run added to the folder.
 - Filters and `list` see headers and names unfolded, decoded and trimmed, with one space for each run

@@ -44,6 +44,14 @@ SECTION = re.compile(rb"(\w+)(?:\*(\d+))?(\*)?")
 # A backslash or a quote may be half of a character. Then this finds the start of the name, at least.
 UNPARSED_NAME = re.compile(rb'[;\s](?:file)?name\s*=\s*(?:"([^"]*)|([^;]*))', re.IGNORECASE)
 
+# Calls come on several threads, and glibc would give each a heap that keeps a large message's worth
+# of free memory. This has them share one. Other systems have no such setting.
+M_ARENA_MAX = -8
+with contextlib.suppress(ImportError, AttributeError, OSError, TypeError):
+    import ctypes  # This needs libffi, which a machine may lack.
+
+    ctypes.CDLL(None).mallopt(M_ARENA_MAX, 1)
+
 
 class LentFile(io.RawIOBase):
     """A file that Stet reads for us."""
@@ -98,23 +106,26 @@ class ShortHeaders(email.policy.Compat32):
 def outline(message):
     root = email.message_from_bytes(message, policy=ShortHeaders())
     parts, defects = [], []
-
-    def visit(part, parent_type, bounds):
-        span = bounds and split_headers(message, *bounds)
-        described = describe(part, parent_type, message, span)
-        parts.append(described)
-        # Decoding finds more defects, so this has to come after `describe`.
-        defects.extend(type(defect).__name__ for defect in part.defects)
-        if part.is_multipart():
-            for child, child_bounds in zip(part.get_payload(), bounds_of_children(part, message, span)):
-                visit(child, described.media_type, child_bounds)
-
     _from_line, _, rest = message.partition(b"\n")
-    visit(root, "", (len(message) - len(rest), len(message)))
+    visit(root, "", message, (len(message) - len(rest), len(message)), parts, defects)
     # Defective mail is copied untouched, whatever its forwards hold.
     if not defects and any(map(is_encoded_forward, root.walk())):
         parts.extend(decoded_forwards(message))
     return Outline(parts, defects)
+
+
+# Inside `outline`, this would refer to itself and the message. Python frees such a cycle only now
+# and then, however large it is.
+def visit(part, parent_type, message, bounds, parts, defects):
+    """Adds the part and all that it holds to `parts`, and their defects to `defects`."""
+    span = bounds and split_headers(message, *bounds)
+    described = describe(part, parent_type, message, span)
+    parts.append(described)
+    # Decoding finds more defects, so this has to come after `describe`.
+    defects.extend(type(defect).__name__ for defect in part.defects)
+    if part.is_multipart():
+        for child, child_bounds in zip(part.get_payload(), bounds_of_children(part, message, span)):
+            visit(child, described.media_type, message, child_bounds, parts, defects)
 
 
 def is_encoded_forward(part):
