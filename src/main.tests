@@ -1441,3 +1441,22 @@ test "a letter and its separate mark count as the one accented letter, on both s
     expect run_command("list slim --message 2").stdout.contains("\t{apart}\n2.1\t{apart}\t")
   })
 }
+
+test "a lost file is missing and is stored again, though the user's own is named after it"
+    with scenarios {
+  with_mailbox(plan_mail(), () => {
+    expect run_command(detach_command).exit_code == 0
+    remove_file("files/{plan_file}")
+    write_file("files/{plan_file}.txt", "My own remarks\n")
+    expect run_command("restore slim back files") == CommandResult {
+      exit_code: 1,
+      stdout: "Restored 0 of 1 slim message.\n",
+      stderr: "detacher: message 1 wasn't restored: \"{plan_file}\" is missing\n",
+    }
+
+    again = run_command("detach in again files --min-size 1000")
+    expect again.exit_code == 0 and again.stdout.contains("stored as new files")
+    expect read_file("again") == read_file("slim") and read_file("files/{plan_file}") == rooms()
+    expect read_file("files/{plan_file}.txt") == "My own remarks\n"
+  })
+}
