@@ -1460,3 +1460,61 @@ test "a lost file is missing and is stored again, though the user's own is named
     expect read_file("files/{plan_file}.txt") == "My own remarks\n"
   })
 }
+
+// What a folder has under a name. A twin is a different file with the same eight digits.
+type Stock = absent | intact | edited | twin
+
+test "only the very name that a note gives or a new file needs is called altered" (
+  copies: [Stock; 5],
+  is_short: Bool,
+) with scenarios {
+  set_time_limit(120s)
+  (content, twin) = twins()
+  (long, short) = (Attachment("a.csv", content.bytes).file_name, copy "a.fd8f5df3.csv")
+  var before = Map<Text, Text>(), intact_names = List<Text>()
+  for at, name in [copy long, copy short, "{long}.txt", "~${long}", "mine.fd8f5df3.txt"] {
+    match copies[at] {
+      :absent => {}
+      :intact => before[name] = content
+      :edited => before[name] = "edited"
+      :twin => before[name] = twin
+    }
+
+    if copies[at] is :intact { intact_names.push(name) }
+  }
+
+  mailbox = office_mail([sheet("a.csv", content)])
+  options = if is_short { "--min-size 0 --short-names" } else { "--min-size 0" }
+  with_mailbox(mailbox, () => {
+    expect run_command("detach in slim elsewhere {options}").exit_code == 0
+    write_file("files/readme", "")
+    before["readme"] = ""
+    for name, text in before { write_file("files/{name}", text) }
+
+    noted = if is_short { copy short } else { copy long }
+    fault = if before.has(noted) { "has been altered" } else { "is missing" }
+    complaint = run_command("restore slim back files").stderr.replace("\"", "")
+    expect complaint
+      == if intact_names.is_empty() {
+        "detacher: message 1 wasn't restored: {noted} {fault}\n"
+      } else {
+        ""
+      }
+
+    needed = if is_short and before.get(short) != twin { copy short } else { copy long }
+    run = run_command("detach in again files {options}")
+    if intact_names.is_empty() and before.has(needed) {
+      expect run.exit_code == 2 and read_file("again") is none and folder_contents() == before
+      expect run.stderr.replace("\"", "").starts_with("detacher: files/{needed} has been altered")
+      return
+    }
+
+    var after = copy before
+    if intact_names.is_empty() { after[needed] = content }
+    expect run.exit_code == 0 and folder_contents() == after
+    stored =
+      run_command("list again").stdout.trim_end().cut_last('\t').1 else panic("it has a note")
+    expect after.get(stored) == content
+    expect run_command("restore again out files").exit_code == 0 and read_file("out") == mailbox
+  })
+}
