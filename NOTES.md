@@ -1,12 +1,7 @@
 # Notes
 
 ## Open questions
-- Two different files can share eight digits, by chance or by a sender's design. If their stems and
-  extensions match too, they can't both have the short name, and rules 5 and 6 outrank the option. So
-  the later one gets its long name, even with `--short-names`. Would you rather the run stopped?
-- Eight digits can't tell an altered file from one of your own, such as scan.20240101.pdf, whose
-  digits happen to be an attachment's. `--short-names` takes it for altered, as with long names, and
-  stops until it's moved. Would you rather it carried on?
+None.
 
 ## Rules that must always hold
 1. Restoring gives me each message back as it was, so every attachment has its name, its position
@@ -86,21 +81,19 @@
 - A file is named STEM.SHA256.EXTENSION, from the first name that it was seen under. It's read-only,
   and all that we write is private to its owner.
 - With `--short-names`, a new file's name has just the first eight digits, unless a different file
-  already has that very name. Then it gets its long name.
+  already has that very name. Then it gets its long name. A file counts as different if its own SHA256
+  begins with those digits, and otherwise as altered.
 - Contents that the folder has keep their name, long or short, with the option or without. New notes
   give that name.
 - A file with a short name is used only if its contents have the whole SHA256 that's needed. It's read
   only when contents with its eight digits are needed, and the run exits with 2 if it can't be.
-- If no file has the contents that a note with a short name needs, its file "has been altered" if one
-  by that name is there, or by a long name for those contents. Otherwise it "is missing".
-- Before detaching adds a file, it looks for an altered copy with a short name. That's one that has
-  the same eight digits in its name, and whose own SHA256 doesn't begin with them. Without
-  `--short-names`, it only counts if its stem and extension are the new file's too.
-- People may keep things of their own in the folder. Folders and links there are ignored. If several
-  files have the same SHA256 in their names, one whose contents match it is used.
-- If a file that a newly slimmed message needs has been altered, detaching stops and writes no
-  mailbox. So it does if a link or a folder has the very name that a new file needs, or if the
-  system won't let it read a file that any message needs.
+- If no file has the contents that a note needs, its file "has been altered" if one by the very name
+  that the note gives is there. Otherwise it "is missing".
+- People may keep things of their own in the folder. Folders and links there are ignored. Any file
+  that has the right digits in its name and the right contents is used, whatever else it's called.
+- If the folder has no such file, detaching stores one. If an altered file has the very name that it
+  needs, detaching stops and writes no mailbox. So it does if a link or a folder has that name, or if
+  the system won't let it read a file that any message may need.
 - A run fails if its mailbox is changed, replaced or moved while it's read. Files that a failed run
   stored stay in the folder, and the next run uses them.
 - Many large messages take at most twice the memory that one does, counting Python's process.

@@ -15,6 +15,7 @@ pub type Digest = [u8; 32]
 pub type FileNames {
   pub readonly by_digest: Map<Digest, Text> = Map(),
   pub readonly by_short_sum: Map<List<u8>, List<Text>> = Map(),
+  taken: Set<Text> = Set(),  // every name, even one whose digest another name stands for
 }
   claim every digest, name in @by_digest { is_name_for(name, digest) }
   claim every sum, names in @by_short_sum {
@@ -23,10 +24,15 @@ pub type FileNames {
 
 pub fn FileNames.new() -> FileNames { FileNames {} }
 pub fn FileNames.has(self, digest: Digest) -> Bool { @by_digest.has(digest) }
+pub fn FileNames.is_taken(self, name: Str) -> Bool { @taken.has(name) }
+
+// Records a name without having it stand for any contents.
+pub fn FileNames.mark_taken(edit self, name: Str) { @taken.add(name) }
 
 // A long name stands for the digest that it has in it, in place of any other name. A short one
 // joins those that have the same digits.
 pub fn FileNames.add(edit self, name: Str) {
+  @mark_taken(name)
   if digest_in(name) is some(digest) { @by_digest[digest] = name }
   if short_sum_in(name) is some(sum) { @by_short_sum.get_or_insert(sum, []).push(name) }
 }

@@ -1089,17 +1089,20 @@ test "new notes give the short names that their files already have" with scenari
   })
 }
 
-test "detaching stops at an altered file with a short name" with scenarios {
+test "detaching stops at an altered file with a short name only if it needs that name"
+    with scenarios {
   with_slim_example(() => {
     write_file("whole", example().join(""))
     path = "files/plan.789388e5.csv"
     write_file(path, "edited")
-    expect run_command("detach whole slim files --min-size 1000") == CommandResult {
+    expect run_command("detach whole slim files --min-size 1000 --short-names") == CommandResult {
       exit_code: 2,
       stderr: "detacher: {path} has been altered, so move it out of the folder and try again\n",
     }
 
     expect read_file("slim") is none and read_file(path) == "edited"
+    expect run_command("detach whole slim files --min-size 1000").exit_code == 0
+    expect run_command("restore in back files").exit_code == 0 and read_file(path) == "edited"
   })
 }
 
@@ -1184,10 +1187,16 @@ test "a file with the same eight digits is never restored in place of a lost one
   })
 }
 
-test "asking for short names stops at an altered copy, whatever its stem" with scenarios {
+test "asking for short names stops at an altered copy, unless it has another stem" with scenarios {
   with_mailbox(plan_mail(), () => {
     name = "{each("plan", "renamed")}.57f2afea.csv"
     write_file("files/{name}", "edited")
+    if name.starts_with("renamed") {
+      expect run_command(short_command).exit_code == 0
+      expect folder_contents() == Map.of_pairs([(name, "edited"), ("plan.57f2afea.csv", rooms())])
+      return
+    }
+
     expect run_command(short_command) == CommandResult {
       exit_code: 2,
       stderr: "detacher: files/{name} has been altered, so move it out of the folder and try again\n",

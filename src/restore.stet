@@ -121,6 +121,9 @@ pub fn restore_from(store: Store, message: [u8]) -> List<u8> {
     }
   }
 
+  claim if fails Problem.altered_file(name) { store.names.is_taken(name) }
+  claim if fails Problem.missing_file(name) { not store.names.is_taken(name) }
+
   needed = notes.files_needed(message)
   var files: Files = Map()
   for at, digest in needed {
@@ -145,9 +148,9 @@ pub fn restore_from(store: Store, message: [u8]) -> List<u8> {
     notes.needs_no_other_files(message, checked, files, original)
   }
 
-  // The store gives a file with a short name only if it's intact.
-  notes.restore(message, files) catch Problem.missing_file(name) {
-    if store.names.has_short(name) { fail Problem.altered_file(name) }
+  // Whatever else the folder has with the same digits, only the note's own file can be altered.
+  notes.restore(message, files) catch Problem.missing_file(name) | Problem.altered_file(name) {
+    if store.names.is_taken(name) { fail Problem.altered_file(name) }
     fail Problem.missing_file(name)
   }
 }

@@ -15,7 +15,7 @@ pub type Store {
 }
   claim every digest in @confirmed { @names.has(digest) }
 
-// A file in the folder no longer has the contents that its name stands for.
+// An altered file has the very name that a new one needs.
 pub data AlteredFile { path: Text }
 
 pub type Kept = added | found | repeated
@@ -77,7 +77,10 @@ fn names_in(folder: io.Folder) -> FileNames {
 
     if entry.stat.kind is not :file { continue }
     if attachment.digest_in(entry.name) is some(digest) and names.has(digest) {
-      if not is_intact(folder, entry.name, digest) { continue }
+      if not is_intact(folder, entry.name, digest) {
+        names.mark_taken(entry.name)
+        continue
+      }
     }
 
     names.add(entry.name)
@@ -135,8 +138,8 @@ fn is_intact(folder: io.Folder, name: Str, digest: Digest) -> Bool {
   sha256.sha256(folder.read(name)) == digest
 }
 
-// Returns the name of the file that has these contents, or else of an altered one whose long name
-// stands for them.
+// Returns the name of the file that has these contents, or else of one whose long name only seems
+// to stand for them. Restoring checks what it reads, so that saves it reading each file twice.
 fn Store.find(self, digest: Digest) -> Text? {
   claim if succeeds and result is some(name) {
     attachment.is_name_for(name, digest)
@@ -162,6 +165,13 @@ fn Store.find(self, digest: Digest) -> Text? {
     }
   }
 
+  // Nor is an intact file passed over for one that isn't.
+  claim every disk: Map<Text, List<u8>> {
+    if succeeds and reads_agree_with(disk) and has_copy(@names, disk, digest) {
+      result is some(name) and (@confirmed.has(digest) or holds(disk, name, digest))
+    }
+  }
+
   known = @names.by_digest.get(digest)
   short = @names.short_for(digest)
   if known is some(name) {
@@ -178,8 +188,25 @@ fn Store.find(self, digest: Digest) -> Text? {
   known
 }
 
+spec fn has_copy(names: FileNames, disk: Map<Text, List<u8>>, digest: Digest) -> Bool {
+  (names.by_digest.get(digest) is some(name) and holds(disk, name, digest))
+    or has_short_copy(names, disk, digest)
+}
+
 spec fn has_short_copy(names: FileNames, disk: Map<Text, List<u8>>, digest: Digest) -> Bool {
   any name in names.short_for(digest) { holds(disk, name, digest) }
+}
+
+// Like `find`, but a file with other contents doesn't count, since it may be the user's own.
+fn Store.find_intact(self, digest: Digest) -> Text? {
+  claim if succeeds and result is some(name) { attachment.is_name_for(name, digest) }
+  claim if succeeds and @confirmed.has(digest) { result is not none }
+  claim every disk: Map<Text, List<u8>> {
+    if succeeds and reads_agree_with(disk) and has_copy(@names, disk, digest) { result is not none }
+  }
+
+  name = try @find(digest)
+  if @confirmed.has(digest) or is_intact(@folder, name, digest) { name } else { none }
 }
 
 // Gives the attachment the name that its contents already have, in `planned` or in the folder. New
@@ -187,22 +214,33 @@ spec fn has_short_copy(names: FileNames, disk: Map<Text, List<u8>>, digest: Dige
 pub fn Store.choose_name(self, edit file: Attachment, planned: FileNames) {
   if planned.has(file.digest) {
     file.share_name(planned)
-  } else if @find(file.digest) is some(name) {
+  } else if @find_intact(file.digest) is some(name) {
     file.rename(name)
   } else if @uses_short_names {
     short = file.short_name()
-    if not @names.has_short(short) and not planned.has_short(short) { file.rename(short) }
+    if not planned.has_short(short) and not @has_different_file(short) { file.rename(short) }
   }
+}
+
+// A file whose contents do have the eight digits in its name is intact, and just a different one.
+fn Store.has_different_file(self, short_name: Str) -> Bool {
+  @names.has_short(short_name)
+    and attachment.is_name_for(short_name, sha256.sha256(@folder.read(short_name)))
 }
 
 // Once this returns, the folder has the attachment's contents, and will after a power cut.
 pub fn Store.keep(edit self, file: Attachment) -> Kept {
   // Contents that the folder has are never saved again.
-  claim if (old @names).has(file.digest) { io.Folder.save_new never called }
+  claim if (old @confirmed).has(file.digest) { io.Folder.save_new never called }
   claim every disk: Map<Text, List<u8>> {
-    if reads_agree_with(disk) and has_short_copy(old @names, disk, file.digest) {
+    if reads_agree_with(disk) and has_copy(old @names, disk, file.digest) {
       io.Folder.save_new never called
     }
+  }
+
+  // A file under any other name than the one that's needed is never called altered.
+  claim if fails AlteredFile(altered) {
+    (old @names).is_taken(file.file_name) and altered.path == @folder.name_of(file.file_name)
   }
 
   claim if succeeds { @names.has(file.digest) }
@@ -219,8 +257,11 @@ pub fn Store.keep(edit self, file: Attachment) -> Kept {
     (old @confirmed).has(digest) or (succeeds and digest == file.digest)
   }
 
-  name = @find(file.digest) else {
-    @check_no_altered_copy(file)
+  name = @find_intact(file.digest) else {
+    if @names.is_taken(file.file_name) {
+      fail AlteredFile { path: @folder.name_of(file.file_name) }
+    }
+
     @folder.save_new(file.file_name, file.content, mode: read_only)
     @names.assign(file.digest, file.file_name)
     @confirmed.add(file.digest)
@@ -228,7 +269,7 @@ pub fn Store.keep(edit self, file: Attachment) -> Kept {
   }
 
   if @confirmed.has(file.digest) { return :repeated }
-  if @folder.read(name) != file.content { fail AlteredFile { path: @folder.name_of(name) } }
+  if @folder.read(name) != file.content { fail @folder.error(name, :changed) }
 
   // Whatever put it there may have been stopped before it synced.
   @folder.sync(name)
@@ -236,17 +277,6 @@ pub fn Store.keep(edit self, file: Attachment) -> Kept {
   @names.assign(file.digest, name)
   @confirmed.add(file.digest)
   :found
-}
-
-// A file whose contents do have the eight digits in its name is intact, and just a different one.
-fn Store.check_no_altered_copy(self, file: Attachment) {
-  for name in @names.short_for(file.digest) {
-    // Any other name may be the user's own, which mustn't stop a run that asks for long names.
-    if not @uses_short_names and name != file.short_name() { continue }
-    if not attachment.is_name_for(name, sha256.sha256(@folder.read(name))) {
-      fail AlteredFile { path: @folder.name_of(name) }
-    }
-  }
 }
 
 spec fn is_safely_in(name: Str, content: [u8]) -> Bool {
