@@ -1,7 +1,9 @@
 # Notes
 
 ## Open questions
-None.
+- A byte order mark only counts at the very start of a mailbox. One in the middle, as after joining two
+  mailboxes, still hides the message after it, and detaching doesn't check that one. Should it start a
+  message too? That would renumber the messages after it.
 
 ## Rules that must always hold
 1. Restoring gives me each message back as it was, so every attachment has its name, its position
@@ -72,7 +74,8 @@ None.
 - A message whose own text has lines like our headers, as a forwarded slim message does, wouldn't
   restore exactly, and so is copied untouched.
 - A mail program may delete or reorder slim messages, or add headers to them. They still restore,
-  and keep those headers, apart from a Content-Length or Lines that measured the slim message.
+  and keep those headers, apart from a Content-Length or Lines that measured the slim message, and a
+  Content header on a message that's all one part.
 - A message that can't be restored is copied with all its notes, and is named by its number on
   standard error. Restoring that copy later finishes the job.
 - Notes have no key, since losing it would put every message at risk. So a stranger's message can
