@@ -189,9 +189,13 @@ pub fn which_move(parts: [Part], min_size: Size) -> List<Bool> {
   }
 
   sources = parts.map(part => Source.of(part))
+  bulky = parts.filter_map(part => if part.content.size >= min_size { part.span } else { none })
+
+  // Searching is slow, so it's only done for the containers that matter.
   linked_containers = parts.filter_map(part => {
-    span = try part.container_span
-    if sources.any(source => source.links_by_id(part)) { span } else { none }
+    outer = try part.container_span
+    if not bulky.any(span => is_inside(span, outer)) { return none }
+    if sources.any(source => source.links_by_id(part)) { outer } else { none }
   })
 
   parts.map(part => should_move(sources, linked_containers, part, min_size))
@@ -201,6 +205,10 @@ fn should_move(sources: [Source], linked_containers: [Span], part: Part, min_siz
   part.span is some(span)
     and part.content.size >= min_size
     and not is_body(part)
-    and not linked_containers.any(outer => outer.body <= span.headers and span.end <= outer.end)
+    and not linked_containers.any(outer => is_inside(span, outer))
     and not sources.any(source => source.refers_to(part))
+}
+
+fn is_inside(span: Span, outer: Span) -> Bool {
+  outer.body <= span.headers and span.end <= outer.end
 }

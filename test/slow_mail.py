@@ -32,3 +32,10 @@ with open("accents", "w", encoding="utf-8") as out:
     out.write(f"{FROM}Subject: a" + "\u0301" * 500_000 + "\u0323" * 500_000 + " plan\n\n")
 
 subprocess.run([os.environ["PROGRAM"], "fetch", "accents", "found", ".", "--subject", "plan"], check=True, timeout=60)
+
+# A container's id is only worth searching for if there's something in it to move.
+with open("containers", "w") as out:
+    box = "--B\nContent-Type: message/rfc822\nContent-ID: <box@x>\n\n\n"
+    out.write(f"{FROM}Content-Type: multipart/mixed; boundary=B\n\n{box * 30_000}--B--\n")
+
+subprocess.run([os.environ["PROGRAM"], "list", "containers"], check=True, timeout=60)
