@@ -25,6 +25,9 @@ fn logo(headers: Str) -> Text {
   )
 }
 
+// A picture that has a location stays beside any page, so only a document shows how one is read.
+fn document(headers: Str) -> Text { "{headers}\n{attachment("linked.pdf", "DOC")}" }
+
 test "attachments move from any depth, and bodies stay" {
   body = multipart("alternative", [words, page("<p>Hello</p>")])
   old_mail = forwarded(multipart("mixed", [words, attachment("old.pdf", "OLD")]))
@@ -60,22 +63,28 @@ test "a picture that the body refers to stays, even if it's marked as an attachm
     (page("<IMG SRC=CID:LOGO%40X>"), "Content-ID:\n <Logo@x>"),
     (page("<td style=\"background: url(cid:logo&#64;x)\">"), "Content-ID: logo@x"),
     (page("<img src=\"cid:logo@x\">"), "Content-ID: <logo@x> (our logo)"),
-    (page("<img src = \"chart.png\">"), "Content-Location: http://example.org/ch\n art.png"),
-    (
-      page("<img src=\"http://example.org/chart/\">"),
-      "Content-Location: http://example.org/chart/",
-    ),
     ("\nOur logo: [cid:logo@x]", "Content-ID: <logo@x>"),
-    (page("<img src='art/1.png'>"), "Content-Location: http://example.org/art/1.png"),
     (page("<img src=\"logo.png\">"), "Content-ID: <other>"),
     (page("<img src=\"cid:logo.png\">"), "X-Nothing: more"),
     (page("<td style='background: url( logo.png )'>"), "X-Nothing: more"),
     (page("<img srcset='small.png 1x, logo.png 2x'>"), "X-Nothing: more"),
-    (page("<img src='our art.png'>"), "Content-Location: our%20art.png"),
-    (page("<img src='our art.png'>"), "Content-Location: our%2\n 0art.png"),
   )
   expect moved(multipart("mixed", [body, logo(headers)])).is_empty()
   expect moved(multipart("mixed", [logo(headers), body])).is_empty()
+}
+
+test "a part whose location the body refers to stays, even if it's marked as an attachment" {
+  (link, location) = each(
+    ("<img src = \"chart.png\">", "http://example.org/ch\n art.png"),
+    ("<img src=\"http://example.org/chart/\">", "http://example.org/chart/"),
+    ("<img src='art/1.png'>", "http://example.org/art/1.png"),
+    ("<img src='our art.png'>", "our%20art.png"),
+    ("<img src='our art.png'>", "our%2\n 0art.png"),
+  )
+  header = "Content-Location: {location}"
+  expect moved(multipart("mixed", [page(link), logo(header), document(header)])).is_empty()
+  expect moved(multipart("mixed", [logo(header), document(header), page(link)])).is_empty()
+  expect moved(multipart("mixed", [page("Hello"), logo(header), document(header)])) == ["DOC"]
 }
 
 fn utf_16(ascii: Str) -> List<u8> {
@@ -124,7 +133,7 @@ test "a link is found in UTF-16 or UTF-32 that has no byte order mark" {
   expect moved(multipart("mixed", [body, logo("Content-ID: <logo@x>")])).is_empty()
 }
 
-test "a picture stays however its id or location is written" {
+test "a picture or a document stays however its id or location is written" {
   body = page("<img src='cid:logo@x'><img src='art.png'>")
   headers = each(
     "Content-ID: =?utf-8?q?=3Clogo?=\n =?utf-8?q?=40x=3E?=",  // Python writes a long id like this.
@@ -133,7 +142,7 @@ test "a picture stays however its id or location is written" {
     "Content-Location: art.png (our logo)",
     "Content-Location: \"art.png\"",
   )
-  expect moved(multipart("related", [body, logo(headers)])).is_empty()
+  expect moved(multipart("related", [body, logo(headers), document(headers)])).is_empty()
 }
 
 test "a document stays only if a page links to its location" {
@@ -144,9 +153,9 @@ test "a document stays only if a page links to its location" {
     ("our art.pdf", "our%2\n 0art.pdf"),
     ("art(1).pdf", "(ours) \"art(1).pdf\" (new)"),
   )
-  document = "Content-Location: {location}\n{attachment("a.pdf", "PDF")}"
-  expect moved(multipart("mixed", [page("<a href='{link}'>"), document])).is_empty()
-  expect moved(multipart("mixed", [page("<a href='other.pdf'>"), document])) == ["PDF"]
+  located = document("Content-Location: {location}")
+  expect moved(multipart("mixed", [page("<a href='{link}'>"), located])).is_empty()
+  expect moved(multipart("mixed", [page("<a href='other.pdf'>"), located])) == ["DOC"]
 }
 
 test "a picture that's linked to by name stays, whatever its type or its other name" {
@@ -362,9 +371,14 @@ test "no way of writing a header changes what moves" (before: List<Padding>, aft
   written = each(copy value, "\"{value}\"", "=?utf-8?b?{codec.base64(value)}?=")
   padded = spelled(before) + written + spelled(after)
   header = "{name}: {padded}"
-  needed = if name == "Content-Type" { "{header}\n\nHello" } else { logo(header) }
+  needed: List<Text> = if name == "Content-Type" {
+    ["{header}\n\nHello"]
+  } else {
+    [logo(header), document(header)]
+  }
+
   body = page("<img src='cid:logo(1)@x'><img src='art(1).png'>")
-  mail = multipart("mixed", [body, needed, attachment("a.pdf", "PDF")])
+  mail = multipart("mixed", [body] + needed + [attachment("a.pdf", "PDF")])
   if padded.trim_start_chars(" ").size > 5000 {
     expect moved(mail) fails glue.LibraryError { .. }  // So the message is copied untouched.
   } else {
@@ -439,7 +453,7 @@ test "a server's DKIM header isn't a signature" {
   expect not is_signed(Reader.outline(message("DKIM-Signature: v=1\n{words}")).parts)
 }
 
-test "nor is a public key" {
+test "a public key isn't a signature" {
   key = base64_part("Content-Type: application/pgp-keys", "-----BEGIN PGP PUBLIC KEY BLOCK-----")
   expect not is_signed(Reader.outline(message(key)).parts)
 }

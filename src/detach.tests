@@ -21,7 +21,7 @@ test "files that were only just copied into the folder survive a power cut" {
   expect io.read_text("out") == mail
 }
 
-test "so do files with short names that already slim messages need" {
+test "files with short names that already slim messages need survive a power cut" {
   mail = message(samples.attachment("a.csv", samples.twins().0))
   io.save("in", slimming.slim(mail, 0).message)
   io.make_folders("files")

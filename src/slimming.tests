@@ -14,7 +14,7 @@ test "a message that nests too deeply for the reader is untouched" {
   expect outcome_of(message(part)) == :defective
 }
 
-test "so is one whose depth only shows once a forward is decoded" {
+test "a message that nests too deeply once a forward is decoded is untouched" {
   var part = copy words
   for _ in 0..1100 { part = encoded_forward(part) }
   hidden = encoded_forward(part.replace_first("message/", "=6Dessage/"))
@@ -50,7 +50,7 @@ test "wrong decoded bytes from the reader don't reach the folder" {
   expect outcome_of(mail) == :nothing_to_move
 }
 
-test "the check rejects a missing file and a changed message" {
+test "the check before slimming rejects a missing file and a changed message" {
   mail = message(report())
   made = slim(mail, 0)
   expect restores_to(mail, made.message, made.attachments)

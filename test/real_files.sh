@@ -1,5 +1,6 @@
 #!/bin/sh
-# Runs the built program, $PROGRAM, for what a simulated disk can't show. It starts in an empty folder.
+# Checks how $PROGRAM treats real files, which a simulated disk can't show: the permissions of what it
+# writes, a folder or a pipe that's given as a mailbox, and output that's closed or lost.
 set -eu
 
 {
@@ -17,7 +18,7 @@ cmp in out
 # Mail stays private, and a stored file is read-only.
 test "$(ls -ld files files/* slim | cut -c1-10 | paste -sd" " -)" = 'drwx------ -r-------- -rw-------'
 
-# So is one with a short name, which is all that the folder holds.
+# A file with a short name is read-only too, and is all that its folder holds.
 "$PROGRAM" detach in short-slim short --short-names > report
 test "$(ls -A short)" = "scan.$(seq 5000 | sha256sum | cut -c1-8).pdf"
 test "$(ls -l short/* | cut -c1-10)" = '-r--------'
