@@ -6,6 +6,9 @@ import server/scenarios {
 }
 import sim
 import ./attachment { Attachment }
+import ./earlier {
+  plan_contents, plan_file, slim_plan, slim_thread, thread_files, whole_plan, whole_thread,
+}
 import ./samples { archive, base64_part, message, multipart, noise, twins, words }
 import ./slimming
 
@@ -328,50 +331,6 @@ fn sheet(name: Str, rows: Str) -> Text {
   base64_part("Content-Type: text/csv\nContent-Disposition: attachment; filename=\"{name}\"", rows)
 }
 
-fn rooms() -> Text {
-  List.filled_by(60, room => "room {room},desk,chair\n").join("").repeat(2)
-}
-
-fn plan_mail() -> Text { office_mail([hello, sheet("plan.csv", rooms())]) }
-
-const plan_file = "plan.57f2afeace8cb98198df520c349f58f026aad9e5b7fbbd3c40a86cdfa4388e75.csv"
-
-// What an earlier release made of `plan_mail`.
-const slim_plan = """
-  From office@example.org Mon Jan  4 09:00:00 2010
-  X-Detacher-Notes: 1
-  From: office@example.org
-  Subject: Plan
-  MIME-Version: 1.0
-  Content-Type: multipart/mixed;
-   boundary="=_b0_"
-
-  preamble
-  --=_b0_
-  Content-Type: text/plain
-  Content-Transfer-Encoding: 7bit
-
-  Hello
-
-  --=_b0_
-  X-Detacher-Was-Content-Type: text/csv
-  X-Detacher-Was-Content-Transfer-Encoding: base64
-  X-Detacher-Was-Content-Disposition: attachment; filename="plan.csv"
-  X-Detacher-Recipe:
-   hBpUKV35rD62WCDQ39NssbvowoOwN/79I++lWXjBfGS/1ZFowYnXroBbQFhJcGxhbi41N2YyYWZl
-   YWNlOGNiOTgxOThkZjUyMGMzNDlmNThmMDI2YWFkOWU1YjdmYmJkM2M0MGE4NmNkZmE0Mzg4ZTc1
-   LmNzdlggV/Kv6s6MuYGY31IMNJ9Y8Caq2eW3+708QKhs36Q4jnWDfErXn1qnYIRqFrFXC2+Y+0AA
-   wPSeGExA
-  Content-Type: text/plain; charset=utf-8
-  Content-Transfer-Encoding: 8bit
-
-  [The attachment "plan.csv" (2,260 bytes) was moved to plan.57f2afeace8cb98198df520c349f58f026aad9e5b7fbbd3c40a86cdfa4388e75.csv]
-
-  --=_b0_--
-
-
-  """
-
 const detach_command = "detach in slim files --min-size 1000"
 
 fn with_mailbox(mailbox: Str, scene: fn()) {
@@ -391,7 +350,7 @@ const slim_plan_report = """
 
 test "an already slim message is reported if its file is missing or altered" with scenarios {
   with_mailbox(slim_plan, () => {
-    write_file("old/{plan_file}", rooms())
+    write_file("old/{plan_file}", plan_contents)
     fault = each("is missing", "has been altered")
     if fault == "has been altered" { write_file("files/{plan_file}", "changed\n") }
 
@@ -408,7 +367,7 @@ test "an already slim message is reported if its file is missing or altered" wit
 }
 
 test "an already slim message is reported if its notes are damaged" with scenarios {
-  posing = plan_mail().replace_first("\n", "\nX-Detacher-Notes: 1\n")
+  posing = whole_plan.replace_first("\n", "\nX-Detacher-Notes: 1\n")
   with_mailbox(posing, () => {
     expect run_command(detach_command) == CommandResult {
       exit_code: 1,
@@ -430,7 +389,7 @@ test "an already slim message is reported if its notes are damaged" with scenari
 }
 
 test "a later message may supply an already slim message's file" with scenarios {
-  with_mailbox(slim_plan + plan_mail(), () => {
+  with_mailbox(slim_plan + whole_plan, () => {
     expect run_command(detach_command) == CommandResult {
       stdout: """
         Messages                   2
@@ -561,8 +520,7 @@ test "a picture stays if its name has a folder, its id is escaped or its link is
 }
 
 test "a message is untouched if its second Content-Type says that it's signed" with scenarios {
-  mailbox =
-    plan_mail().replace_first("\n\n", "\nContent-Type: multipart/signed; boundary=\"x\"\n\n")
+  mailbox = whole_plan.replace_first("\n\n", "\nContent-Type: multipart/signed; boundary=\"x\"\n\n")
   with_mailbox(mailbox, () => {
     expect run_command(detach_command) == CommandResult {
       stdout: """
@@ -582,7 +540,7 @@ test "a message is untouched if its second Content-Type says that it's signed" w
 }
 
 test "an attachment with a bare CR in its headers stays, and the next one moves" with scenarios {
-  odd = sheet("plan.csv", rooms()).replace_first("\n", "\r")
+  odd = sheet("plan.csv", plan_contents).replace_first("\n", "\r")
   costs = List.filled_by(60, item => "item {item},12.50,paid\n").join("").repeat(2)
   with_mailbox(office_mail([hello, odd, sheet("costs.csv", costs)]), () => {
     expect run_command(detach_command) == CommandResult {
@@ -717,7 +675,7 @@ test "case is ignored where a letter has several forms" with scenarios {
 }
 
 test "a filter that makes no sense is refused, and nothing is written" with scenarios {
-  with_mailbox(plan_mail(), () => {
+  with_mailbox(whole_plan, () => {
     (option, value) = each(
       ("--message", "0"),
       ("--message", "0-2"),
@@ -809,7 +767,7 @@ test "fetching writes nothing if nothing is chosen" with scenarios {
 test "a message that an earlier release slimmed is fetched by its attachment's name"
     with scenarios {
   with_mailbox(slim_plan, () => {
-    write_file("files/{plan_file}", rooms())
+    write_file("files/{plan_file}", plan_contents)
     expect run_command("fetch in out files --name plan.csv")
       == CommandResult { stdout: "Fetched 1 of 1 message.\nRestored 1 of 1 slim message.\n" }
     expect run_command("restore in all files").exit_code == 0
@@ -927,100 +885,15 @@ test "fetching and detaching choose what listing does, whatever the folder holds
   })
 }
 
-// The owner's example for short names is four messages, each with these headers and attachments.
-fn example_mail(number: Int, files: [Text]) -> Text {
-  (sender, day, subject) = [
-    ("ann", "4 Jan 2010", "Plan"),
-    ("bob", "5 Jan 2010", "Re: Plan"),
-    ("cat", "6 Jan 2010", "Data"),
-    ("ann", "1 Mar 2011", "Budget"),
-  ][number - 1]
-  headers = "From: {sender}@example.org\nDate: {day} 09:00:00 +0000\nSubject: {subject}"
-  office_mail([hello.replace("Hello", "See attached.")] + files)
-    .replace("From office@", "From ann@")
-    .replace("From: office@example.org\nSubject: Plan", headers)
-    .replace("=_b0_", "=_b{number - 1}_")
-}
-
-fn rows(item: Str) -> Text {
-  List.filled_by(200, row => "{row},{item},{row * 7}\n").join("")
-}
-
-fn example_headers(name: Str) -> Text {
-  encoding = "Content-Transfer-Encoding: base64\n"
-  if name.is_empty() { return "Content-Type: application/octet-stream\n{encoding}" }
-  "Content-Type: text/csv\n{encoding}Content-Disposition: attachment; filename=\"{name}\"\n"
-}
-
-fn example_file(name: Str, item: Str) -> Text {
-  "{example_headers(name)}\n{codec.base64_wrapped(rows(item), 76, "\n")}"
-}
-
-fn example() -> List<Text> {
-  [
-    example_mail(1, [example_file("plan.csv", "plan")]),
-    example_mail(2, [
-      example_file("copy of plan.csv", "plan"),
-      example_file("plan.csv", "revised"),
-    ]),
-    example_mail(3, [example_file("", "raw")]),
-    example_mail(4, [example_file("budget.csv", "budget")]),
-  ]
-}
-
-table ExampleFile | stored_name: Str      | recipe: Str {
-  plan            | "plan.ec0c5ec6.csv"   | plan_recipe
-  revised         | "plan.789388e5.csv"   | revised_recipe
-  raw             | "attachment.d1a864c9" | raw_recipe
-}
-
-const plan_recipe = """
-  hBpUKV35rD62WCDUxjcihgkAqMGu+isX/dGXqtzWMWVzMoUE2fl0e5n4jVFwbGFuLmVjMGM1ZWM2
-   LmNzdlgg7Axexr3jjpOUkaMt+Ii+vfi9k1MJbi9FBu77dQ3xPXyDfErXn1qnYIRqFrFXC2+Y+0AA
-   wPSeGExA
-  """
-
-const revised_recipe = """
-  hBpUKV35rD62WCD+BZv5f4sevEWT70Xxikqnn5HpYLUibbVasxB6Zl2NNlFwbGFuLjc4OTM4OGU1
-   LmNzdlggeJOI5bfjCO7y3kO8iwmYqpHfCVxwJzVR2ywPFSU9e+qDfErXn1qnYIRqFrFXC2+Y+0AA
-   wPSeGExA
-  """
-
-const raw_recipe = """
-  hBpUKV35rD62WCDa18nqIp3qGVs6WqN9uoqcp0dZmr6RkjANjhefjjUnClNhdHRhY2htZW50LmQx
-   YTg2NGM5WCDRqGTJe+vZPnmaJuAS2reZ41tmoXgrcd8YYorUA7hcbIN8StefWqdghGoWsVcLb5j7
-   QADA9J4YTEA=
-  """
-
-fn example_note(name: Str, file: ExampleFile) -> Text {
-  quoted_name = if name.is_empty() { "" } else { " \"{name}\"" }
-  size = rows(file.name).size.with_commas()
-  example_headers(name).replace("Content-", "X-Detacher-Was-Content-")
-    + "X-Detacher-Recipe:\n {file.recipe}\n"
-    + "Content-Type: text/plain; charset=utf-8\nContent-Transfer-Encoding: 8bit\n\n"
-    + "[The attachment{quoted_name} ({size} bytes) was moved to {file.stored_name}]\n"
-}
-
-fn noted_mail(number: Int, notes: [Text]) -> Text {
-  example_mail(number, notes).replace_first("\n", "\nX-Detacher-Notes: {notes.size}\n")
-}
-
-fn slim_example() -> Text {
-  noted_mail(1, [example_note("plan.csv", :plan)])
-    + noted_mail(2, [example_note("copy of plan.csv", :plan), example_note("plan.csv", :revised)])
-    + noted_mail(3, [example_note("", :raw)])
-    + example()[3]
-}
-
-fn with_slim_example(scene: fn()) {
-  with_mailbox(slim_example(), () => {
-    for file in ExampleFile.all { write_file("files/{file.stored_name}", rows(file.name)) }
+fn with_slim_thread(scene: fn()) {
+  with_mailbox(slim_thread, () => {
+    for name, contents in thread_files() { write_file("files/{name}", contents) }
     scene()
   })
 }
 
 test "every command works with short names, and needs no option" with scenarios {
-  with_slim_example(() => {
+  with_slim_thread(() => {
     expect run_command("list in files") == CommandResult {
       stdout: """
         1\t2010-01-04\t797\tslim\tann@example.org\tPlan
@@ -1037,10 +910,10 @@ test "every command works with short names, and needs no option" with scenarios 
 
     expect run_command("restore in back files")
       == CommandResult { stdout: "Restored 3 of 3 slim messages.\n" }
-    expect read_file("back") == example().join("")
+    expect read_file("back") == whole_thread
     expect run_command("fetch in bob files --name copy")
       == CommandResult { stdout: "Fetched 1 of 4 messages.\nRestored 1 of 1 slim message.\n" }
-    expect read_file("bob") == example()[1]
+    expect read_file("bob") == "From {whole_thread.split_text("\nFrom ").list()[1]}\n"
     expect run_command("detach in again files") == CommandResult {
       stdout: """
         Messages                    4
@@ -1058,13 +931,13 @@ test "every command works with short names, and needs no option" with scenarios 
 }
 
 test "a missing or altered file is reported by its short name" with scenarios {
-  with_slim_example(() => {
+  with_slim_thread(() => {
     path = "files/plan.789388e5.csv"
     fault = each("is missing", "has been altered")
     if fault == "is missing" {
       remove_file(path)
     } else {
-      write_file(path, rows("revised") + "200,added,0\n")
+      write_file(path, thread_files()["plan.789388e5.csv"] + "200,added,0\n")
     }
 
     reason = "\"plan.789388e5.csv\" {fault}\n"
@@ -1081,18 +954,18 @@ test "a missing or altered file is reported by its short name" with scenarios {
 }
 
 test "new notes give the short names that their files already have" with scenarios {
-  with_slim_example(() => {
-    write_file("whole", example().join(""))
+  with_slim_thread(() => {
+    write_file("whole", whole_thread)
     run = run_command("detach whole slim files --min-size 1000 --before 2011-01-01")
     expect run.exit_code == 0 and not run.stdout.contains("stored as new files")
-    expect read_file("slim") == slim_example()
+    expect read_file("slim") == slim_thread
   })
 }
 
 test "detaching stops at an altered file with a short name only if it needs that name"
     with scenarios {
-  with_slim_example(() => {
-    write_file("whole", example().join(""))
+  with_slim_thread(() => {
+    write_file("whole", whole_thread)
     path = "files/plan.789388e5.csv"
     write_file(path, "edited")
     expect run_command("detach whole slim files --min-size 1000 --short-names") == CommandResult {
@@ -1121,7 +994,7 @@ fn folder_contents() -> Map<Text, Text> {
 }
 
 test "new files get short names when that's asked for" with scenarios {
-  with_mailbox(example().join(""), () => {
+  with_mailbox(whole_thread, () => {
     expect run_command("{short_command} --before 2011-01-01") == CommandResult {
       stdout: """
         Messages                    4
@@ -1138,15 +1011,14 @@ test "new files get short names when that's asked for" with scenarios {
         """,
     }
 
-    expect read_file("slim") == slim_example()
-    expect folder_contents()
-      == Map.of(ExampleFile.all, file => (copy file.stored_name, rows(file.name)))
+    expect read_file("slim") == slim_thread
+    expect folder_contents() == thread_files()
   })
 }
 
 test "a file that has a long name keeps it, and gets no short copy" with scenarios {
   with_mailbox(slim_plan, () => {
-    write_file("files/{plan_file}", rooms())
+    write_file("files/{plan_file}", plan_contents)
     expect run_command("restore in whole files").exit_code == 0
     expect run_command("detach whole slim files --min-size 1000 --short-names").exit_code == 0
     expect read_file("slim") == slim_plan and folder_contents().keys() == [plan_file]
@@ -1188,12 +1060,13 @@ test "a file with the same eight digits is never restored in place of a lost one
 }
 
 test "asking for short names stops at an altered copy, unless it has another stem" with scenarios {
-  with_mailbox(plan_mail(), () => {
+  with_mailbox(whole_plan, () => {
     name = "{each("plan", "renamed")}.57f2afea.csv"
     write_file("files/{name}", "edited")
     if name.starts_with("renamed") {
       expect run_command(short_command).exit_code == 0
-      expect folder_contents() == Map.of_pairs([(name, "edited"), ("plan.57f2afea.csv", rooms())])
+      expect folder_contents()
+        == Map.of_pairs([(name, "edited"), ("plan.57f2afea.csv", plan_contents)])
       return
     }
 
@@ -1287,16 +1160,16 @@ test "two runs at once can want the same short name" with scenarios {
 const mark = "\u{feff}"
 
 test "every command sees the message after a byte order mark" with scenarios {
-  costs = office_mail([hello, sheet("costs.csv", rows("costs"))])
-  with_mailbox(plan_mail() + costs, () => {
+  costs = office_mail([hello, sheet("costs.csv", samples.ledger("costs"))])
+  with_mailbox(whole_plan + costs, () => {
     expect run_command(detach_command).exit_code == 0
     write_file("marked", mark + (read_file("slim") else panic("it was written")))
     expect run_command("restore marked back files")
       == CommandResult { stdout: "Restored 2 of 2 slim messages.\n" }
-    expect read_file("back") == mark + plan_mail() + costs
+    expect read_file("back") == mark + whole_plan + costs
     expect run_command("list marked") == run_command("list slim")
     expect run_command("fetch marked first files --message 1").exit_code == 0
-    expect read_file("first") == plan_mail()
+    expect read_file("first") == whole_plan
 
     remove_file("files/{plan_file}")
     again = run_command("detach marked again files")
@@ -1328,17 +1201,17 @@ test "whatever comes before a message, every command sees the message or warns" 
   text = preamble.trim_prefix(mark)
   is_seen = text.is_empty() or text.ends_with("\n")
   stderr = if is_seen and text.trim().is_empty() { "" } else { preamble_warning }
-  with_mailbox(preamble + plan_mail() + plan_mail(), () => {
+  with_mailbox(preamble + whole_plan + whole_plan, () => {
     for command in [detach_command, "restore slim back files", "fetch slim out files"] {
       run = run_command(command)
       expect run.exit_code == 0 and run.stderr == stderr
     }
 
-    slim = slimming.slim(plan_mail(), 0).message.utf8_lossy()
-    expect read_file("slim") == preamble + (if is_seen { copy slim } else { plan_mail() }) + slim
+    slim = slimming.slim(whole_plan, 0).message.utf8_lossy()
+    expect read_file("slim") == preamble + (if is_seen { copy slim } else { whole_plan }) + slim
     expect read_file("back") == read_file("in")
     seen = if is_seen { 2 } else { 1 }
-    expect read_file("out") == plan_mail().repeat(seen)
+    expect read_file("out") == whole_plan.repeat(seen)
     listing = run_command("list in")
     expect listing.stdout.count("\n") == seen and listing.stderr == stderr
   })
@@ -1370,7 +1243,7 @@ test "a location keeps no picture in mail that has no page, and no document" wit
   mailbox = office_mail([hello, picture("photo.png", "\nContent-Location: photo.png")])
     + office_mail([
       page("<p>Hello</p>"),
-      "Content-Location: plan.csv\n{sheet("plan.csv", rooms())}",
+      "Content-Location: plan.csv\n{sheet("plan.csv", plan_contents)}",
     ])
   with_mailbox(mailbox, () => {
     expect run_command(detach_command).exit_code == 0 and folder_contents().size == 2
@@ -1390,7 +1263,7 @@ test "a word that breaks Python's decoder counts as written, and stops no search
     expect listed("in --person bob") == "2" and listed("in --subject 1bna") == "1"
 
     // The reader still fails on a part that has such a name.
-    write_file("named", office_mail([sheet(word, rooms())]))
+    write_file("named", office_mail([sheet(word, plan_contents)]))
     expect run_command("list named --name 1bna").stdout.contains("\tdefective\t")
   })
 }
@@ -1420,7 +1293,7 @@ test "a stray line hides none of the headers after it" with scenarios {
 }
 
 test "a stray line hides no attachment's name" with scenarios {
-  with_mailbox(plan_mail().replace_first("\nMIME", "\n>From ann\nMIME"), () => {
+  with_mailbox(whole_plan.replace_first("\nMIME", "\n>From ann\nMIME"), () => {
     expect listed("in --name plan.csv") == "1"
   })
 }
@@ -1437,7 +1310,7 @@ test "a letter and its separate mark count as the one accented letter, on both s
     apart.chars.filter(char => char is not '\u{300}'..='\u{36f}').map(char => "{char}").join("")
   mailbox = [joined, apart, bare]
     .map(
-      text => office_mail([sheet(text, rooms())])
+      text => office_mail([sheet(text, plan_contents)])
         .replace("Subject: Plan", "Subject: {text}\nCc: {text}")
     )
     .join("")
@@ -1453,7 +1326,7 @@ test "a letter and its separate mark count as the one accented letter, on both s
 
 test "a lost file is missing and is stored again, though the user's own is named after it"
     with scenarios {
-  with_mailbox(plan_mail(), () => {
+  with_mailbox(whole_plan, () => {
     expect run_command(detach_command).exit_code == 0
     remove_file("files/{plan_file}")
     write_file("files/{plan_file}.txt", "My own remarks\n")
@@ -1465,7 +1338,8 @@ test "a lost file is missing and is stored again, though the user's own is named
 
     again = run_command("detach in again files --min-size 1000")
     expect again.exit_code == 0 and again.stdout.contains("stored as new files")
-    expect read_file("again") == read_file("slim") and read_file("files/{plan_file}") == rooms()
+    expect read_file("again") == read_file("slim")
+      and read_file("files/{plan_file}") == plan_contents
     expect read_file("files/{plan_file}.txt") == "My own remarks\n"
   })
 }
