@@ -1,7 +1,9 @@
 import codec
 import glue
 import ./reader { Reader }
-import ./samples { attachment, base64_part, encoded_forward, forwarded, message, multipart, words }
+import ./samples {
+  attachment, base64_part, encoded_forward, forwarded, message, multipart, page, words,
+}
 
 // Returns the contents of the parts that would be moved.
 fn moved(part: Str, min_size: Size = 1) -> List<Text> { moved_from(message(part), min_size) }
@@ -15,8 +17,6 @@ fn moved_from(mail: [u8], min_size: Size = 1) -> List<Text> {
 
   contents
 }
-
-fn page(html: Str) -> Text { "Content-Type: text/html\n\n{html}" }
 
 fn logo(headers: Str) -> Text {
   base64_part(

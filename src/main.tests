@@ -9,30 +9,33 @@ import ./attachment { Attachment }
 import ./earlier {
   plan_contents, plan_file, slim_plan, slim_thread, thread_files, whole_plan, whole_thread,
 }
-import ./samples { archive, base64_part, message, multipart, noise, twins, words }
+import ./samples {
+  archive, base64_part, cut_short, ledger, mail_with, message, multipart, noise, page, sheet, twins,
+  words,
+}
 import ./slimming
 
-fn mail_with(name: Str, size: Size) -> Text {
-  message(multipart("mixed", [words, samples.attachment(name, noise(size))])) + "\n"
+fn pdf_mail(name: Str, size: Size) -> Text {
+  mail_with([words, samples.attachment(name, noise(size))])
 }
 
 fn signed_mail() -> Text {
   message(multipart("signed", [samples.attachment("deal.pdf", noise(12_000)), words])) + "\n"
 }
 
-fn broken_mail() -> Text { mail_with("cut.pdf", 13_000).replace("--\n", "\n") }
+fn broken_mail() -> Text { cut_short(pdf_mail("cut.pdf", 13_000)) }
 
 fn office() -> Text {
-  mail_with("plan.pdf", 10_000)
+  pdf_mail("plan.pdf", 10_000)
     + signed_mail()
-    + mail_with("Copy of plan.pdf", 10_000)
+    + pdf_mail("Copy of plan.pdf", 10_000)
     + broken_mail()
-    + mail_with("small.pdf", 9999)
-    + mail_with("plan.pdf", 11_000)
+    + pdf_mail("small.pdf", 9999)
+    + pdf_mail("plan.pdf", 11_000)
 }
 
 fn with_office(scene: fn()) {
-  (first, second) = (office(), mail_with("renamed.pdf", 10_000))
+  (first, second) = (office(), pdf_mail("renamed.pdf", 10_000))
   scenarios.run(
     main,
     autostart: false,
@@ -63,7 +66,7 @@ test "detaching reports what it did" with scenarios {
     slim = read_file("slim") else panic("it was written")
     expect office().size == 91_114 and slim.size == 50_827
     expect slim.contains(signed_mail()) and slim.contains(broken_mail())
-    expect slim.contains(mail_with("small.pdf", 9999)) and read_file("in") == office()
+    expect slim.contains(pdf_mail("small.pdf", 9999)) and read_file("in") == office()
     expect run_command("detach other other-slim files").stdout.contains("already in the folder")
   })
 }
@@ -83,7 +86,7 @@ test "mistakes are refused, and nothing is overwritten" with scenarios {
       ("detach letter slim files", "letter isn't an mbox file"),
     )
     expect run_command(command) == CommandResult { exit_code: 2, stderr: "detacher: {complaint}\n" }
-    expect read_file("in") == office() and read_file("other") == mail_with("renamed.pdf", 10_000)
+    expect read_file("in") == office() and read_file("other") == pdf_mail("renamed.pdf", 10_000)
     expect read_file("slim") is none
   })
 }
@@ -102,7 +105,7 @@ test "new mail can be detached from a slim mailbox, and one restore brings back 
     with scenarios {
   with_office(() => {
     expect run_command("detach in slim files").exit_code == 0
-    new_mail = mail_with("new.pdf", 15_000)
+    new_mail = pdf_mail("new.pdf", 15_000)
     write_file("grown", ((read_file("slim") else panic("it was written")).bytes) + new_mail)
     expect run_command("detach grown slimmer files").stdout.contains("already slim")
     expect run_command("restore slimmer out files").exit_code == 0
@@ -142,7 +145,7 @@ test "a damaged note holds up only its own message, which is copied as it is" wi
       stderr: "detacher: message 1 wasn't restored: its notes are damaged\n",
     }
 
-    expect read_file("out") == damaged + mail_with("renamed.pdf", 10_000)
+    expect read_file("out") == damaged + pdf_mail("renamed.pdf", 10_000)
   })
 }
 
@@ -216,8 +219,7 @@ test "a slim mailbox elsewhere has its files after a power cut, and each just on
     power_loss()
     expect run_command("restore mail/slim first archive/files").exit_code == 0
     expect run_command("restore mail/second second archive/files").exit_code == 0
-    expect read_file("first") == mail_with("renamed.pdf", 10_000)
-      and read_file("second") == office()
+    expect read_file("first") == pdf_mail("renamed.pdf", 10_000) and read_file("second") == office()
   })
 }
 
@@ -229,13 +231,13 @@ type Scraps = List<Scrap> where it.size <= 8
 fn text_of(scrap: Scrap) -> Text {
   lone_file = message(samples.attachment("scan.pdf", noise(1500)))
   match scrap {
-    :mail => mail_with("plan.pdf", 1200)
+    :mail => pdf_mail("plan.pdf", 1200)
     :lone_file => lone_file
     :unfinished_file => lone_file.trim_end()
     :signed => signed_mail()
     :broken => broken_mail()
     :blank => "\n"
-    :crlf => mail_with("dos.pdf", 1500).replace("\n", "\r\n")
+    :crlf => pdf_mail("dos.pdf", 1500).replace("\n", "\r\n")
     :from_line => "From the start\n"
     :stray => ">From here on, [text]\n"
   }
@@ -315,20 +317,6 @@ test "a file that takes the output's name at any moment isn't replaced" with sce
       expect run.exit_code == 0
     }
   })
-}
-
-// Mail as the owner's office writes it.
-fn office_mail(parts: [Text]) -> Text {
-  inside = parts.map(part => "--=_b0_\n{part}\n").join("")
-  "From office@example.org Mon Jan  4 09:00:00 2010\nFrom: office@example.org\nSubject: Plan\n"
-    + "MIME-Version: 1.0\nContent-Type: multipart/mixed;\n boundary=\"=_b0_\"\n\n"
-    + "preamble\n{inside}--=_b0_--\n\n"
-}
-
-const hello = "Content-Type: text/plain\nContent-Transfer-Encoding: 7bit\n\nHello\n"
-
-fn sheet(name: Str, rows: Str) -> Text {
-  base64_part("Content-Type: text/csv\nContent-Disposition: attachment; filename=\"{name}\"", rows)
 }
 
 const detach_command = "detach in slim files --min-size 1000"
@@ -422,12 +410,12 @@ type Letters = List<Letter> where it.size <= 6
 fn part_of(pdf: Pdf) -> Text { samples.attachment("{pdf.name}.pdf", noise(pdf.size)) }
 
 fn slim_mail(pdfs: [Pdf]) -> Text {
-  slimming.slim(office_mail(pdfs.map(part_of)), 0).message.utf8_lossy()
+  slimming.slim(mail_with(pdfs.map(part_of)), 0).message.utf8_lossy()
 }
 
 fn mail_of(letter: Letter) -> Text {
   match letter {
-    :fresh(pdf) => office_mail([part_of(pdf)])
+    :fresh(pdf) => mail_with([part_of(pdf)])
     :slim(first, second) => slim_mail([first, second])
     :wrong_recipe(pdf) => {
       slim = slim_mail([pdf])
@@ -471,10 +459,6 @@ test "detaching reports just the messages that restoring then refuses" (
   })
 }
 
-fn page(html: Str) -> Text {
-  "Content-Type: text/html\nContent-Transfer-Encoding: 7bit\n\n{html}\n"
-}
-
 fn picture(name: Str, more_headers: Str = "") -> Text {
   base64_part(
     "Content-Type: image/png\nContent-Disposition: attachment; filename=\"{name}\"{more_headers}",
@@ -497,18 +481,18 @@ test "a picture stays if its name has a folder, its id is escaped or its link is
     efghijkl@b">
 
     """
-  mailbox = office_mail([page("<img src=\"logo.png\">"), picture("images/logo.png")])
-    + office_mail([page("<img src=\"logo.png\">"), picture(`C:\\pics\\logo.png`)])
-    + office_mail([page("<img src=\"cid:a@b\">"), picture("p.png", "\nContent-ID: <a%40b>")])
-    + office_mail([hello, forward, picture("p.png", "\nContent-ID: <abcdefghijkl@b>")])
+  mailbox = mail_with([page("<img src=\"logo.png\">"), picture("images/logo.png")])
+    + mail_with([page("<img src=\"logo.png\">"), picture(`C:\\pics\\logo.png`)])
+    + mail_with([page("<img src=\"cid:a@b\">"), picture("p.png", "\nContent-ID: <a%40b>")])
+    + mail_with([words, forward, picture("p.png", "\nContent-ID: <abcdefghijkl@b>")])
   with_mailbox(mailbox, () => {
     expect run_command(detach_command) == CommandResult {
       stdout: """
         Messages                    4
           with nothing to move      4
         Attachments moved           0
-        Original mailbox        8,324  bytes
-        Slim mailbox            8,324  bytes
+        Original mailbox        8,053  bytes
+        Slim mailbox            8,053  bytes
         Added to the folder         0  bytes
         Space saved                 0  bytes (0%)
 
@@ -540,19 +524,19 @@ test "a message is untouched if its second Content-Type says that it's signed" w
 }
 
 test "an attachment with a bare CR in its headers stays, and the next one moves" with scenarios {
-  odd = sheet("plan.csv", plan_contents).replace_first("\n", "\r")
-  costs = List.filled_by(60, item => "item {item},12.50,paid\n").join("").repeat(2)
-  with_mailbox(office_mail([hello, odd, sheet("costs.csv", costs)]), () => {
+  odd = sheet("plan.csv", ledger("plan")).replace_first("\n", "\r")
+  costs = ledger("costs")
+  with_mailbox(mail_with([words, odd, sheet("costs.csv", costs)]), () => {
     expect run_command(detach_command) == CommandResult {
       stdout: """
         Messages                   1
           slimmed                  1
         Attachments moved          1
           stored as new files      1
-        Original mailbox       6,602  bytes
-        Slim mailbox           4,081  bytes
-        Added to the folder    2,260  bytes
-        Space saved              261  bytes (3%)
+        Original mailbox       6,711  bytes
+        Slim mailbox           3,991  bytes
+        Added to the folder    2,408  bytes
+        Space saved              312  bytes (4%)
 
         """,
     }
@@ -566,12 +550,12 @@ test "a list has a line for each message" with scenarios {
   with_mailbox(archive().join(""), () => {
     expect run_command("list in") == CommandResult {
       stdout: """
-        1\t2009-12-31\t2577\twhole\tAnn <ann@example.org>\tPlan
-        2\t2010-01-01\t5176\twhole\tJürgen <j@example.org>\tÜbersicht and costs
-        3\t2009-06-15\t2680\tsigned\tBob <bob@example.org>\tAgreed
-        4\t-\t3098\twhole\tcat@example.org\t-
-        5\t2009-03-02\t2751\tdefective\tcat@example.org\tCut short
-        6\t2011-04-05\t2767\twhole\tZoë <zoe@example.org>\tNew costs
+        1\t2009-12-31\t2586\twhole\tAnn <ann@example.org>\tPlan
+        2\t2010-01-01\t5189\twhole\tJürgen <j@example.org>\tÜbersicht and costs
+        3\t2009-06-15\t2702\tsigned\tBob <bob@example.org>\tAgreed
+        4\t-\t3113\twhole\tcat@example.org\t-
+        5\t2009-03-02\t2747\tdefective\tcat@example.org\tCut short
+        6\t2011-04-05\t2776\twhole\tZoë <zoe@example.org>\tNew costs
 
         """,
     }
@@ -700,24 +684,22 @@ test "a filter that makes no sense is refused, and nothing is written" with scen
 fn with_budget_lost(scene: fn()) {
   with_mailbox(archive().join(""), () => {
     expect run_command(detach_command).exit_code == 0
-    for item in ["plan", "costs"] { write_file("some/{ledger_file(item)}", samples.ledger(item)) }
+    for item in ["plan", "costs"] { write_file("some/{ledger_file(item)}", ledger(item)) }
     scene()
   })
 }
 
-fn ledger_file(item: Str) -> Text {
-  Attachment("{item}.csv", samples.ledger(item).bytes).file_name
-}
+fn ledger_file(item: Str) -> Text { Attachment("{item}.csv", ledger(item).bytes).file_name }
 
 test "listing checks only the chosen messages, and finds a name whose file is lost" with scenarios {
   with_budget_lost(() => {
     expect run_command("list slim some --name 'übersicht 2' --name BUDGET") == CommandResult {
       exit_code: 1,
       stdout: """
-        2\t2010-01-01\t1575\tslim\tJürgen <j@example.org>\tÜbersicht and costs
+        2\t2010-01-01\t1588\tslim\tJürgen <j@example.org>\tÜbersicht and costs
         2.1\tÜbersicht 2010.csv\t{ledger_file("plan")}
         2.2\tcosts.csv\t{ledger_file("costs")}
-        4\t-\t1054\tslim\tcat@example.org\t-
+        4\t-\t1069\tslim\tcat@example.org\t-
         4.1\tbudget.csv\t{ledger_file("budget")}
 
         """,
@@ -735,7 +717,7 @@ test "fetching writes just the chosen messages, and needs only their files" with
       == CommandResult { stdout: "Fetched 3 of 6 messages.\nRestored 2 of 2 slim messages.\n" }
     expect read_file("bob") == archive()[..3].join("")
     expect run_command("list bob --since 2009-12-31 --name plan")
-      == CommandResult { stdout: "1\t2009-12-31\t2577\twhole\tAnn <ann@example.org>\tPlan\n" }
+      == CommandResult { stdout: "1\t2009-12-31\t2586\twhole\tAnn <ann@example.org>\tPlan\n" }
   })
 }
 
@@ -825,8 +807,8 @@ test "detaching slims only the chosen messages, and checks every slim one" with 
           not chosen                3
         Attachments moved           1
           stored as new files       1
-        Original mailbox       19,055  bytes
-        Slim mailbox           17,343  bytes
+        Original mailbox       19,119  bytes
+        Slim mailbox           17,407  bytes
         Added to the folder     2,238  bytes
         Space saved              -526  bytes (-2%)
 
@@ -841,8 +823,8 @@ test "detaching slims only the chosen messages, and checks every slim one" with 
           not chosen                5
         Attachments moved           1
           stored as new files       1
-        Original mailbox       17,343  bytes
-        Slim mailbox           15,299  bytes
+        Original mailbox       17,407  bytes
+        Slim mailbox           15,363  bytes
         Added to the folder     2,578  bytes
         Space saved              -534  bytes (-3%)
 
@@ -1028,10 +1010,10 @@ test "a file that has a long name keeps it, and gets no short copy" with scenari
 test "of two files that would have the same short name, the later gets its long one"
     with scenarios {
   (first, second) = (sheet("a.csv", twins().0), sheet("a.csv", twins().1))
-  mailbox = each(office_mail([first, second]), office_mail([first]) + office_mail([second]))
+  mailbox = each(mail_with([first, second]), mail_with([first]) + mail_with([second]))
   with_mailbox(mailbox, () => {
     if each(false, true) {
-      write_file("earlier", office_mail([first]))
+      write_file("earlier", mail_with([first]))
       expect run_command("detach earlier old files --min-size 1000 --short-names").exit_code == 0
     }
 
@@ -1044,7 +1026,7 @@ test "of two files that would have the same short name, the later gets its long 
 }
 
 test "a file with the same eight digits is never restored in place of a lost one" with scenarios {
-  mailbox = office_mail([sheet("a.csv", twins().0)]) + office_mail([sheet("b.csv", twins().1)])
+  mailbox = mail_with([sheet("a.csv", twins().0)]) + mail_with([sheet("b.csv", twins().1)])
   with_mailbox(mailbox, () => {
     expect run_command(short_command).exit_code == 0
     expect folder_contents().keys().sorted() == ["a.fd8f5df3.csv", "b.fd8f5df3.csv"]
@@ -1095,13 +1077,13 @@ fn Twin.stem(self) -> Text {
 }
 
 fn TwinRun.mailbox(self) -> Text {
-  var mailbox = "", parts: List<Text> = [hello]
+  var mailbox = "", parts: List<Text> = [words]
   for twin in @files {
-    if twin.starts_message { mailbox.add(office_mail(replace(edit parts, [hello]))) }
+    if twin.starts_message { mailbox.add(mail_with(replace(edit parts, [words]))) }
     parts.push(sheet("{twin.stem()}.csv", twin.content()))
   }
 
-  mailbox + office_mail(parts)
+  mailbox + mail_with(parts)
 }
 
 test "any mix of runs stores each file once, names it in its notes and can restore it" (
@@ -1139,7 +1121,7 @@ test "any mix of runs stores each file once, names it in its notes and can resto
 test "whatever fails, files that want the same short name are both kept, and each once"
     with scenarios {
   set_time_limit(120s)
-  mailbox = office_mail([sheet("a.csv", twins().0), sheet("a.csv", twins().1)])
+  mailbox = mail_with([sheet("a.csv", twins().0), sheet("a.csv", twins().1)])
   with_mailbox(mailbox, () => {
     simulate(() => { _ = run_command(short_command) })
     if read_file("slim") is none { expect run_command(short_command).exit_code == 0 }
@@ -1151,8 +1133,8 @@ test "whatever fails, files that want the same short name are both kept, and eac
 }
 
 test "two runs at once can want the same short name" with scenarios {
-  with_mailbox(office_mail([sheet("a.csv", twins().0)]), () => {
-    write_file("other", office_mail([sheet("a.csv", twins().1)]))
+  with_mailbox(mail_with([sheet("a.csv", twins().0)]), () => {
+    write_file("other", mail_with([sheet("a.csv", twins().1)]))
     check_concurrent(short_command, "detach other other-slim files --min-size 1000 --short-names")
   })
 }
@@ -1160,7 +1142,7 @@ test "two runs at once can want the same short name" with scenarios {
 const mark = "\u{feff}"
 
 test "every command sees the message after a byte order mark" with scenarios {
-  costs = office_mail([hello, sheet("costs.csv", samples.ledger("costs"))])
+  costs = mail_with([words, sheet("costs.csv", ledger("costs"))])
   with_mailbox(whole_plan + costs, () => {
     expect run_command(detach_command).exit_code == 0
     write_file("marked", mark + (read_file("slim") else panic("it was written")))
@@ -1224,7 +1206,7 @@ const photo_link = "Content-Type: text/html; charset=windows-1251\n"
 test "a picture stays if it's linked to in an old charset or by its container, or has a location"
     with scenarios {
   wrapped = multipart("appledouble", ["Content-Type: application/applefile\n\nx", picture("p.png")])
-  mailbox = office_mail(
+  mailbox = mail_with(
     each(
       [photo_link, picture("p.png", "\nContent-ID: <%F4%EE%F2%EE.jpg>")],
       [page("<img src=\"cid:pic@x\">"), "Content-ID: <pic@x>\n{wrapped}"],
@@ -1240,11 +1222,10 @@ test "a picture stays if it's linked to in an old charset or by its container, o
 }
 
 test "a location keeps no picture in mail that has no page, and no document" with scenarios {
-  mailbox = office_mail([hello, picture("photo.png", "\nContent-Location: photo.png")])
-    + office_mail([
-      page("<p>Hello</p>"),
-      "Content-Location: plan.csv\n{sheet("plan.csv", plan_contents)}",
-    ])
+  mailbox = mail_with([words, picture("photo.png", "\nContent-Location: photo.png")]) + mail_with([
+    page("<p>Hello</p>"),
+    "Content-Location: plan.csv\n{sheet("plan.csv", ledger("plan"))}",
+  ])
   with_mailbox(mailbox, () => {
     expect run_command(detach_command).exit_code == 0 and folder_contents().size == 2
   })
@@ -1263,7 +1244,7 @@ test "a word that breaks Python's decoder counts as written, and stops no search
     expect listed("in --person bob") == "2" and listed("in --subject 1bna") == "1"
 
     // The reader still fails on a part that has such a name.
-    write_file("named", office_mail([sheet(word, plan_contents)]))
+    write_file("named", mail_with([sheet(word, ledger("plan"))]))
     expect run_command("list named --name 1bna").stdout.contains("\tdefective\t")
   })
 }
@@ -1309,10 +1290,7 @@ test "a letter and its separate mark count as the one accented letter, on both s
   bare =
     apart.chars.filter(char => char is not '\u{300}'..='\u{36f}').map(char => "{char}").join("")
   mailbox = [joined, apart, bare]
-    .map(
-      text => office_mail([sheet(text, plan_contents)])
-        .replace("Subject: Plan", "Subject: {text}\nCc: {text}")
-    )
+    .map(text => mail_with([sheet(text, ledger("plan"))], headers: "Subject: {text}\nCc: {text}"))
     .join("")
   with_mailbox(mailbox, () => {
     expect run_command(detach_command).exit_code == 0
@@ -1366,7 +1344,7 @@ test "only the very name that a note gives or a new file needs is called altered
     if copies[at] is :intact { intact_names.push(name) }
   }
 
-  mailbox = office_mail([sheet("a.csv", content)])
+  mailbox = mail_with([sheet("a.csv", content)])
   options = if is_short { "--min-size 0 --short-names" } else { "--min-size 0" }
   with_mailbox(mailbox, () => {
     expect run_command("detach in slim elsewhere {options}").exit_code == 0

@@ -4,8 +4,15 @@ import random
 
 pub const words = "Content-Type: text/plain\n\nHello, here it is."
 
-pub fn message(part: Str) -> Text {
-  "From ann@example.org Mon Jan  4 09:00:00 2010\nFrom: ann@example.org\nSubject: Hi\n{part}\n"
+const usual_headers = "From: ann@example.org\nSubject: Hi"
+
+pub fn message(part: Str, headers: Str = usual_headers) -> Text {
+  "From ann@example.org Mon Jan  4 09:00:00 2010\n{headers}\n{part}\n"
+}
+
+// A message as it lies in a mailbox, with the blank line that follows it.
+pub fn mail_with(parts: [Text], headers: Str = usual_headers) -> Text {
+  message(multipart("mixed", parts), headers) + "\n"
 }
 
 pub fn multipart(subtype: Str, parts: [Text]) -> Text {
@@ -26,6 +33,12 @@ pub fn attachment(name: Str, content: [u8]) -> Text {
   )
 }
 
+pub fn sheet(name: Str, rows: Str) -> Text {
+  base64_part("Content-Type: text/csv\nContent-Disposition: attachment; filename=\"{name}\"", rows)
+}
+
+pub fn page(html: Str) -> Text { "Content-Type: text/html\n\n{html}" }
+
 pub fn forwarded(part: Str) -> Text { "Content-Type: message/rfc822\n\nSubject: Old\n{part}" }
 
 // The caller encodes `part`.
@@ -39,6 +52,7 @@ pub fn noise(size: Size) -> List<u8> {
   List.filled_by(size, _ => u8(rng.below(256)))
 }
 
+// Returns the rows of a sheet, which differ for each item.
 pub fn ledger(item: Str) -> Text {
   List.filled_by(170, row => "{row},{item},{row * 37}\n").join("")
 }
@@ -48,70 +62,52 @@ fn ledger_part(item: Str, parameter: Str = "") -> Text {
   "Content-Type: text/csv\nContent-Disposition: attachment; {name}\n\n{ledger(item)}"
 }
 
-fn container(subtype: Str, boundary: Str, parts: [Text]) -> Text {
-  inside = parts.map(part => "--{boundary}\n{part}\n").join("")
-  "Content-Type: multipart/{subtype}; boundary=\"{boundary}\"\n\n{inside}--{boundary}--\n"
-}
-
-fn letter(boundary: Str, enclosures: [Text]) -> Text {
-  var parts: List<Text> = ["Content-Type: text/plain\n\nHello.\n"]
-  parts.extend(enclosures)
-  container("mixed", boundary, parts)
-}
-
-fn posted(headers: [Text], part: Str) -> Text {
-  "From MAILER-DAEMON Mon Jan  4 09:00:00 2010\n{headers.join("\n")}\nMIME-Version: 1.0\n{part}\n"
-}
-
-// The owner's six examples of mail to choose from, each with its blank line.
+// Six messages to choose from. The third is signed, the fourth has its attachment in a forward and
+// no readable date, and the fifth is defective.
 pub fn archive() -> List<Text> {
-  budget = "Content-Type: message/rfc822\n\nFrom: Bob <bob@example.org>\n"
-    + "Date: Tue, 1 Jul 2008 10:00:00 +0000\nSubject: Budget\nMIME-Version: 1.0\n"
-    + letter("e", [ledger_part("budget")])
-  signature = "Content-Type: application/pgp-signature\n\nsig\n"
   overview = ledger_part("plan", "filename*=utf-8''%C3%9Cbersicht%202010.csv")
+  signature = "Content-Type: application/pgp-signature\n\nsig\n"
+  budget = "Content-Type: message/rfc822\n\nFrom: Bob <bob@example.org>\n"
+    + "Date: Tue, 1 Jul 2008 10:00:00 +0000\nSubject: Budget\n"
+    + multipart("mixed", [words, ledger_part("budget")])
   [
-    posted(
-      [
-        "From: Ann <ann@example.org>\nTo: Bob <bob@example.org>",
-        "Date: Thu, 31 Dec 2009 23:30:00 -0800\nSubject: Plan",
-      ],
-      letter("a", [ledger_part("plan")]),
+    mail_with(
+      [words, ledger_part("plan")],
+      headers: "From: Ann <ann@example.org>\nTo: Bob <bob@example.org>\n"
+        + "Date: Thu, 31 Dec 2009 23:30:00 -0800\nSubject: Plan",
     ),
-    posted(
-      [
-        "From: =?iso-8859-1?Q?J=FCrgen?= <j@example.org>\nTo: ann@example.org",
-        "Cc: cat@example.org,\n bob@example.org",
-        "Date: Fri, 1 Jan 2010 00:10:00 +0100\nSubject: =?utf-8?Q?=C3=9Cbersicht?= and\n\t costs",
-      ],
-      letter("b", [overview, ledger_part("costs")]),
+    mail_with(
+      [words, overview, ledger_part("costs")],
+      headers: "From: =?iso-8859-1?Q?J=FCrgen?= <j@example.org>\nTo: ann@example.org\n"
+        + "Cc: cat@example.org,\n bob@example.org\nDate: Fri, 1 Jan 2010 00:10:00 +0100\n"
+        + "Subject: =?utf-8?Q?=C3=9Cbersicht?= and\n\t costs",
     ),
-    posted(
-      [
-        "From: Bob <bob@example.org>\nTo: ann@example.org",
-        "Date: Mon, 15 Jun 2009 10:00:00 +0000\nSubject: Agreed",
-      ],
-      container("signed", "s", [letter("c", [ledger_part("plan")]), signature]),
+    message(
+      multipart("signed", [multipart("mixed", [words, ledger_part("plan")]), signature]) + "\n",
+      headers: "From: Bob <bob@example.org>\nTo: ann@example.org\n"
+        + "Date: Mon, 15 Jun 2009 10:00:00 +0000\nSubject: Agreed",
     ),
-    posted(["From: cat@example.org\nTo: ann@example.org\nDate: some time ago"], letter("d", [
-      budget,
-    ])),
-    posted(
-      [
-        "From: cat@example.org\nTo: ann@example.org",
-        "Date: Mon, 2 Mar 2009 08:00:00 +0000\nSubject: Cut short",
-      ],
-      letter("f", [ledger_part("costs")]).replace("--f--", "The end is lost."),
+    mail_with(
+      [words, budget],
+      headers: "From: cat@example.org\nTo: ann@example.org\nDate: some time ago",
     ),
-    posted(
-      [
-        "From: Zoë <zoe@example.org>\nTo: ann@example.org",
-        "Date: Tue, 5 Apr 2011 12:00:00 +0000\nSubject: =?utf-8?Q?New=0A=09costs=1B?=",
-      ],
-      letter("g", [ledger_part("costs")]),
+    cut_short(
+      mail_with(
+        [words, ledger_part("costs")],
+        headers: "From: cat@example.org\nTo: ann@example.org\n"
+          + "Date: Mon, 2 Mar 2009 08:00:00 +0000\nSubject: Cut short",
+      )
+    ),
+    mail_with(
+      [words, ledger_part("costs")],
+      headers: "From: Zoë <zoe@example.org>\nTo: ann@example.org\n"
+        + "Date: Tue, 5 Apr 2011 12:00:00 +0000\nSubject: =?utf-8?Q?New=0A=09costs=1B?=",
     ),
   ]
 }
+
+// Spoils the last boundary, which makes the message defective.
+pub fn cut_short(mail: Str) -> Text { mail.replace("--\n", "\n") }
 
 // Two different files whose SHA-256 sums both begin with fd8f5df3.
 pub fn twins() -> (Text, Text) {
