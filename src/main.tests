@@ -397,55 +397,75 @@ test "a later message may supply an already slim message's file" with scenarios 
   })
 }
 
-type Letter = fresh(Pdf) | slim(Pdf, Pdf) | wrong_recipe(Pdf) | hides_another(Pdf) | posing | signed
+// The two files of `twins`, which have the same eight digits.
+type Sheet = first | second
 
-table Pdf | size: Size {
-  small   | 1100
-  large   | 1200
+fn Sheet.rows(self) -> Text {
+  if self is :first { twins().0 } else { twins().1 }
 }
 
-type Holding = nothing | intact | altered | altered_and_intact
+fn Sheet.part(self) -> Text { sheet("{@name}.csv", @rows()) }
+
+// What the folder has under a name that stands for a sheet.
+type Holding = absent | intact | edited | twin
+
+fn Holding.contents(self, file: Sheet) -> Text? {
+  match self {
+    :absent => none
+    :intact => file.rows()
+    :edited => "edited"
+    :twin => if file is :first { Sheet.second.rows() } else { Sheet.first.rows() }
+  }
+}
+
+// `holdings` is for the sheet's own name, and then for that of a copy that the user made.
+fn fill_folder(file: Sheet, holdings: [Holding; 2]) {
+  name = Attachment("{file.name}.csv", file.rows().bytes).file_name
+  for at, path in ["files/{name}", "files/my-{name}"] {
+    if holdings[at].contents(file) is some(text) { write_file(path, text) }
+  }
+}
+
+type Letter =
+  | fresh(Sheet)
+  | slim(Sheet, Sheet)
+  | wrong_recipe(Sheet)
+  | hides_another(Sheet)
+  | posing
+  | signed
+
 type Letters = List<Letter> where it.size <= 6
 
-fn part_of(pdf: Pdf) -> Text { samples.attachment("{pdf.name}.pdf", noise(pdf.size)) }
-
-fn slim_mail(pdfs: [Pdf]) -> Text {
-  slimming.slim(mail_with(pdfs.map(part_of)), 0).message.utf8_lossy()
+fn slim_mail(files: [Sheet]) -> Text {
+  slimming.slim(mail_with(files.map(file => file.part())), 0).message.utf8_lossy()
 }
 
 fn mail_of(letter: Letter) -> Text {
   match letter {
-    :fresh(pdf) => mail_with([part_of(pdf)])
-    :slim(first, second) => slim_mail([first, second])
-    :wrong_recipe(pdf) => {
-      slim = slim_mail([pdf])
+    :fresh(file) => mail_with([file.part()])
+    :slim(one, other) => slim_mail([one, other])
+    :wrong_recipe(file) => {
+      slim = slim_mail([file])
       start = slim.find_bytes("X-Detacher-Recipe:") else panic("it has a note")
       slim[..start + 40] + "AAAA" + slim[start + 44..]  // This is in the checksum of the body.
     }
-    :hides_another(pdf) => slim_mail([pdf]) + "X-Detacher-Was-From boss\n\n"
+    :hides_another(file) => slim_mail([file]) + "X-Detacher-Was-From boss\n\n"
     :posing => message("X-Detacher-Notes: 1\n{words}")
     :signed => signed_mail()
   }
 }
 
-fn stock_folder(pdf: Pdf, holding: Holding) {
-  file = Attachment("{pdf.name}.pdf", noise(pdf.size))
-  if holding is :altered | :altered_and_intact { write_file("files/{file.file_name}", "edited") }
-  if holding is :intact | :altered_and_intact {
-    write_file("files/my-{file.file_name}", file.content)
-  }
-}
-
 test "detaching reports just the messages that restoring then refuses" (
   letters: Letters,
-  holdings: [Holding; 2],
+  holdings: [[Holding; 2]; 2],
 ) with scenarios {
   set_time_limit(120s)
   with_mailbox(letters.map(mail_of).join(""), () => {
-    for pdf in Pdf.all { stock_folder(pdf, holdings[Int(pdf)]) }
+    for file in Sheet.all { fill_folder(file, holdings[Int(file)]) }
 
     detached = run_command(detach_command)
-    if letters.any(letter => letter is :fresh(pdf) and holdings[Int(pdf)] is :altered) {
+    is_altered = holdings.map(held => held[0] is :edited | :twin and held[1] is not :intact)
+    if letters.any(letter => letter is :fresh(file) and is_altered[Int(file)]) {
       expect detached.exit_code == 2 and read_file("slim") is none
       return
     }
@@ -592,12 +612,12 @@ test "a slim message's notes are listed after it, unless they can't be read" wit
 
 test "listing with a folder reports just the messages that restoring refuses" (
   letters: Letters,
-  holdings: [Holding; 2],
+  holdings: [[Holding; 2]; 2],
 ) with scenarios {
   set_time_limit(120s)
   with_mailbox(letters.map(mail_of).join(""), () => {
     write_file("files/readme", "")
-    for pdf in Pdf.all { stock_folder(pdf, holdings[Int(pdf)]) }
+    for file in Sheet.all { fill_folder(file, holdings[Int(file)]) }
 
     restored = run_command("restore in out files")
     expect run_command("list in files") == CommandResult {
@@ -1322,11 +1342,8 @@ test "a lost file is missing and is stored again, though the user's own is named
   })
 }
 
-// What a folder has under a name. A twin is a different file with the same eight digits.
-type Stock = absent | intact | edited | twin
-
 test "only the very name that a note gives or a new file needs is called altered" (
-  copies: [Stock; 5],
+  copies: [Holding; 5],
   is_short: Bool,
 ) with scenarios {
   set_time_limit(120s)
@@ -1334,13 +1351,7 @@ test "only the very name that a note gives or a new file needs is called altered
   (long, short) = (Attachment("a.csv", content.bytes).file_name, copy "a.fd8f5df3.csv")
   var before = Map<Text, Text>(), intact_names = List<Text>()
   for at, name in [copy long, copy short, "{long}.txt", "~${long}", "mine.fd8f5df3.txt"] {
-    match copies[at] {
-      :absent => {}
-      :intact => before[name] = content
-      :edited => before[name] = "edited"
-      :twin => before[name] = twin
-    }
-
+    if copies[at].contents(:first) is some(text) { before[name] = text }
     if copies[at] is :intact { intact_names.push(name) }
   }
 
