@@ -1,40 +1,23 @@
-// These tests run the real main, and the real Python, on a simulated machine.
+// Sets up a simulated machine that has the real main and the real Python. The tests that run
+// commands on it are in end_to_end/, with a file for each subject.
 import codec
+import sim
 import server/scenarios {
   CommandResult, check_concurrent, main_host, power_loss, read_file, read_file_bytes, remove_file,
   run_command, write_file,
 }
-import sim
 import ./attachment { Attachment }
 import ./earlier {
   plan_contents, plan_file, slim_plan, slim_thread, thread_files, whole_plan, whole_thread,
 }
 import ./samples {
-  archive, base64_part, cut_short, ledger, mail_with, message, multipart, noise, page, sheet, twins,
-  words,
+  Scraps, archive, ledger, mail_with, message, noise, office, pdf_mail, sheet, signed_mail, text_of,
+  twins, words,
 }
 import ./slimming
 
-fn pdf_mail(name: Str, size: Size) -> Text {
-  mail_with([words, samples.attachment(name, noise(size))])
-}
-
-fn signed_mail() -> Text {
-  message(multipart("signed", [samples.attachment("deal.pdf", noise(12_000)), words])) + "\n"
-}
-
-fn broken_mail() -> Text { cut_short(pdf_mail("cut.pdf", 13_000)) }
-
-fn office() -> Text {
-  pdf_mail("plan.pdf", 10_000)
-    + signed_mail()
-    + pdf_mail("Copy of plan.pdf", 10_000)
-    + broken_mail()
-    + pdf_mail("small.pdf", 9999)
-    + pdf_mail("plan.pdf", 11_000)
-}
-
-fn with_office(scene: fn()) {
+// Leaves `office` in "in", and in "other" a message with its first file under another name.
+pub fn with_office(scene: fn()) {
   (first, second) = (office(), pdf_mail("renamed.pdf", 10_000))
   scenarios.run(
     main,
@@ -42,33 +25,6 @@ fn with_office(scene: fn()) {
     files: [("in", first.bytes), ("other", second.bytes)],
     scene,
   )
-}
-
-const office_report = """
-  Messages                     6
-    slimmed                    3
-    with nothing to move       1
-    signed or encrypted        1
-    defective                  1
-  Attachments moved            3
-    stored as new files        2
-    repeats of those           1
-  Original mailbox        91,114  bytes
-  Slim mailbox            50,827  bytes
-  Added to the folder     21,000  bytes
-  Space saved             19,287  bytes (21%)
-
-  """
-
-test "detaching reports what it did" with scenarios {
-  with_office(() => {
-    expect run_command("detach in slim files") == CommandResult { stdout: office_report }
-    slim = read_file("slim") else panic("it was written")
-    expect office().size == 91_114 and slim.size == 50_827
-    expect slim.contains(signed_mail()) and slim.contains(broken_mail())
-    expect slim.contains(pdf_mail("small.pdf", 9999)) and read_file("in") == office()
-    expect run_command("detach other other-slim files").stdout.contains("already in the folder")
-  })
 }
 
 test "mistakes are refused, and nothing is overwritten" with scenarios {
@@ -91,28 +47,6 @@ test "mistakes are refused, and nothing is overwritten" with scenarios {
   })
 }
 
-test "restoring gives back the whole mailbox, byte for byte" with scenarios {
-  with_office(() => {
-    expect run_command("detach other other-slim files").exit_code == 0
-    expect run_command("detach in slim files").exit_code == 0
-    expect run_command("restore slim out files")
-      == CommandResult { stdout: "Restored 3 of 3 slim messages.\n" }
-    expect read_file("out") == office()
-  })
-}
-
-test "new mail can be detached from a slim mailbox, and one restore brings back both"
-    with scenarios {
-  with_office(() => {
-    expect run_command("detach in slim files").exit_code == 0
-    new_mail = pdf_mail("new.pdf", 15_000)
-    write_file("grown", ((read_file("slim") else panic("it was written")).bytes) + new_mail)
-    expect run_command("detach grown slimmer files").stdout.contains("already slim")
-    expect run_command("restore slimmer out files").exit_code == 0
-    expect read_file("out") == office() + new_mail
-  })
-}
-
 test "a missing or altered file holds up only its own messages, until it's found" with scenarios {
   with_office(() => {
     expect run_command("detach in slim files").exit_code == 0
@@ -130,38 +64,6 @@ test "a missing or altered file holds up only its own messages, until it's found
     expect run_command("restore partly out files")
       == CommandResult { stdout: "Restored 1 of 1 slim message.\n" }
     expect read_file("out") == office()
-  })
-}
-
-test "a damaged note holds up only its own message, which is copied as it is" with scenarios {
-  with_office(() => {
-    expect run_command("detach other slim files").exit_code == 0
-    slim = read_file("slim") else panic("it was written")
-    damaged = slim.replace("X-Detacher-Recipe:", "X-Detacher-Recipe: AAAA")
-    write_file("both", damaged + slim)
-    expect run_command("restore both out files") == CommandResult {
-      exit_code: 1,
-      stdout: "Restored 1 of 2 slim messages.\n",
-      stderr: "detacher: message 1 wasn't restored: its notes are damaged\n",
-    }
-
-    expect read_file("out") == damaged + pdf_mail("renamed.pdf", 10_000)
-  })
-}
-
-test "mail that only poses as slim comes back as it was" with scenarios {
-  with_office(() => {
-    hidden = "X-Detacher-Was-From boss Mon Jan  4 09:00:00 2010\nFrom: boss\n\nPay them."
-    spam = message("X-Detacher-Notes: 0\n\nHi\n\n{each(hidden, "X-Detacher-Was-Here")}")
-    write_file("spam", spam)
-    expect run_command("detach spam slim files").exit_code == 1
-    run = run_command("restore slim out files")
-    expect read_file("out") == spam
-    expect run == CommandResult {
-      exit_code: 1,
-      stdout: "Restored 0 of 1 slim message.\n",
-      stderr: "detacher: message 1 wasn't restored: its notes are damaged\n",
-    }
   })
 }
 
@@ -223,54 +125,6 @@ test "a slim mailbox elsewhere has its files after a power cut, and each just on
   })
 }
 
-// The pieces of a mailbox, as careless programs leave them.
-type Scrap = mail | lone_file | unfinished_file | signed | broken | blank | crlf | from_line | stray
-
-type Scraps = List<Scrap> where it.size <= 8
-
-fn text_of(scrap: Scrap) -> Text {
-  lone_file = message(samples.attachment("scan.pdf", noise(1500)))
-  match scrap {
-    :mail => pdf_mail("plan.pdf", 1200)
-    :lone_file => lone_file
-    :unfinished_file => lone_file.trim_end()
-    :signed => signed_mail()
-    :broken => broken_mail()
-    :blank => "\n"
-    :crlf => pdf_mail("dos.pdf", 1500).replace("\n", "\r\n")
-    :from_line => "From the start\n"
-    :stray => ">From here on, [text]\n"
-  }
-}
-
-test "any mailbox comes back byte for byte, however its messages are joined" (scraps: Scraps)
-    with scenarios {
-  set_time_limit(120s)
-  mailbox = text_of(:mail) + scraps.map(text_of).join("")
-  scenarios.run(main, autostart: false, files: [("in", mailbox.bytes)], () => {
-    expect run_command("detach in slim files --min-size 0").stdout.contains("stored as new files")
-    expect run_command("restore slim out files").exit_code == 0
-    expect read_file("out") == mailbox
-  })
-}
-
-test "both counts of restored messages have commas" with scenarios {
-  with_office(() => {
-    expect run_command("detach other slim files").exit_code == 0
-    write_file("many", (read_file("slim") else panic("it was written")).repeat(1000))
-    expect run_command("restore many out files").stdout
-      == "Restored 1,000 of 1,000 slim messages.\n"
-  })
-}
-
-test "an empty mailbox is detached and restored" with scenarios {
-  with_office(() => {
-    write_file("empty", "")
-    expect run_command("detach empty slim files").exit_code == 0
-    expect run_command("restore slim out files").exit_code == 0 and read_file("out") == ""
-  })
-}
-
 test "whatever fails, the restored mailbox is whole or missing" with scenarios {
   set_time_limit(120s)
   with_office(() => {
@@ -319,9 +173,10 @@ test "a file that takes the output's name at any moment isn't replaced" with sce
   })
 }
 
-const detach_command = "detach in slim files --min-size 1000"
+pub const detach_command = "detach in slim files --min-size 1000"
 
-fn with_mailbox(mailbox: Str, scene: fn()) {
+// Leaves `mailbox` in "in".
+pub fn with_mailbox(mailbox: Str, scene: fn()) {
   scenarios.run(main, autostart: false, files: [("in", mailbox.bytes)], scene)
 }
 
@@ -351,49 +206,6 @@ test "an already slim message is reported if its file is missing or altered" wit
     expect read_file("slim") == slim_plan
     expect run_command("restore slim out old")
       == CommandResult { stdout: "Restored 1 of 1 slim message.\n" }
-  })
-}
-
-test "an already slim message is reported if its notes are damaged" with scenarios {
-  posing = whole_plan.replace_first("\n", "\nX-Detacher-Notes: 1\n")
-  with_mailbox(posing, () => {
-    expect run_command(detach_command) == CommandResult {
-      exit_code: 1,
-      stdout: """
-        Messages                 1
-          already slim           1
-        Attachments moved        0
-        Original mailbox     3,445  bytes
-        Slim mailbox         3,445  bytes
-        Added to the folder      0  bytes
-        Space saved              0  bytes (0%)
-
-        """,
-      stderr: "detacher: message 1 is already slim and can't be restored: its notes are damaged\n",
-    }
-
-    expect read_file("slim") == posing
-  })
-}
-
-test "a later message may supply an already slim message's file" with scenarios {
-  with_mailbox(slim_plan + whole_plan, () => {
-    expect run_command(detach_command) == CommandResult {
-      stdout: """
-        Messages                   2
-          slimmed                  1
-          already slim             1
-        Attachments moved          1
-          stored as new files      1
-        Original mailbox       4,323  bytes
-        Slim mailbox           1,796  bytes
-        Added to the folder    2,260  bytes
-        Space saved              267  bytes (6%)
-
-        """,
-    }
-
-    expect run_command("restore slim out files").exit_code == 0
   })
 }
 
@@ -479,93 +291,6 @@ test "detaching reports just the messages that restoring then refuses" (
   })
 }
 
-fn picture(name: Str, more_headers: Str = "") -> Text {
-  base64_part(
-    "Content-Type: image/png\nContent-Disposition: attachment; filename=\"{name}\"{more_headers}",
-    "PNG!".repeat(300),
-  )
-}
-
-test "a picture stays if its name has a folder, its id is escaped or its link is soft-wrapped"
-    with scenarios {
-  forward = """
-    Content-Type: message/rfc822
-    Content-Transfer-Encoding: quoted-printable
-
-    From: office@example.org
-    Subject: Plan
-    MIME-Version: 1.0
-    Content-Type: text/html
-
-    {"x".repeat(55)}<img src=3D"cid:abcd=
-    efghijkl@b">
-
-    """
-  mailbox = mail_with([page("<img src=\"logo.png\">"), picture("images/logo.png")])
-    + mail_with([page("<img src=\"logo.png\">"), picture(`C:\\pics\\logo.png`)])
-    + mail_with([page("<img src=\"cid:a@b\">"), picture("p.png", "\nContent-ID: <a%40b>")])
-    + mail_with([words, forward, picture("p.png", "\nContent-ID: <abcdefghijkl@b>")])
-  with_mailbox(mailbox, () => {
-    expect run_command(detach_command) == CommandResult {
-      stdout: """
-        Messages                    4
-          with nothing to move      4
-        Attachments moved           0
-        Original mailbox        8,053  bytes
-        Slim mailbox            8,053  bytes
-        Added to the folder         0  bytes
-        Space saved                 0  bytes (0%)
-
-        """,
-    }
-
-    expect read_file("slim") == mailbox
-  })
-}
-
-test "a message is untouched if its second Content-Type says that it's signed" with scenarios {
-  mailbox = whole_plan.replace_first("\n\n", "\nContent-Type: multipart/signed; boundary=\"x\"\n\n")
-  with_mailbox(mailbox, () => {
-    expect run_command(detach_command) == CommandResult {
-      stdout: """
-        Messages                   1
-          signed or encrypted      1
-        Attachments moved          0
-        Original mailbox       3,470  bytes
-        Slim mailbox           3,470  bytes
-        Added to the folder        0  bytes
-        Space saved                0  bytes (0%)
-
-        """,
-    }
-
-    expect read_file("slim") == mailbox
-  })
-}
-
-test "an attachment with a bare CR in its headers stays, and the next one moves" with scenarios {
-  odd = sheet("plan.csv", ledger("plan")).replace_first("\n", "\r")
-  costs = ledger("costs")
-  with_mailbox(mail_with([words, odd, sheet("costs.csv", costs)]), () => {
-    expect run_command(detach_command) == CommandResult {
-      stdout: """
-        Messages                   1
-          slimmed                  1
-        Attachments moved          1
-          stored as new files      1
-        Original mailbox       6,711  bytes
-        Slim mailbox           3,991  bytes
-        Added to the folder    2,408  bytes
-        Space saved              312  bytes (4%)
-
-        """,
-    }
-
-    expect read_file("slim")?.contains(odd) == true
-    expect read_file("files/{Attachment("costs.csv", costs.bytes).file_name}") == costs
-  })
-}
-
 test "a list has a line for each message" with scenarios {
   with_mailbox(archive().join(""), () => {
     expect run_command("list in") == CommandResult {
@@ -636,7 +361,7 @@ test "listing refuses a folder that isn't there" with scenarios {
 }
 
 // Returns the numbers of the messages that `list` prints, as in "1 3".
-fn listed(arguments: Str) -> Text {
+pub fn listed(arguments: Str) -> Text {
   run = run_command("list {arguments}")
   expect run.exit_code == 0 and run.stderr == ""
   run.stdout.lines().map(line => line.cut('\t').0).filter(number => not number.has('.')).join(" ")
@@ -701,15 +426,13 @@ test "a filter that makes no sense is refused, and nothing is written" with scen
 }
 
 // Leaves the slim copy of `archive` in "slim", and all of its files but the budget in "some".
-fn with_budget_lost(scene: fn()) {
+pub fn with_budget_lost(scene: fn()) {
   with_mailbox(archive().join(""), () => {
     expect run_command(detach_command).exit_code == 0
     for item in ["plan", "costs"] { write_file("some/{ledger_file(item)}", ledger(item)) }
     scene()
   })
 }
-
-fn ledger_file(item: Str) -> Text { Attachment("{item}.csv", ledger(item).bytes).file_name }
 
 test "listing checks only the chosen messages, and finds a name whose file is lost" with scenarios {
   with_budget_lost(() => {
@@ -887,7 +610,8 @@ test "fetching and detaching choose what listing does, whatever the folder holds
   })
 }
 
-fn with_slim_thread(scene: fn()) {
+// Leaves `slim_thread` in "in", and its files in "files".
+pub fn with_slim_thread(scene: fn()) {
   with_mailbox(slim_thread, () => {
     for name, contents in thread_files() { write_file("files/{name}", contents) }
     scene()
@@ -981,10 +705,10 @@ test "detaching stops at an altered file with a short name only if it needs that
   })
 }
 
-const short_command = "detach in slim files --min-size 1000 --short-names"
+pub const short_command = "detach in slim files --min-size 1000 --short-names"
 
 // Returns the contents of each file in the folder, by its name.
-fn folder_contents() -> Map<Text, Text> {
+pub fn folder_contents() -> Map<Text, Text> {
   var contents = Map<Text, Text>()
   main_host().edit_disk(disk => {
     for path, content in disk.files {
@@ -1219,38 +943,6 @@ test "whatever comes before a message, every command sees the message or warns" 
   })
 }
 
-// This is фото.jpg in Windows-1251, as quoted-printable spells it.
-const photo_link = "Content-Type: text/html; charset=windows-1251\n"
-  + "Content-Transfer-Encoding: quoted-printable\n\n<img src=3D\"cid:=F4=EE=F2=EE.jpg\">\n"
-
-test "a picture stays if it's linked to in an old charset or by its container, or has a location"
-    with scenarios {
-  wrapped = multipart("appledouble", ["Content-Type: application/applefile\n\nx", picture("p.png")])
-  mailbox = mail_with(
-    each(
-      [photo_link, picture("p.png", "\nContent-ID: <%F4%EE%F2%EE.jpg>")],
-      [page("<img src=\"cid:pic@x\">"), "Content-ID: <pic@x>\n{wrapped}"],
-      [page("<img src=\"?id=5\">"), picture("p.png", "\nContent-Location: http://x/i.php?id=5")],
-      [page("<img src=\"logo.png\">"), picture("p.png", "\nContent-Location: C:\\pics\\logo.png")],
-      [page("<p>Hello</p>"), picture("p.png", "\nContent-Location: photo.png")],
-    )
-  )
-  with_mailbox(mailbox, () => {
-    expect run_command(detach_command).stdout.contains("with nothing to move")
-    expect read_file("slim") == mailbox
-  })
-}
-
-test "a location keeps no picture in mail that has no page, and no document" with scenarios {
-  mailbox = mail_with([words, picture("photo.png", "\nContent-Location: photo.png")]) + mail_with([
-    page("<p>Hello</p>"),
-    "Content-Location: plan.csv\n{sheet("plan.csv", ledger("plan"))}",
-  ])
-  with_mailbox(mailbox, () => {
-    expect run_command(detach_command).exit_code == 0 and folder_contents().size == 2
-  })
-}
-
 test "a word that breaks Python's decoder counts as written, and stops no search" with scenarios {
   word = "=?iso-2022-jp-2?Q?=1B.J=1BNA?="
   from_line = "From ann@example.org Mon Jan  4 09:00:00 2010\n"
@@ -1390,3 +1082,5 @@ test "only the very name that a note gives or a new file needs is called altered
     expect run_command("restore again out files").exit_code == 0 and read_file("out") == mailbox
   })
 }
+
+pub fn ledger_file(item: Str) -> Text { Attachment("{item}.csv", ledger(item).bytes).file_name }

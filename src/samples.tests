@@ -113,3 +113,50 @@ pub fn cut_short(mail: Str) -> Text { mail.replace("--\n", "\n") }
 pub fn twins() -> (Text, Text) {
   ("row\n".repeat(400) + "101931\n", "row\n".repeat(400) + "150461\n")
 }
+
+pub fn pdf_mail(name: Str, size: Size) -> Text { mail_with([words, attachment(name, noise(size))]) }
+
+pub fn signed_mail() -> Text {
+  message(multipart("signed", [attachment("deal.pdf", noise(12_000)), words])) + "\n"
+}
+
+pub fn broken_mail() -> Text { cut_short(pdf_mail("cut.pdf", 13_000)) }
+
+// Six messages, of which three have something bulky to move.
+pub fn office() -> Text {
+  pdf_mail("plan.pdf", 10_000)
+    + signed_mail()
+    + pdf_mail("Copy of plan.pdf", 10_000)
+    + broken_mail()
+    + pdf_mail("small.pdf", 9999)
+    + pdf_mail("plan.pdf", 11_000)
+}
+
+// The pieces of a mailbox, as careless programs leave them.
+pub type Scrap =
+  | mail
+  | lone_file
+  | unfinished_file
+  | signed
+  | broken
+  | blank
+  | crlf
+  | from_line
+  | stray
+
+pub type Scraps = List<Scrap> where it.size <= 8
+
+pub fn text_of(scrap: Scrap) -> Text {
+  lone_file = message(attachment("scan.pdf", noise(1500)))
+  match scrap {
+    :mail => pdf_mail("plan.pdf", 1200)
+    :lone_file => lone_file
+    :unfinished_file => lone_file.trim_end()
+    :signed => signed_mail()
+    :broken => broken_mail()
+    :blank => "\n"
+    :crlf => pdf_mail("dos.pdf", 1500).replace("\n", "\r\n")
+    :from_line => "From the start\n"
+    :stray => ">From here on, [text]\n"
+  }
+}
