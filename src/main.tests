@@ -1,17 +1,12 @@
 // Sets up a simulated machine that has the real main and the real Python. The tests that run
 // commands on it are in end_to_end/, with a file for each subject.
-import codec
-import sim
 import server/scenarios {
-  CommandResult, check_concurrent, main_host, power_loss, read_file, read_file_bytes, remove_file,
-  run_command, write_file,
+  CommandResult, main_host, read_file, read_file_bytes, remove_file, run_command, write_file,
 }
 import ./attachment { Attachment }
-import ./earlier {
-  plan_contents, plan_file, slim_plan, slim_thread, thread_files, whole_plan, whole_thread,
-}
+import ./earlier { plan_contents, plan_file, slim_plan, slim_thread, thread_files, whole_plan }
 import ./samples {
-  Scraps, archive, ledger, mail_with, message, office, pdf_mail, sheet, text_of, twins, words,
+  Scraps, archive, ledger, mail_with, message, office, pdf_mail, sheet, text_of, words,
 }
 import ./slimming
 
@@ -24,105 +19,6 @@ pub fn with_office(scene: fn()) {
     files: [("in", first.bytes), ("other", second.bytes)],
     scene,
   )
-}
-
-test "mistakes are refused, and nothing is overwritten" with scenarios {
-  with_office(() => {
-    write_file("letter", "Dear Ann\n")
-    (command, complaint) = each(
-      ("detach in in files", "\"in\": it already exists"),
-      ("detach in other files", "\"other\": it already exists"),
-      ("restore in other .", "\"other\": it already exists"),
-      ("restore in slim gone", "\"gone\": no such file or folder"),
-      ("fetch in in .", "\"in\": it already exists"),
-      ("fetch in slim gone", "\"gone\": no such file or folder"),
-      ("list letter", "letter isn't an mbox file"),
-      ("detach gone slim files", "\"gone\": no such file or folder"),
-      ("detach letter slim files", "letter isn't an mbox file"),
-    )
-    expect run_command(command) == CommandResult { exit_code: 2, stderr: "detacher: {complaint}\n" }
-    expect read_file("in") == office() and read_file("other") == pdf_mail("renamed.pdf", 10_000)
-    expect read_file("slim") is none
-  })
-}
-
-test "whatever fails, a slim mailbox can be restored, and a missing one can be made again"
-    with scenarios {
-  set_time_limit(120s)
-  with_office(() => {
-    simulate(() => { _ = run_command("detach in slim files") })
-    if read_file("slim") is none { expect run_command("detach in slim files").exit_code == 0 }
-    power_loss()
-    if read_file("slim") is none { expect run_command("detach in slim files").exit_code == 0 }
-    expect run_command("restore slim out files").exit_code == 0
-    expect read_file("out") == office() and read_file("in") == office()
-  })
-}
-
-// The mailbox and the folder are apart, so that syncing one can't make up for the other.
-test "a slim mailbox elsewhere has its files after a power cut, and each just once" with scenarios {
-  set_time_limit(120s)
-  with_office(() => {
-    write_file("mail/readme", "")
-    command = "detach other mail/slim archive/files"
-    simulate(() => { _ = run_command(command) })
-    if read_file("mail/slim") is none { expect run_command(command).exit_code == 0 }
-    report = run_command("detach in mail/second archive/files").stdout
-    expect report.contains("already in the folder") and report.contains("11,000  bytes")
-
-    power_loss()
-    expect run_command("restore mail/slim first archive/files").exit_code == 0
-    expect run_command("restore mail/second second archive/files").exit_code == 0
-    expect read_file("first") == pdf_mail("renamed.pdf", 10_000) and read_file("second") == office()
-  })
-}
-
-test "whatever fails, the restored mailbox is whole or missing" with scenarios {
-  set_time_limit(120s)
-  with_office(() => {
-    expect run_command("detach in slim files").exit_code == 0
-    simulate(() => { _ = run_command("restore slim out files") })
-    if read_file("out") is some(restored) { expect restored == office() }
-  })
-}
-
-table Concurrent | arguments: Str {
-  first          | "detach in slim files"
-  second         | "detach other other-slim files"
-  short          | "detach other short-slim files --short-names"
-  third          | "fetch in out files --message 1"
-}
-
-test "two commands at once act as if one ran after the other" with scenarios {
-  set_time_limit(120s)
-  (first, second) = (each(Concurrent.all), each(Concurrent.all))
-  with_office(() => check_concurrent(first.arguments, second.arguments))
-}
-
-test "a file that takes the output's name at any moment isn't replaced" with scenarios {
-  with_office(() => {
-    expect run_command("detach other slim files").exit_code == 0
-    command = each("detach other out files", "restore slim out files", "fetch slim out files")
-    operation = each(1..=45)
-    (run, is_mine) = sim.pause_at_file_operation(
-      operation,
-      1m,
-      () => run_command(command),
-      _ => {
-        is_free = read_file("out") is none
-        if is_free { write_file("out", "mine") }
-        is_free
-      },
-    )
-
-    if operation == 45 { expect is_mine is none }  // So no operation was left out.
-    if is_mine == true {
-      expect read_file("out") == "mine"
-      expect run == CommandResult { exit_code: 2, stderr: "detacher: \"out\": it already exists\n" }
-    } else {
-      expect run.exit_code == 0
-    }
-  })
 }
 
 pub const detach_command = "detach in slim files --min-size 1000"
@@ -176,13 +72,6 @@ test "a slim message's notes are listed after it, unless they can't be read" wit
   })
 }
 
-test "listing refuses a folder that isn't there" with scenarios {
-  with_mailbox(slim_plan, () => {
-    expect run_command("list in gone")
-      == CommandResult { exit_code: 2, stderr: "detacher: \"gone\": no such file or folder\n" }
-  })
-}
-
 // Returns the numbers of the messages that `list` prints, as in "1 3".
 pub fn listed(arguments: Str) -> Text {
   run = run_command("list {arguments}")
@@ -223,28 +112,6 @@ test "a message is chosen if it meets every kind of filter, by any of its values
 test "case is ignored where a letter has several forms" with scenarios {
   with_mailbox("From a\nSubject: Straße οδός\n\n", () => {
     expect listed("in --subject {each("STRASSE", "straße", "ΟΔΌΣ", "Σ")}") == "1"
-  })
-}
-
-test "a filter that makes no sense is refused, and nothing is written" with scenarios {
-  with_mailbox(whole_plan, () => {
-    (option, value) = each(
-      ("--message", "0"),
-      ("--message", "0-2"),
-      ("--message", "10-9"),
-      ("--message", "99999999999999999999-99999999999999999998"),
-      ("--message", "1-"),
-      ("--message", "1-2-3"),
-      ("--message", "+1"),
-      ("--since", "2010-02-29"),
-      ("--before", "2010-1-1"),
-      ("--person", "''"),
-      ("--subject", "''"),
-      ("--name", "''"),
-    )
-    run = run_command("{each("list in", "fetch in out .", "detach in out files")} {option} {value}")
-    expect run.exit_code == 2 and run.stdout == "" and run.stderr.contains(option)
-    expect read_file("out") is none and run_command("list in files").stderr.contains("no such")
   })
 }
 
@@ -314,15 +181,6 @@ test "a fetched mailbox has each chosen message once and nothing else, however t
     } else {
       expect run.exit_code == 0 and read_file_bytes("out") == expected
     }
-  })
-}
-
-test "whatever fails, the fetched mailbox is whole or missing" with scenarios {
-  set_time_limit(120s)
-  with_mailbox(archive().join(""), () => {
-    expect run_command(detach_command).exit_code == 0
-    simulate(() => { _ = run_command("fetch slim out files --person bob@") })
-    if read_file("out") is some(fetched) { expect fetched == archive()[..3].join("") }
   })
 }
 
@@ -405,53 +263,6 @@ pub fn with_slim_thread(scene: fn()) {
   })
 }
 
-test "every command works with short names, and needs no option" with scenarios {
-  with_slim_thread(() => {
-    expect run_command("list in files") == CommandResult {
-      stdout: """
-        1\t2010-01-04\t797\tslim\tann@example.org\tPlan
-        1.1\tplan.csv\tplan.ec0c5ec6.csv
-        2\t2010-01-05\t1312\tslim\tbob@example.org\tRe: Plan
-        2.1\tcopy of plan.csv\tplan.ec0c5ec6.csv
-        2.2\tplan.csv\tplan.789388e5.csv
-        3\t2010-01-06\t740\tslim\tcat@example.org\tData
-        3.1\t-\tattachment.d1a864c9
-        4\t2011-03-01\t4366\twhole\tann@example.org\tBudget
-
-        """,
-    }
-
-    expect run_command("restore in back files")
-      == CommandResult { stdout: "Restored 3 of 3 slim messages.\n" }
-    expect read_file("back") == whole_thread
-    expect run_command("fetch in bob files --name copy")
-      == CommandResult { stdout: "Fetched 1 of 4 messages.\nRestored 1 of 1 slim message.\n" }
-    expect read_file("bob") == "From {whole_thread.split_text("\nFrom ").list()[1]}\n"
-    expect run_command("detach in again files") == CommandResult {
-      stdout: """
-        Messages                    4
-          with nothing to move      1
-          already slim              3
-        Attachments moved           0
-        Original mailbox        7,219  bytes
-        Slim mailbox            7,219  bytes
-        Added to the folder         0  bytes
-        Space saved                 0  bytes (0%)
-
-        """,
-    }
-  })
-}
-
-test "new notes give the short names that their files already have" with scenarios {
-  with_slim_thread(() => {
-    write_file("whole", whole_thread)
-    run = run_command("detach whole slim files --min-size 1000 --before 2011-01-01")
-    expect run.exit_code == 0 and not run.stdout.contains("stored as new files")
-    expect read_file("slim") == slim_thread
-  })
-}
-
 pub const short_command = "detach in slim files --min-size 1000 --short-names"
 
 // Returns the contents of each file in the folder, by its name.
@@ -464,134 +275,6 @@ pub fn folder_contents() -> Map<Text, Text> {
   })
 
   contents
-}
-
-test "new files get short names when that's asked for" with scenarios {
-  with_mailbox(whole_thread, () => {
-    expect run_command("{short_command} --before 2011-01-01") == CommandResult {
-      stdout: """
-        Messages                    4
-          slimmed                   3
-          not chosen                1
-        Attachments moved           4
-          stored as new files       3
-          repeats of those          1
-        Original mailbox       19,893  bytes
-        Slim mailbox            7,219  bytes
-        Added to the folder     7,990  bytes
-        Space saved             4,684  bytes (23%)
-
-        """,
-    }
-
-    expect read_file("slim") == slim_thread
-    expect folder_contents() == thread_files()
-  })
-}
-
-test "a file that has a long name keeps it, and gets no short copy" with scenarios {
-  with_mailbox(slim_plan, () => {
-    write_file("files/{plan_file}", plan_contents)
-    expect run_command("restore in whole files").exit_code == 0
-    expect run_command("detach whole slim files --min-size 1000 --short-names").exit_code == 0
-    expect read_file("slim") == slim_plan and folder_contents().keys() == [plan_file]
-  })
-}
-
-test "of two files that would have the same short name, the later gets its long one"
-    with scenarios {
-  (first, second) = (sheet("a.csv", twins().0), sheet("a.csv", twins().1))
-  mailbox = each(mail_with([first, second]), mail_with([first]) + mail_with([second]))
-  with_mailbox(mailbox, () => {
-    if each(false, true) {
-      write_file("earlier", mail_with([first]))
-      expect run_command("detach earlier old files --min-size 1000 --short-names").exit_code == 0
-    }
-
-    expect run_command(short_command).exit_code == 0
-    long = Attachment("a.csv", twins().1.bytes).file_name
-    expect folder_contents() == Map.of_pairs([("a.fd8f5df3.csv", twins().0), (long, twins().1)])
-    expect run_command("list slim").stdout.contains("\ta.csv\t{long}\n")
-    expect run_command("restore slim out files").exit_code == 0 and read_file("out") == mailbox
-  })
-}
-
-// An attachment that is one of the twins, under one of two names.
-data Twin { is_first: Bool, is_renamed: Bool, starts_message: Bool }
-
-data TwinRun { files: Twins, is_short: Bool }
-type Twins = List<Twin> where it.size <= 4
-type TwinRuns = List<TwinRun> where it.size <= 3
-
-fn Twin.content(self) -> Text {
-  if @is_first { twins().0 } else { twins().1 }
-}
-
-fn Twin.stem(self) -> Text {
-  if @is_renamed { "b" } else { "a" }
-}
-
-fn TwinRun.mailbox(self) -> Text {
-  var mailbox = "", parts: List<Text> = [words]
-  for twin in @files {
-    if twin.starts_message { mailbox.add(mail_with(replace(edit parts, [words]))) }
-    parts.push(sheet("{twin.stem()}.csv", twin.content()))
-  }
-
-  mailbox + mail_with(parts)
-}
-
-test "any mix of runs stores each file once, names it in its notes and can restore it" (
-  runs: TwinRuns,
-) with scenarios {
-  set_time_limit(120s)
-  with_mailbox("", () => {
-    var names = Map<Text, Text>()  // by contents
-    for at, run in runs {
-      write_file("in{at}", run.mailbox())
-      option = if run.is_short { "--short-names" } else { "" }
-      expect run_command("detach in{at} slim{at} files --min-size 0 {option}").exit_code == 0
-
-      for twin in run.files {
-        short = "{twin.stem()}.fd8f5df3.csv"
-        long = "{twin.stem()}.{codec.hex(sha256.sha256(twin.content()))}.csv"
-        name = if run.is_short and not names.values().has(short) { short } else { long }
-        if not names.has(twin.content()) { names[twin.content()] = name }
-      }
-
-      expect folder_contents()
-        == Map.of_pairs(names.map((content, name) => (copy name, copy content)))
-      slim = read_file("slim{at}") else panic("it was written")
-      expect slim.lines().filter_map(line => line.cut_text("was moved to ").1?.trim_suffix("]"))
-        == run.files.map(twin => names[twin.content()][..])
-    }
-
-    for at, run in runs {
-      expect run_command("restore slim{at} out{at} files").exit_code == 0
-      expect read_file("out{at}") == run.mailbox()
-    }
-  })
-}
-
-test "whatever fails, files that want the same short name are both kept, and each once"
-    with scenarios {
-  set_time_limit(120s)
-  mailbox = mail_with([sheet("a.csv", twins().0), sheet("a.csv", twins().1)])
-  with_mailbox(mailbox, () => {
-    simulate(() => { _ = run_command(short_command) })
-    if read_file("slim") is none { expect run_command(short_command).exit_code == 0 }
-    power_loss()
-    if read_file("slim") is none { expect run_command(short_command).exit_code == 0 }
-    expect run_command("restore slim out files").exit_code == 0 and read_file("out") == mailbox
-    expect folder_contents().count((name, _) => not name.starts_with(".")) == 2
-  })
-}
-
-test "two runs at once can want the same short name" with scenarios {
-  with_mailbox(mail_with([sheet("a.csv", twins().0)]), () => {
-    write_file("other", mail_with([sheet("a.csv", twins().1)]))
-    check_concurrent(short_command, "detach other other-slim files --min-size 1000 --short-names")
-  })
 }
 
 const mark = "\u{feff}"
