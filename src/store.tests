@@ -109,6 +109,13 @@ test "the user's dated files aren't read, though their names look short" {
   expect folder.read("scan.20240101.pdf") fails io.Error { reason: :denied, .. }
 }
 
+test "the folder doesn't open if a file that shares its digest with another can't be read" {
+  file = Attachment("a.pdf", "abc".bytes)
+  _ = keep_all([file])
+  io.Folder.open_to_edit("files").save("{file.file_name}.txt", "mine", mode: 0o200)
+  expect Store.open_to_read("files") fails io.Error { reason: :denied, .. }
+}
+
 test "contents that have a short name aren't stored again, and survive a power cut" {
   io.make_folders("files")
   io.save("files/a.ba7816bf.pdf", "abc", durable: false)

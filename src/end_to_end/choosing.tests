@@ -3,7 +3,7 @@
 import server/scenarios { CommandResult, read_file, run_command, write_file }
 import /src/earlier { whole_plan }
 import /src/main { detach_command, ledger_file, listed, with_mailbox }
-import /src/samples { archive, ledger, mail_with, sheet }
+import /src/samples { archive, ledger, mail_with, message, sheet }
 
 // Filters, and the numbers of the messages that they choose from `archive`.
 const choices: List<(Text, Text)> = [
@@ -102,6 +102,34 @@ test "detaching slims only the chosen messages, and checks every slim one" with 
     for item in ["plan", "costs", "budget"] {
       expect (read_file("files/{ledger_file(item)}") is not none) == (item == "plan")
       expect (read_file("other/{ledger_file(item)}") is not none) == (item == "budget")
+    }
+  })
+}
+
+test "a name is found however it's encoded, unless its charset is unknown" with scenarios {
+  mailbox = [
+    (
+      "4 Jan 99 09:00 EST",
+      "=?utf-8?Q?Caf=C3?= =?utf-8?Q?=A9_menu?=",
+      "*0*=iso-8859-1''caf%E9;\n filename*1=.csv",
+    ),
+    ("4 Jan 100 09:00 EST", "=?x-unknown?Q?Caf=E9?=", "=\"=?iso-8859-1?Q?CAF=C9?=.csv\""),
+    ("29 Feb 2012", "Unknown charset", "*=x-unknown''caf%E9.csv"),
+    ("29 Feb 2010 09:00 +0000", "No such day", "=\"café.csv\""),
+  ].map(
+    ((date, subject, name)) => message(
+      "Content-Disposition: attachment; filename{name}\n\nData\n",
+      headers: "From: ann@example.org\nDate: {date}\nSubject: {subject}",
+    )
+  )
+  with_mailbox(mailbox.join(""), () => {
+    expect run_command("list in --name café.csv") == CommandResult {
+      stdout: """
+        1\t1999-01-04\t230\twhole\tann@example.org\tCafé menu
+        2\t2000-01-04\t204\twhole\tann@example.org\t=?x-unknown?Q?Caf=E9?=
+        4\t-\t179\twhole\tann@example.org\tNo such day
+
+        """,
     }
   })
 }

@@ -198,6 +198,19 @@ test "the user's own files in the folder are left alone, and hold nothing up" wi
   })
 }
 
+test "a new note names an intact copy, where the file itself has been edited" with scenarios {
+  with_mailbox(whole_plan, () => {
+    copy_name = plan_file.replace("plan", "copy")
+    before = Map.of_pairs([(copy plan_file, copy "edited"), (copy copy_name, copy plan_contents)])
+    for name, text in before { write_file("files/{name}", text) }
+
+    run = run_command(detach_command)
+    expect run.exit_code == 0 and run.stdout.contains("already in the folder")
+    expect read_file("slim")?.contains("was moved to {copy_name}]") == true
+    expect folder_contents() == before
+  })
+}
+
 test "a lost file is missing and is stored again, though the user's own is named after it"
     with scenarios {
   with_mailbox(whole_plan, () => {

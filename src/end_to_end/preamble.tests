@@ -2,7 +2,7 @@
 import server/scenarios { CommandResult, read_file, remove_file, run_command, write_file }
 import /src/earlier { plan_file, whole_plan }
 import /src/main { detach_command, with_mailbox }
-import /src/samples { ledger, mail_with, sheet, words }
+import /src/samples { ledger, mail_with, message, sheet, words }
 import /src/slimming
 
 const mark = "\u{feff}"
@@ -24,6 +24,20 @@ test "every command sees the message after a byte order mark" with scenarios {
     expect again.exit_code == 1 and read_file("again") == read_file("marked")
     expect again.stderr
       == "detacher: message 1 is already slim and can't be restored: \"{plan_file}\" is missing\n"
+  })
+}
+
+test "a byte order mark counts only at the very start of a mailbox" with scenarios {
+  mail = ["First", "Second", "Third"].map(
+    subject => message(
+      "\nHello\n",
+      headers: "From: ann@example.org\nSubject: {subject}\nMIME-Version: 1.0",
+    )
+  )
+  with_mailbox("{mark}{mail[0]}{mark}{mail[1]}{mail[2]}", () => {
+    expect run_command("list in") == CommandResult {
+      stdout: "1\t-\t221\twhole\tann@example.org\tFirst\n2\t-\t108\twhole\tann@example.org\tThird\n",
+    }
   })
 }
 

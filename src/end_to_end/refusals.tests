@@ -14,6 +14,7 @@ test "mistakes are refused, and nothing is overwritten" with scenarios {
       ("restore in other .", "\"other\": it already exists"),
       ("restore in slim gone", "\"gone\": no such file or folder"),
       ("fetch in in .", "\"in\": it already exists"),
+      ("fetch in other . --name plan", "\"other\": it already exists"),
       ("fetch in slim gone", "\"gone\": no such file or folder"),
       ("list letter", "letter isn't an mbox file"),
       ("detach gone slim files", "\"gone\": no such file or folder"),

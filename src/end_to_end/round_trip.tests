@@ -1,7 +1,10 @@
 // Detaching a mailbox, and getting it back byte for byte (rule 1 in NOTES.md).
 import server/scenarios { CommandResult, read_file, run_command, write_file }
-import /src/main { with_mailbox, with_office }
-import /src/samples { Scraps, broken_mail, office, pdf_mail, signed_mail, text_of }
+import /src/main { folder_contents, with_mailbox, with_office }
+import /src/samples {
+  Scraps, broken_mail, forwarded, ledger, mail_with, multipart, office, pdf_mail, sheet,
+  signed_mail, text_of, words,
+}
 
 const office_report = """
   Messages                     6
@@ -37,6 +40,24 @@ test "restoring gives back the whole mailbox, byte for byte" with scenarios {
     expect run_command("restore slim out files")
       == CommandResult { stdout: "Restored 3 of 3 slim messages.\n" }
     expect read_file("out") == office()
+  })
+}
+
+test "a bulky attachment moves out of a forward, and stays in a message that quotes our headers"
+    with scenarios {
+  menu = "Content-Type: text/csv\nContent-Transfer-Encoding: quoted-printable\n"
+    + "Content-Disposition: attachment; filename=menu.csv\n\n"
+    + "caf=C3=A9,tea,cake;=\n".repeat(800)
+  quoting = mail_with(["\nX-Detacher-Was-Here: yes", sheet("plan.csv", ledger("plan").repeat(5))])
+  mailbox = mail_with([words, forwarded(multipart("mixed", [words, menu]))]) + quoting
+  with_mailbox(mailbox, () => {
+    run = run_command("detach in slim files")
+    report = run.stdout.words().list().join(" ")
+    expect run.exit_code == 0
+    expect report.starts_with("Messages 2 slimmed 1 that wouldn't restore exactly 1 Attachments")
+    expect folder_contents().values() == ["café,tea,cake;".repeat(800)]
+    expect read_file("slim")?.ends_with(quoting) == true
+    expect run_command("restore slim out files").exit_code == 0 and read_file("out") == mailbox
   })
 }
 
