@@ -1,1 +1,2 @@
 # The glue uses only the standard library.
+# files: src/reading

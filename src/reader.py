@@ -1,6 +1,4 @@
 """The Python side of reader.stet."""
-import base64
-import binascii
 import codecs
 import contextlib
 import datetime
@@ -9,17 +7,17 @@ import email.errors
 import email.header
 import email.message
 import email.parser
-import email.policy
 import email.utils
 import html
-import io
-import mailbox
-import os
 import re
 import sys
 import urllib.parse
 
-from stet import Extent, Headers, Names, Outline, Part, PartNames, Span
+from stet import Headers, Names, Outline, Part, PartNames, Span
+
+from reading.header_syntax import ENCODED_WORD, as_parsed, as_read, joined, raw_header, raw_headers, values_of, without_comments, word_bytes
+from reading.limits import DOMAIN_CODECS, CutHeaders, ShortHeaders
+from reading.messages import find_messages
 
 # The email module ends a line at CR, LF or both, so these do too.
 LINE = re.compile(rb"[^\r\n]*(?:\r\n|\r|\n|\Z)")
@@ -31,16 +29,8 @@ MEDIA_TYPE = re.compile(r"\s*([\w.+-]+)\s*/\s*([\w.+-]+)")
 UNENCODED = ("7bit", "8bit", "binary")
 XML_PAGES = ("application/xhtml+xml", "image/svg+xml")
 
-# Python takes quadratic time over a long header, and over these codecs, which aren't charsets.
-MAX_HEADER_LENGTH = 5000  # A file's name has at most 255 characters, which take under 4,000.
-DOMAIN_CODECS = ("idna", "punycode")
 ESCAPE_CODECS = ("unicode-escape", "raw-unicode-escape")
 
-# RFC 2047. A word's text stops at the next word's start, so that a search takes linear time.
-ENCODED_WORD = re.compile(r"=\?([^=?*\s]+)(?:\*[\w-]*)?\?([BbQq])\?((?:(?!=\?[^=]).)*?)\?=")
-PARAMETER = re.compile(rb'(?:[^;"]+|"(?:[^"\\]+|\\.)*"?)+')
-# RFC 2231. A value may come in numbered sections, and a star at the end marks one that's escaped.
-SECTION = re.compile(rb"(\w+)(?:\*(\d+))?(\*)?")
 # A backslash or a quote may be half of a character. Then this finds the start of the name, at least.
 UNPARSED_NAME = re.compile(rb'[;\s](?:file)?name\s*=\s*(?:"([^"]*)|([^;]*))', re.IGNORECASE)
 
@@ -51,56 +41,6 @@ with contextlib.suppress(ImportError, AttributeError, OSError, TypeError):
     import ctypes  # This needs libffi, which a machine may lack.
 
     ctypes.CDLL(None).mallopt(M_ARENA_MAX, 1)
-
-
-class LentFile(io.RawIOBase):
-    """A file that Stet reads for us."""
-
-    def __init__(self, read):
-        self.read_from = read
-        self.position = 0
-
-    def readable(self):
-        return True
-
-    def seekable(self):
-        return True
-
-    def seek(self, offset, whence=os.SEEK_SET):
-        self.position = offset + {os.SEEK_SET: 0, os.SEEK_CUR: self.position}[whence]
-        return self.position
-
-    def readinto(self, buffer):
-        data = self.read_from(self.position, len(buffer))
-        buffer[:len(data)] = data
-        self.position += len(data)
-        return len(data)
-
-
-class LentMailbox(mailbox.mbox):
-    """mailbox.mbox has no public way to take an open file, or to say where a message lies."""
-
-    def __init__(self, read):
-        super().__init__(os.devnull, create=False)
-        self._file.close()
-        self._file = io.BufferedReader(LentFile(read), buffer_size=1 << 20)
-
-    def extents(self):
-        return [Extent(*self._lookup(key)) for key in self.keys()]
-
-
-def find_messages(read):
-    return LentMailbox(read).extents()
-
-
-class ShortHeaders(email.policy.Compat32):
-    """The default policy, but it gives up at a Content header that's too long to parse."""
-
-    def header_source_parse(self, sourcelines):
-        name, value = super().header_source_parse(sourcelines)
-        if name.lower().startswith("content-") and len(value) > MAX_HEADER_LENGTH:
-            raise email.errors.HeaderParseError(f"{name} is too long")
-        return name, value
 
 
 def outline(message):
@@ -311,22 +251,6 @@ def plain_value(value, is_url=False):
     return decode_words(without_comments(value, is_url))
 
 
-def without_comments(value, is_url):
-    """Leaves out comments and quotes. A URL keeps the brackets in a word like art(1)."""
-    if "(" not in value:
-        return value.strip().replace('"', "")
-    kept, depth = [" "], 0
-    for token in re.findall(r"\\?.", value, re.DOTALL):
-        if token == "(" and not (is_url and kept[-1].isalnum()):
-            kept.append(" ")
-            depth += 1
-        elif depth == 0:
-            kept.append(token)
-        elif token == ")":
-            depth -= 1
-    return "".join(kept).strip().replace('"', "")
-
-
 def readable_headers(part):
     """Returns the part's Content headers, decoding the 8-bit bytes that old programs put in them."""
     headers = email.message.Message()
@@ -339,16 +263,6 @@ def readable_headers(part):
 def bare_id(value):
     """Leaves out the angle brackets, and anything outside them."""
     return value.rpartition("<")[2].partition(">")[0].strip()
-
-
-def as_read(text):
-    """Returns the bytes that the email module read as this text."""
-    return text.encode("utf-8", "surrogateescape")
-
-
-def as_parsed(data):
-    """Returns the text that the email module would read these bytes as."""
-    return data.decode("ascii", "surrogateescape")
 
 
 def decode(data, charset):
@@ -390,8 +304,6 @@ def searchable(text):
     return both.encode("utf-8").lower().decode("utf-8")
 
 
-# What follows reads mail for filters and lists. An outline guesses at what it can't decode, so as
-# to miss no link. These leave it as written, and never fail.
 def headers(message):
     fields, _body = own_headers(message)
 
@@ -417,17 +329,6 @@ def own_headers(message):
         if header := HEADER.match(line[0].translate(None, b"\r\n")):
             fields.append((header[1].lower(), header[2].lstrip(b" \t")))
     return fields, BLANK_LINE.match(message, at).end()
-
-
-def raw_headers(part, wanted):
-    """Yields the bytes of each header by that name, unfolded."""
-    for name, value in part.raw_items():
-        if name.lower() == wanted:
-            yield as_read(value).translate(None, b"\r\n")
-
-
-def raw_header(part, wanted):
-    return next(raw_headers(part, wanted), b"")
 
 
 def day_in(date):
@@ -497,17 +398,6 @@ def decode_run(words):
     return texts
 
 
-def word_bytes(word):
-    _charset, encoding, text = word.groups()
-    if encoding in "Qq":
-        return binascii.a2b_qp(as_read(text), header=True)
-    digits = "".join(text.split()).rstrip("=")
-    try:
-        return base64.b64decode(digits + "=" * (-len(digits) % 4), validate=True)
-    except ValueError:
-        return None
-
-
 def names(stretches):
     parts, moved = parse_past_stray_lines(stretches)
     found, waiting = [], [(part, 0) for part in parts]
@@ -540,13 +430,6 @@ def decoded_body(forward):
         return forward.get_payload(decode=True) or b""
     except Exception:  # The parser gave up before the body.
         return b""
-
-
-class CutHeaders(email.policy.Compat32):
-    """Shows the parser just the start of a long header, where an outline would give up."""
-
-    def header_fetch_parse(self, name, value):
-        return super().header_fetch_parse(name, value[:MAX_HEADER_LENGTH])
 
 
 def parse_stretches(stretches):
@@ -583,29 +466,3 @@ def parameter(header, wanted):
         return header_text(data)
     text = decode_exactly(data, raw_text(charset))
     return header_text(b"".join(value for value, _ in sections) if text is None else text.encode())
-
-
-def values_of(header, wanted):
-    """Yields a list of sections for each plain value, and last for the one that RFC 2231 spells."""
-    sections = {}
-    for pair in PARAMETER.findall(header):
-        key, _, value = pair.partition(b"=")
-        section = SECTION.fullmatch(key.strip().lower())
-        if section and section[1] == wanted:
-            _, number, star = section.groups(b"")
-            value = email.utils.unquote(value.strip().decode("latin-1")).encode("latin-1")
-            if number or star:
-                sections.setdefault((len(number), number), (value, bool(star)))
-            else:
-                yield [(value, False)]
-    yield [sections[number] for number in sorted(sections)]
-
-
-def joined(sections):
-    """Returns the charset that a value's sections give, if any, and its bytes."""
-    charset, pieces = b"", []
-    for value, is_escaped in sections:
-        if is_escaped and not pieces and value.count(b"'") >= 2:
-            charset, _language, value = value.split(b"'", 2)
-        pieces.append(urllib.parse.unquote_to_bytes(value) if is_escaped else value)
-    return charset, b"".join(pieces)

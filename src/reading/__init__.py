@@ -1,0 +1,1 @@
+"""The code behind reader.py, which says what each module is for."""
