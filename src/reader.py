@@ -3,20 +3,18 @@ import codecs
 import contextlib
 import datetime
 import email
-import email.errors
-import email.header
 import email.message
 import email.parser
 import email.utils
-import html
 import re
 import sys
 import urllib.parse
 
 from stet import Headers, Names, Outline, Part, PartNames, Span
 
+from reading import label_text, outline_text
 from reading.header_syntax import ENCODED_WORD, as_parsed, as_read, joined, raw_header, raw_headers, values_of, without_comments, word_bytes
-from reading.limits import DOMAIN_CODECS, CutHeaders, ShortHeaders
+from reading.limits import CutHeaders, ShortHeaders
 from reading.messages import find_messages
 
 # The email module ends a line at CR, LF or both, so these do too.
@@ -28,8 +26,6 @@ HEADER = re.compile(rb"([!-9;-~]+)[ \t]*:(.*)")
 MEDIA_TYPE = re.compile(r"\s*([\w.+-]+)\s*/\s*([\w.+-]+)")
 UNENCODED = ("7bit", "8bit", "binary")
 XML_PAGES = ("application/xhtml+xml", "image/svg+xml")
-
-ESCAPE_CODECS = ("unicode-escape", "raw-unicode-escape")
 
 # A backslash or a quote may be half of a character. Then this finds the start of the name, at least.
 UNPARSED_NAME = re.compile(rb'[;\s](?:file)?name\s*=\s*(?:"([^"]*)|([^;]*))', re.IGNORECASE)
@@ -160,13 +156,13 @@ def describe(part, parent_type, message, span):
         if kind.startswith("text/") or kind in XML_PAGES:
             # A browser believes a byte order mark over the header.
             has_mark = content.startswith((codecs.BOM_UTF16_LE, codecs.BOM_UTF16_BE))
-            text = searchable(decode(content, "utf-16" if has_mark else part.get_content_charset()))
+            text = outline_text.searchable(outline_text.from_charset(content, "utf-16" if has_mark else part.get_content_charset()))
 
-    name = decode_words(headers.get_filename(""))
-    type_name = decode_words(email.utils.collapse_rfc2231_value(headers.get_param("name", "")))
+    name = outline_text.from_header(headers.get_filename(""))
+    type_name = outline_text.from_header(email.utils.collapse_rfc2231_value(headers.get_param("name", "")))
     known_names = (b"", name.encode(), type_name.encode())
     ids = with_unescaped(readings(headers.get_all("Content-ID", []), bare_id))
-    locations = readings(headers.get_all("Content-Location", []), decode_words)
+    locations = readings(headers.get_all("Content-Location", []), outline_text.from_header)
     return Part(
         media_type=kind,
         later_types=[later for later in types[1:] if later],
@@ -188,25 +184,25 @@ def describe(part, parent_type, message, span):
 # The email module takes a comment, or a parameter that lacks its semicolon, as part of the value.
 # Mail programs don't, so these two leave them out.
 def media_type(value):
-    match = MEDIA_TYPE.match(plain_value(value).lower())
+    match = MEDIA_TYPE.match(outline_text.from_commented_header(value).lower())
     return match and "/".join(match.groups())
 
 
 def transfer_encoding(part):
-    value = plain_value(str(part.get("Content-Transfer-Encoding", "")))
+    value = outline_text.from_commented_header(str(part.get("Content-Transfer-Encoding", "")))
     return value.partition(";")[0].strip().lower() or "7bit"
 
 
 def readings(values, read):
     """Reads each id or URL both as written and plainly, since what looks like a comment may not be."""
-    forms = [form for value in values for form in (value.strip(), plain_value(value, is_url=True))]
+    forms = [form for value in values for form in (value.strip(), outline_text.from_commented_header(value, is_url=True))]
     return list(dict.fromkeys(map(read, forms)))
 
 
 def with_unescaped(ids):
     """Adds each id with its percent escapes undone, even those that a fold has split."""
     plain = [urllib.parse.unquote_to_bytes(re.sub(r"[ \t]", "", each)) for each in ids if "%" in each]
-    return list(dict.fromkeys(ids + [guess_text(each) for each in plain]))
+    return list(dict.fromkeys(ids + [outline_text.from_undeclared(each) for each in plain]))
 
 
 # The sender's own bytes are read too, since a link may have them in a charset that nothing declares.
@@ -247,16 +243,12 @@ def with_words_undone(raw_values):
     return raw_values + [as_read(ENCODED_WORD.sub(undo, as_parsed(raw))) for raw in raw_values if b"=?" in raw]
 
 
-def plain_value(value, is_url=False):
-    return decode_words(without_comments(value, is_url))
-
-
 def readable_headers(part):
     """Returns the part's Content headers, decoding the 8-bit bytes that old programs put in them."""
     headers = email.message.Message()
     for name, value in part.raw_items():
         if name.lower().startswith("content-"):
-            headers[name] = re.sub(r"[\r\n]", "", guess_text(as_read(value)))
+            headers[name] = re.sub(r"[\r\n]", "", outline_text.from_undeclared(as_read(value)))
     return headers
 
 
@@ -265,50 +257,11 @@ def bare_id(value):
     return value.rpartition("<")[2].partition(">")[0].strip()
 
 
-def decode(data, charset):
-    """Returns text even if the charset is missing, unknown or wrong."""
-    try:
-        codec = codecs.lookup(charset or "utf-8").name
-        if codec in DOMAIN_CODECS:
-            return guess_text(data)
-        return without_surrogates(data.decode(codec, "replace"))
-    except (LookupError, ValueError):
-        return guess_text(data)
-
-
-def guess_text(data):
-    try:
-        return data.decode("utf-8")
-    except UnicodeDecodeError:
-        return data.decode("cp1252", "replace")
-
-
-def without_surrogates(text):
-    return text.encode("utf-8", "replace").decode("utf-8")
-
-
-def decode_words(value):
-    """Undoes RFC 2047's =?charset?…?=, which isn't allowed in a file's name but is common there."""
-    if not value.isascii():
-        return without_surrogates(value)
-    try:
-        words = email.header.decode_header(value)
-    except email.errors.HeaderParseError:
-        return value
-    return "".join(word if isinstance(word, str) else decode(word, charset) for word, charset in words)
-
-
-def searchable(text):
-    unescaped = urllib.parse.unquote(html.unescape(text))
-    both = text if unescaped == text else text + "\n" + unescaped
-    return both.encode("utf-8").lower().decode("utf-8")
-
-
 def headers(message):
     fields, _body = own_headers(message)
 
     def texts(wanted):
-        return (header_text(value) for name, value in fields if name == wanted)
+        return (label_text.from_header(value) for name, value in fields if name == wanted)
 
     return Headers(
         day=day_in(next(texts(b"date"), "")),
@@ -347,55 +300,6 @@ def day_in(date):
         return datetime.date(year, month, day)
     except (ValueError, OverflowError):
         return None
-
-
-def raw_text(data):
-    return decode_exactly(data, "utf-8") or data.decode("latin-1")
-
-
-def decode_exactly(data, charset):
-    """Returns None if the charset is unknown, or the bytes can't be decoded in it."""
-    try:
-        if codecs.lookup(charset).name in DOMAIN_CODECS + ESCAPE_CODECS:
-            return None
-        return data.decode(charset).encode().decode()  # UTF-7 can spell a lone surrogate.
-    except Exception:  # A codec can fail in any way. ISO-2022-JP-2 raises a RuntimeError.
-        return None
-
-
-def header_text(value):
-    text = raw_text(value)
-    pieces, end, follows_word = [], 0, False
-    for run in runs_of_words(text):
-        for word, decoded in zip(run, decode_run(run)):
-            between = text[end:word.start()]
-            # The space between two encoded words isn't part of the text.
-            if between.strip(" \t") or not follows_word or decoded is None:
-                pieces.append(between)
-            pieces.append(word[0] if decoded is None else decoded)
-            end, follows_word = word.end(), decoded is not None
-    return "".join(pieces) + text[end:]
-
-
-def runs_of_words(text):
-    """Groups the encoded words that are next to each other, and have the same charset."""
-    runs = []
-    for word in ENCODED_WORD.finditer(text):
-        last = runs[-1][-1] if runs else None
-        if not last or last[1].lower() != word[1].lower() or text[last.end():word.start()].strip(" \t"):
-            runs.append([])
-        runs[-1].append(word)
-    return runs
-
-
-def decode_run(words):
-    """Returns each word's text, or None for one that can't be decoded."""
-    charset, spelled = words[0][1], [word_bytes(word) for word in words]
-    texts = [None if data is None else decode_exactly(data, charset) for data in spelled]
-    # Some programs split a character between two words.
-    if None in texts and None not in spelled and (whole := decode_exactly(b"".join(spelled), charset)):
-        return [whole] + [""] * (len(words) - 1)
-    return texts
 
 
 def names(stretches):
@@ -463,6 +367,6 @@ def parameter(header, wanted):
     sections = next(values_of(header, wanted))
     charset, data = joined(sections)
     if not charset:
-        return header_text(data)
-    text = decode_exactly(data, raw_text(charset))
-    return header_text(b"".join(value for value, _ in sections) if text is None else text.encode())
+        return label_text.from_header(data)
+    text = label_text.from_charset(data, label_text.from_undeclared(charset))
+    return label_text.from_header(b"".join(value for value, _ in sections) if text is None else text.encode())
