@@ -1,30 +1,25 @@
 """The Python side of reader.stet."""
 import codecs
 import contextlib
-import datetime
 import email
 import email.message
-import email.parser
 import email.utils
 import re
 import sys
 import urllib.parse
 
-from stet import Headers, Names, Outline, Part, PartNames, Span
+from stet import Outline, Part, Span
 
-from reading import label_text, outline_text
+from reading import outline_text
 from reading.header_syntax import ENCODED_WORD, as_parsed, as_read, joined, raw_header, raw_headers, values_of, without_comments, word_bytes
-from reading.limits import CutHeaders, ShortHeaders
+from reading.limits import ShortHeaders
+from reading.transfer import UNENCODED, SealedForwards, is_encoded_forward, transfer_encoding
+from reading.labels import headers, names
 from reading.messages import find_messages
 
 # The email module ends a line at CR, LF or both, so these do too.
 LINE = re.compile(rb"[^\r\n]*(?:\r\n|\r|\n|\Z)")
-# A line with its indented continuations. Here CR CR LF is one line break, and not a blank line too.
-FOLDED_LINE = re.compile(rb"[^\r\n]+(?:\r*\n|\r|\Z)(?:[ \t][^\r\n]*(?:\r*\n|\r|\Z))*")
-BLANK_LINE = re.compile(rb"\r*\n|\r|\Z")
-HEADER = re.compile(rb"([!-9;-~]+)[ \t]*:(.*)")
 MEDIA_TYPE = re.compile(r"\s*([\w.+-]+)\s*/\s*([\w.+-]+)")
-UNENCODED = ("7bit", "8bit", "binary")
 XML_PAGES = ("application/xhtml+xml", "image/svg+xml")
 
 # A backslash or a quote may be half of a character. Then this finds the start of the name, at least.
@@ -64,19 +59,6 @@ def visit(part, parent_type, message, bounds, parts, defects):
             visit(child, described.media_type, message, child_bounds, parts, defects)
 
 
-def is_encoded_forward(part):
-    kind = email.message.Message.get_content_type(part)
-    return kind.startswith("message/") and forward_encoding(part) not in UNENCODED
-
-
-def forward_encoding(part):
-    """Searches need this too, so an encoding whose name can't be decoded is just an unknown one."""
-    try:
-        return transfer_encoding(part)
-    except Exception:
-        return "unknown"
-
-
 def decoded_forwards(message):
     """Yields the parts of each encoded forward, as a program that decodes it first would see them."""
     # This has recursion's limit, but doesn't recurse, or each level would hold a copy of the mail.
@@ -92,13 +74,6 @@ def decoded_forwards(message):
                 described = described._replace(content=b"")
             if depth > 0:
                 yield described
-
-
-class SealedForwards(email.message.Message):
-    """Has the parser take an encoded forward for a file, where it would parse it still encoded."""
-
-    def get_content_type(self):
-        return "application/octet-stream" if is_encoded_forward(self) else super().get_content_type()
 
 
 # The email module doesn't say where a part was, and doesn't write one back exactly as it read it.
@@ -188,11 +163,6 @@ def media_type(value):
     return match and "/".join(match.groups())
 
 
-def transfer_encoding(part):
-    value = outline_text.from_commented_header(str(part.get("Content-Transfer-Encoding", "")))
-    return value.partition(";")[0].strip().lower() or "7bit"
-
-
 def readings(values, read):
     """Reads each id or URL both as written and plainly, since what looks like a comment may not be."""
     forms = [form for value in values for form in (value.strip(), outline_text.from_commented_header(value, is_url=True))]
@@ -255,118 +225,3 @@ def readable_headers(part):
 def bare_id(value):
     """Leaves out the angle brackets, and anything outside them."""
     return value.rpartition("<")[2].partition(">")[0].strip()
-
-
-def headers(message):
-    fields, _body = own_headers(message)
-
-    def texts(wanted):
-        return (label_text.from_header(value) for name, value in fields if name == wanted)
-
-    return Headers(
-        day=day_in(next(texts(b"date"), "")),
-        sender=next(texts(b"from"), ""),
-        subject=next(texts(b"subject"), ""),
-        people=[text for name in (b"from", b"to", b"cc", b"bcc") for text in texts(name)],
-    )
-
-
-def own_headers(message):
-    """Returns each header's name and unfolded value, and where the body begins.
-
-    The email module stops at the first line that isn't a header. This goes on to the blank line.
-    """
-    fields, at = [], FOLDED_LINE.match(message).end()  # That's the "From " line.
-    while line := FOLDED_LINE.match(message, at):
-        at = line.end()
-        if header := HEADER.match(line[0].translate(None, b"\r\n")):
-            fields.append((header[1].lower(), header[2].lstrip(b" \t")))
-    return fields, BLANK_LINE.match(message, at).end()
-
-
-def day_in(date):
-    date = re.sub(r"\([^()]*\)|[\x00-\x1f\x7f-\x9f]", " ", date)
-    # The email module wants a time too.
-    fields = email.utils.parsedate(date) or email.utils.parsedate(date + " 00:00")
-    if not fields:
-        return None
-    year, month, day = fields[:3]
-    # It also reads 0001 as 2001, and leaves the 100 that old programs wrote for 2000.
-    if f"{year % 100:04}" in date.split()[:4]:
-        year %= 100
-    elif year < 1000:
-        year += 1900
-    try:
-        return datetime.date(year, month, day)
-    except (ValueError, OverflowError):
-        return None
-
-
-def names(stretches):
-    parts, moved = parse_past_stray_lines(stretches)
-    found, waiting = [], [(part, 0) for part in parts]
-    while waiting:
-        part, depth = waiting.pop()
-        found.append(names_of(part))
-        if is_encoded_forward(part) and depth < sys.getrecursionlimit():
-            inside, _ = parse_stretches([decoded_body(part)])
-            waiting.extend((inner, depth + 1) for inner in inside)
-    return Names(found, [names_of(part) for part in moved])
-
-
-def parse_past_stray_lines(stretches):
-    """Like `parse_stretches`, but all of the message's own headers count."""
-    parts, moved = parse_stretches(stretches)
-    if not parts[0].defects and b"\r\r\n" not in stretches[0]:
-        return parts, moved
-
-    fields, body = own_headers(stretches[0])
-    mended = b"".join(b"%b: %b\n" % field for field in fields) + b"\n"
-    # Slimming goes by the parts that the module finds. Any others could be inside a moved file.
-    if any(part.is_multipart() and part.get_content_maintype() == "multipart" for part in parts):
-        return parse_stretches([mended])[0] + parts[1:], moved
-    return parse_stretches([mended + stretches[0][body:], *stretches[1:]])
-
-
-def decoded_body(forward):
-    forward.replace_header("Content-Transfer-Encoding", forward_encoding(forward))
-    try:
-        return forward.get_payload(decode=True) or b""
-    except Exception:  # The parser gave up before the body.
-        return b""
-
-
-def parse_stretches(stretches):
-    """Returns the parts that can be reached, and the one that each stretch but the last ends in."""
-    parts, ends = [], [email.message.Message()] * len(stretches)
-
-    def new_part(policy):
-        parts.append(SealedForwards(policy))
-        return parts[-1]
-
-    parser = email.parser.BytesFeedParser(new_part, policy=CutHeaders())
-    parts.clear()  # It has made one just to try the function.
-    # The parser gives up at deep nesting, and at a boundary that it can't decode.
-    with contextlib.suppress(Exception):
-        for at, stretch in enumerate(stretches):
-            parser.feed(stretch)
-            ends[at] = parts[-1]
-        parser.close()
-    return parts, ends[:-1]
-
-
-def names_of(part):
-    return PartNames(
-        filename=parameter(raw_header(part, "content-disposition"), b"filename"),
-        type_name=parameter(raw_header(part, "content-type"), b"name"),
-    )
-
-
-def parameter(header, wanted):
-    """Like the email module's get_param, which is quadratic and forgets how a value was written."""
-    sections = next(values_of(header, wanted))
-    charset, data = joined(sections)
-    if not charset:
-        return label_text.from_header(data)
-    text = label_text.from_charset(data, label_text.from_undeclared(charset))
-    return label_text.from_header(b"".join(value for value, _ in sections) if text is None else text.encode())
