@@ -6,12 +6,11 @@ import email.message
 import email.utils
 import re
 import sys
-import urllib.parse
 
 from stet import Outline, Part, Span
 
-from reading import outline_text
-from reading.header_syntax import ENCODED_WORD, as_parsed, as_read, joined, raw_header, raw_headers, values_of, without_comments, word_bytes
+from reading import link_targets, outline_text
+from reading.header_syntax import as_read
 from reading.limits import ShortHeaders
 from reading.transfer import UNENCODED, SealedForwards, is_encoded_forward, transfer_encoding
 from reading.labels import headers, names
@@ -21,9 +20,6 @@ from reading.messages import find_messages
 LINE = re.compile(rb"[^\r\n]*(?:\r\n|\r|\n|\Z)")
 MEDIA_TYPE = re.compile(r"\s*([\w.+-]+)\s*/\s*([\w.+-]+)")
 XML_PAGES = ("application/xhtml+xml", "image/svg+xml")
-
-# A backslash or a quote may be half of a character. Then this finds the start of the name, at least.
-UNPARSED_NAME = re.compile(rb'[;\s](?:file)?name\s*=\s*(?:"([^"]*)|([^;]*))', re.IGNORECASE)
 
 # Calls come on several threads, and glibc would give each a heap that keeps a large message's worth
 # of free memory. This has them share one. Other systems have no such setting.
@@ -135,9 +131,6 @@ def describe(part, parent_type, message, span):
 
     name = outline_text.from_header(headers.get_filename(""))
     type_name = outline_text.from_header(email.utils.collapse_rfc2231_value(headers.get_param("name", "")))
-    known_names = (b"", name.encode(), type_name.encode())
-    ids = with_unescaped(readings(headers.get_all("Content-ID", []), bare_id))
-    locations = readings(headers.get_all("Content-Location", []), outline_text.from_header)
     return Part(
         media_type=kind,
         later_types=[later for later in types[1:] if later],
@@ -145,9 +138,9 @@ def describe(part, parent_type, message, span):
         is_marked_attachment=headers.get_content_disposition() == "attachment",
         name=name,
         type_name=type_name,
-        other_names=[other for other in spellings([], raw_names(part)) if other not in known_names],
-        content_ids=spellings(ids, raw_ids(part)),
-        locations=spellings(locations, raw_readings(part, "content-location")),
+        other_names=link_targets.other_names(part, [name, type_name]),
+        content_ids=link_targets.ids(part),
+        locations=link_targets.locations(part),
         transfer_encoding=encoding,
         content=content,
         text=text,
@@ -163,65 +156,10 @@ def media_type(value):
     return match and "/".join(match.groups())
 
 
-def readings(values, read):
-    """Reads each id or URL both as written and plainly, since what looks like a comment may not be."""
-    forms = [form for value in values for form in (value.strip(), outline_text.from_commented_header(value, is_url=True))]
-    return list(dict.fromkeys(map(read, forms)))
-
-
-def with_unescaped(ids):
-    """Adds each id with its percent escapes undone, even those that a fold has split."""
-    plain = [urllib.parse.unquote_to_bytes(re.sub(r"[ \t]", "", each)) for each in ids if "%" in each]
-    return list(dict.fromkeys(ids + [outline_text.from_undeclared(each) for each in plain]))
-
-
-# The sender's own bytes are read too, since a link may have them in a charset that nothing declares.
-def spellings(texts, raw_values):
-    """Returns the bytes of each text, and each raw value both with its percent escapes and without."""
-    unescaped = [urllib.parse.unquote_to_bytes(raw.translate(None, b" \t")) for raw in raw_values if b"%" in raw]
-    return list(dict.fromkeys([text.encode() for text in texts] + raw_values + unescaped))
-
-
-def raw_readings(part, wanted):
-    forms = []
-    for value in raw_headers(part, wanted):
-        forms += [value.strip(), as_read(without_comments(as_parsed(value), is_url=True))]
-    return with_words_undone(forms)
-
-
-def raw_ids(part):
-    # An angle bracket may be half of a character, so the id may begin at the first or before it.
-    starts = [form.partition(b">")[0] for form in raw_readings(part, "content-id")]
-    return [start.removeprefix(b"<") for start in starts] + [start.split(b"<", 1)[-1] for start in starts]
-
-
-def raw_names(part):
-    found = []
-    for header_name, wanted in [("content-disposition", b"filename"), ("content-type", b"name")]:
-        header = raw_header(part, header_name)
-        if wanted in header.lower():
-            found += [joined(sections)[1] for sections in values_of(header, wanted)]
-            found += [quoted or bare for quoted, bare in UNPARSED_NAME.findall(header)]
-    return with_words_undone(found)
-
-
-def with_words_undone(raw_values):
-    """Adds each value with the bytes of its encoded words in their place, whatever their charset."""
-    def undo(word):
-        return as_parsed(word_bytes(word) or b"")
-
-    return raw_values + [as_read(ENCODED_WORD.sub(undo, as_parsed(raw))) for raw in raw_values if b"=?" in raw]
-
-
 def readable_headers(part):
-    """Returns the part's Content headers, decoding the 8-bit bytes that old programs put in them."""
+    """Returns the part's Content headers, unfolded and as text."""
     headers = email.message.Message()
     for name, value in part.raw_items():
         if name.lower().startswith("content-"):
-            headers[name] = re.sub(r"[\r\n]", "", outline_text.from_undeclared(as_read(value)))
+            headers[name] = outline_text.from_folded(value)
     return headers
-
-
-def bare_id(value):
-    """Leaves out the angle brackets, and anything outside them."""
-    return value.rpartition("<")[2].partition(">")[0].strip()

@@ -22,15 +22,17 @@ def as_parsed(data):
     return data.decode("ascii", "surrogateescape")
 
 
-def raw_headers(part, wanted):
-    """Yields the bytes of each header by that name, unfolded."""
-    for name, value in part.raw_items():
-        if name.lower() == wanted:
-            yield as_read(value).translate(None, b"\r\n")
+def unfolded(value):
+    """Returns the bytes of a header's value, which the email module has parsed, without its line breaks."""
+    return as_read(value).translate(None, b"\r\n")
 
 
 def raw_header(part, wanted):
-    return next(raw_headers(part, wanted), b"")
+    """Returns the bytes of the first header by that name, unfolded."""
+    for name, value in part.raw_items():
+        if name.lower() == wanted:
+            return unfolded(value)
+    return b""
 
 
 def without_comments(value, is_url):

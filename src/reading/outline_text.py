@@ -10,7 +10,7 @@ import email.header
 import html
 import urllib.parse
 
-from .header_syntax import without_comments
+from .header_syntax import as_read, without_comments
 from .limits import DOMAIN_CODECS
 
 
@@ -31,6 +31,11 @@ def from_undeclared(data):
         return data.decode("utf-8")
     except UnicodeDecodeError:
         return data.decode("cp1252", "replace")
+
+
+def from_folded(value):
+    """Unfolds a value that the email module has parsed, and decodes the 8-bit bytes that old programs put there."""
+    return from_undeclared(as_read(value)).replace("\r", "").replace("\n", "")
 
 
 def from_header(value):
