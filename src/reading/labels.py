@@ -12,7 +12,7 @@ from stet import Headers, Names, PartNames
 from . import label_text
 from .header_syntax import joined, raw_header, values_of
 from .limits import CutHeaders
-from .transfer import SealedForwards, forward_encoding, is_encoded_forward
+from .transfer import SealedForwards, bare_copy, forward_encoding, is_encoded_forward
 
 # A line with its indented continuations. Here CR CR LF is one line break, and not a blank line too.
 FOLDED_LINE = re.compile(rb"[^\r\n]+(?:\r*\n|\r|\Z)(?:[ \t][^\r\n]*(?:\r*\n|\r|\Z))*")
@@ -111,9 +111,9 @@ def parse_stretches(stretches):
 
 
 def decoded_body(forward):
-    forward.replace_header("Content-Transfer-Encoding", forward_encoding(forward))
+    bare = bare_copy(forward, forward_encoding(forward))
     try:
-        return forward.get_payload(decode=True) or b""
+        return bare.get_payload(decode=True) or b""
     except Exception:  # The parser gave up before the body.
         return b""
 

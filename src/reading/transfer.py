@@ -1,9 +1,36 @@
-"""Reads a part's transfer encoding, and tells which forwarded messages have to be decoded."""
+"""Undoes a part's transfer encoding, and tells which forwarded messages have to be decoded."""
 import email.message
+import typing
 
 from . import outline_text
 
 UNENCODED = ("7bit", "8bit", "binary")
+
+
+class Body(typing.NamedTuple):
+    encoding: str
+    content: bytes  # decoded, or empty for a part that holds others
+    defects: list  # those that only decoding shows
+
+
+def read_body(part):
+    encoding = transfer_encoding(part)
+    if part.is_multipart():
+        return Body(encoding, b"", [])
+    bare = bare_copy(part, encoding)
+    content = bare.get_payload(decode=True)
+    return Body(encoding, content, bare.defects)
+
+
+def bare_copy(part, encoding):
+    """Returns a part that has the same body, and no header but this encoding.
+
+    The email module decodes by the header as it's written, and adds any defects to the part itself.
+    """
+    bare = email.message.Message()
+    bare["Content-Transfer-Encoding"] = encoding
+    bare.set_payload(part._payload)  # get_payload would replace its 8-bit bytes.
+    return bare
 
 
 def transfer_encoding(part):
