@@ -70,11 +70,6 @@ pub fn Attachment.new(take name: Text, take content: List<u8>) -> Attachment {
   Attachment { name, content, digest, file_name }
 }
 
-// Takes the name that `names` has for the same contents, if it has one.
-pub fn Attachment.share_name(edit self, names: FileNames) {
-  if names.by_digest.get(@digest) is some(name) { @file_name = name }
-}
-
 pub fn Attachment.rename(edit self, file_name: Str) {
   proved require is_name_for(file_name, @digest)
 
@@ -85,6 +80,25 @@ pub fn Attachment.short_name(self) -> Text {
   claim is_name_for(result, @digest)
 
   file_name_for(@name, @digest[..short_sum_bytes])
+}
+
+// The names that one message's attachments have been given so far. The folder may not have their
+// files yet, since nothing is stored until the whole message has been slimmed.
+pub type PlannedNames { by_digest: Map<Digest, Text> = Map(), names: Set<Text> = Set() }
+  claim every digest, name in @by_digest { is_name_for(name, digest) }
+
+pub fn PlannedNames.new() -> PlannedNames { PlannedNames {} }
+pub fn PlannedNames.has(self, name: Str) -> Bool { @names.has(name) }
+
+pub fn PlannedNames.name_for(self, digest: Digest) -> Text? {
+  claim if result is some(name) { is_name_for(name, digest) }
+
+  @by_digest.get(digest)
+}
+
+pub fn PlannedNames.add(edit self, file: Attachment) {
+  @by_digest[file.digest] = file.file_name
+  @names.add(file.file_name)
 }
 
 // Returns STEM.SUM.EXTENSION, so that a person can find the file and open it.

@@ -1,5 +1,5 @@
 import codec
-import ./attachment { Attachment, FileNames }
+import ./attachment { Attachment }
 import ./notes { skeleton_of }
 import ./samples { base64_part, encoded_forward, forwarded, message, multipart, noise, words }
 import ./slimming
@@ -136,9 +136,8 @@ test "each note has its own part's whole name" {
 
 test "a stored name can't add a field or a line to a list" {
   sum = codec.hex(Attachment("a.pdf", noise(2000)).digest)
-  var stored = FileNames()
-  stored.add("a\tb\u{b}c.{sum}")
-  slim = slimming.slim(message(pdf("a.pdf")), 0, (edit file, _) => file.share_name(stored)).message
+  stored = "a\tb\u{b}c.{sum}"
+  slim = slimming.slim(message(pdf("a.pdf")), 0, (edit file, _) => file.rename(stored)).message
   expect moved_from(skeleton_of(slim)) == [Moved { sent_name: "a.pdf", stored_name: "a b c.{sum}" }]
 }
 

@@ -1,5 +1,5 @@
 // Slims one message, but only if restoring the result has been seen to give the message back.
-import ./attachment { Attachment, FileNames }
+import ./attachment { Attachment, PlannedNames }
 import ./choice
 import ./layout
 import ./notes { Files, Note }
@@ -24,11 +24,12 @@ pub type Slimming {
 }
 
 // `choose_name` gives an attachment its name in the folder, so that a note can name the file that's
-// really there. It's also given the names of the message's earlier attachments.
+// really there. It's asked only about contents that are new to the message, and is given the names
+// of those before them.
 pub fn slim<E>(
   message: [u8],
   min_size: Size,
-  choose_name: fn(edit Attachment, FileNames) fails E = name_without_folder,
+  choose_name: fn(edit Attachment, PlannedNames) fails E = keep_long_name,
 ) -> Slimming {
   // Whatever Python answers, the message can be put back together.
   claim if succeeds and result.outcome is :slimmed {
@@ -76,7 +77,7 @@ pub fn slim<E>(
   Slimming { outcome: :slimmed, message: slim_message, attachments }
 }
 
-pub fn name_without_folder(edit file: Attachment, planned: FileNames) { file.share_name(planned) }
+pub fn keep_long_name(edit _file: Attachment, _planned: PlannedNames) {}
 
 pub fn not_chosen(message: [u8]) -> Slimming { untouched(message, :not_chosen) }
 
@@ -129,7 +130,7 @@ fn take_out<E>(
   message: [u8],
   parts: [Part],
   min_size: Size,
-  choose_name: fn(edit Attachment, FileNames) fails E,
+  choose_name: fn(edit Attachment, PlannedNames) fails E,
 ) -> (List<u8>, List<Attachment>) {
   proved require are_apart(message, parts)
   claim if succeeds {
@@ -142,7 +143,7 @@ fn take_out<E>(
   } except [choose_name]
 
   moves = choice.which_move(parts, min_size)
-  var made = List<Note>(), attachments = List<Attachment>(), planned = FileNames()
+  var made = List<Note>(), attachments = List<Attachment>(), planned = PlannedNames()
   for at, part in parts {
     invariant attachments.is_empty() or any i in 0..at {
       moves[i] and parts[i].span is some(place) and not rules.has_bare_cr(message, place)
@@ -159,11 +160,15 @@ fn take_out<E>(
     if has_bare_cr(message, span) { continue }
     encoding = layout.encoding_named(part.transfer_encoding) else continue
     var attachment = Attachment(part.name, part.content)
-    choose_name(edit attachment, planned)
+    match planned.name_for(attachment.digest) {
+      some(name) => attachment.rename(name)
+      none => choose_name(edit attachment, planned)
+    }
+
     note = Note.of(message, span, attachment, encoding)
     if note.text.size < note.end - note.start {
       made.push(note)
-      planned.assign(attachment.digest, attachment.file_name)
+      planned.add(attachment)
       attachments.push(attachment)
     }
   }

@@ -195,8 +195,6 @@ test "every note for the same contents names the same file" {
   first = Attachment("report.pdf", noise(3000))
   expect slim(mail, 0).message.utf8_lossy().count(first.file_name) == 2
   earlier = Attachment("earlier.pdf", noise(3000)).file_name
-  var stored = FileNames()
-  stored.add(earlier)
-  made = slim(mail, 0, (edit file, _) => file.share_name(stored))
+  made = slim(mail, 0, (edit file, _) => file.rename(earlier))
   expect made.message.utf8_lossy().count("moved to {earlier}]") == 2
 }

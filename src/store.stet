@@ -1,7 +1,7 @@
 // The folder of distinct files. A file is only ever added to it, and is never changed or removed.
 import io
 import sha256
-import ./attachment { Attachment, Digest, FileNames }
+import ./attachment { Attachment, Digest, FileNames, PlannedNames }
 
 // A person who opens a file from the folder shouldn't be able to save over it by accident.
 const read_only = 0o400
@@ -209,16 +209,14 @@ fn Store.find_intact(self, digest: Digest) -> Text? {
   if @confirmed.has(digest) or is_intact(@folder, name, digest) { name } else { none }
 }
 
-// Gives the attachment the name that its contents already have, in `planned` or in the folder. New
-// contents keep their long name if a different file has the short one.
-pub fn Store.choose_name(self, edit file: Attachment, planned: FileNames) {
-  if planned.has(file.digest) {
-    file.share_name(planned)
-  } else if @find_intact(file.digest) is some(name) {
+// Gives the attachment the name that its contents already have in the folder. New contents keep
+// their long name if a different file has the short one, there or in `planned`.
+pub fn Store.choose_name(self, edit file: Attachment, planned: PlannedNames) {
+  if @find_intact(file.digest) is some(name) {
     file.rename(name)
   } else if @uses_short_names {
     short = file.short_name()
-    if not planned.has_short(short) and not @has_different_file(short) { file.rename(short) }
+    if not planned.has(short) and not @has_different_file(short) { file.rename(short) }
   }
 }
 
