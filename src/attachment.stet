@@ -54,6 +54,15 @@ pub fn FileNames.has_short(self, name: Str) -> Bool {
   short_sum_in(name) is some(sum) and @by_short_sum.get(sum) is some(names) and names.has(name)
 }
 
+// A file's contents with their true digest, so that whoever is given one needn't work it out again.
+pub type Hashed { pub readonly content: List<u8>, pub readonly digest: Digest }
+  claim @digest == sha256.sha256(@content)
+
+pub fn Hashed.new(take content: List<u8>) -> Hashed {
+  digest = sha256.sha256(content)
+  Hashed { content, digest }
+}
+
 pub type Attachment {
   pub readonly name: Text,  // as the sender gave it
   pub readonly content: List<u8>,
@@ -69,6 +78,8 @@ pub fn Attachment.new(take name: Text, take content: List<u8>) -> Attachment {
   file_name = file_name_for(name, digest)
   Attachment { name, content, digest, file_name }
 }
+
+pub fn Attachment.hashed(self) -> Hashed { Hashed { content: @content, digest: @digest } }
 
 pub fn Attachment.rename(edit self, file_name: Str) {
   proved require is_name_for(file_name, @digest)

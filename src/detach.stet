@@ -77,7 +77,7 @@ fn check_already_slim(mailbox: Mbox, store: Store) -> List<Unrestored> {
       _ = restore.restore_from(store, message)
       needed.extend(notes.files_needed(message))
     } catch Problem(problem) {
-      unrestorable.push(Unrestored { number: index + 1, problem })
+      unrestorable.push(Unrestored(index + 1, problem, store))
     }
   }
 

@@ -23,7 +23,7 @@ pub fn list(path: Path, folder: Path?, filters: Filters) -> List<Unrestored> {
       add(entry(index + 1, message, mailbox.size_without_blank_line(index, message)))
       if store is some(opened) {
         _ = restore.restore_from(opened, message) catch Problem(problem) {
-          unrestorable.push(Unrestored { number: index + 1, problem })
+          unrestorable.push(Unrestored(index + 1, problem, opened))
         }
       }
     }

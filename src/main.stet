@@ -117,7 +117,7 @@ fn report_restored(summary: restore.Summary) -> u8 {
 }
 
 fn complain(message: restore.Unrestored, verdict: LogLine) {
-  _ = io.report(1, "detacher: message {message.number} {verdict}: {message.reason()}")
+  _ = io.report(1, "detacher: message {message.number} {verdict}: {message.explanation()}")
 }
 
 fn main() -> u8 {

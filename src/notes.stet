@@ -10,7 +10,7 @@ import bytes { Bytes }
 import codec
 import printf
 import sha256
-import ./attachment { Attachment, Digest }
+import ./attachment { Attachment, Digest, Hashed }
 import ./layout { Encoding, Layout }
 import ./reader { Span }
 
@@ -156,11 +156,11 @@ fn add_range(edit out: List<u8>, from: [u8], start: Size, end: Size) {
   }
 }
 
-// Why a slim message can't be restored. A case that holds text has the file's name.
-pub type Problem = damaged_note | missing_file(Text) | altered_file(Text)
+// Why a slim message can't be restored. `needs_file` has the name that the note gives.
+pub type Problem = damaged_note | needs_file(Text)
 
 // The contents of files, by their digests.
-pub type Files = Map<Digest, List<u8>>
+pub type Files = Map<Digest, Hashed>
 
 type Piece = kept(List<u8>) | detached(Recipe)
 
@@ -267,9 +267,11 @@ fn Recipe.body(self, files: Files) -> List<u8> {
     body_from(self, files) is none
   }
 
-  content = files.get(@digest) else fail Problem.missing_file(@file_name)
-  if sha256.sha256(content) != @digest { fail Problem.altered_file(@file_name) }
-  @encode(content) else fail Problem.damaged_note
+  if files.get(@digest) is some(file) and file.digest == @digest {
+    return @encode(file.content) else fail Problem.damaged_note
+  }
+
+  fail Problem.needs_file(@file_name)
 }
 
 fn Recipe.encode(self, content: [u8]) -> List<u8>? {
@@ -289,7 +291,7 @@ pub fn restore(slim: [u8], files: Files) -> List<u8> {
   // Nothing is restored unless each of its files is there, and unaltered.
   claim if succeeds {
     every digest in files_needed(slim) {
-      files.get(digest) is some(content) and sha256.sha256(content) == digest
+      files.get(digest) is some(file) and sha256.sha256(file.content) == digest
     }
   }
 
@@ -332,8 +334,8 @@ spec fn bytes_of(piece: Piece, files: Files) -> List<u8>? {
 }
 
 spec fn body_from(recipe: Recipe, files: Files) -> List<u8>? {
-  content = try files.get(recipe.digest)
-  if sha256.sha256(content) == recipe.digest { recipe.encode(content) } else { none }
+  file = try files.get(recipe.digest)
+  if sha256.sha256(file.content) == recipe.digest { recipe.encode(file.content) } else { none }
 }
 
 // The files that `files_needed` lists are enough: with those, restoring gives what it gave with

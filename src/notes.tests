@@ -45,7 +45,7 @@ test "a name can't add lines to its note" {
 }
 
 fn abc_files(content: Str = "abc") -> Files {
-  Map.of_pairs([(sha256.sha256("abc"), copy content.bytes)])
+  Map.of_pairs([(sha256.sha256("abc"), Hashed(content.bytes))])
 }
 
 fn two_attachments() -> Text {
@@ -97,8 +97,8 @@ test "a restored message has just its own lengths, wherever another was added" (
 test "a missing or altered file is reported by name" {
   slim = slim_of(two_attachments())
   expect files_needed(slim) == [sha256.sha256("abc"), sha256.sha256("abc")]
-  expect restore(slim, Map()) fails Problem.missing_file(abc_file)
-  expect restore(slim, abc_files("abd")) fails Problem.altered_file(abc_file)
+  expect restore(slim, Map()) fails Problem.needs_file(abc_file)
+  expect restore(slim, abc_files("abd")) fails Problem.needs_file(abc_file)
 }
 
 test "a note that is lost or cut short is reported" {
@@ -161,6 +161,6 @@ test "a note from the first release is still restored" {
   content = "abc".repeat(200)
   body = "YWJj\n" + codec.base64_wrapped(content[3..], 60, "\n")
   headers = "Content-Type: application/pdf; name=a.pdf\nContent-Transfer-Encoding: base64"
-  files = Map.of_pairs([(sha256.sha256(content), copy content.bytes)])
+  files = Map.of_pairs([(sha256.sha256(content), Hashed(content.bytes))])
   expect restore(first_release_note, files).utf8_lossy() == "From ann\n{headers}\n\n{body}"
 }

@@ -8,7 +8,31 @@ import ./slimming
 import ./store { Store }
 
 // A slim message that can't be restored. The first message is number 1.
-pub data Unrestored { number: Int, problem: Problem }
+pub type Unrestored { pub readonly number: Int, reason: Reason }
+
+type Reason = damaged_note | missing_file(Text) | altered_file(Text)
+
+// Whatever else the folder has with the same digits, only the note's own file can be altered.
+pub fn Unrestored.new(number: Int, problem: Problem, store: Store) -> Unrestored {
+  claim if result.reason is :altered_file(name) { store.names.is_taken(name) }
+  claim if result.reason is :missing_file(name) { not store.names.is_taken(name) }
+
+  reason: Reason = match problem {
+    :damaged_note => :damaged_note
+    :needs_file(name) if store.names.is_taken(name) => :altered_file(name)
+    :needs_file(name) => :missing_file(name)
+  }
+
+  Unrestored { number, reason }
+}
+
+pub fn Unrestored.explanation(self) -> LogLine {
+  match @reason {
+    :damaged_note => "its notes are damaged"
+    :missing_file(name) => "{name} is missing"
+    :altered_file(name) => "{name} has been altered"
+  }
+}
 
 pub data Summary { restored: Int = 0, unrestored: List<Unrestored> = [] }
 
@@ -97,7 +121,7 @@ fn restore_message(message: [u8], number: Int, store: Store, edit summary: Summa
   claim if succeeds and result.contains("\nFrom ") { result == message }
 
   original = restore_from(store, message) catch Problem(problem) {
-    summary.unrestored.push(Unrestored { number, problem })
+    summary.unrestored.push(Unrestored(number, problem, store))
     return copy message
   }
 
@@ -107,8 +131,8 @@ fn restore_message(message: [u8], number: Int, store: Store, edit summary: Summa
 
 // Whenever the folder has been asked for one of `files`, it has given that file.
 spec fn folder_gives(files: Files) -> Bool {
-  every Store.read(_, digest) returned content {
-    not files.has(digest) or content == files.get(digest)
+  every Store.find(_, digest) returned found {
+    not files.has(digest) or found?.file == files.get(digest)
   }
 }
 
@@ -121,9 +145,6 @@ pub fn restore_from(store: Store, message: [u8]) -> List<u8> {
     }
   }
 
-  claim if fails Problem.altered_file(name) { store.names.is_taken(name) }
-  claim if fails Problem.missing_file(name) { not store.names.is_taken(name) }
-
   needed = notes.files_needed(message)
   var files: Files = Map()
   for at, digest in needed {
@@ -135,7 +156,7 @@ pub fn restore_from(store: Store, message: [u8]) -> List<u8> {
       }
     }
 
-    if store.read(digest) is some(content) { files[digest] = content }
+    if store.find(digest) is some(found) { files[digest] = take found.file }
   }
 
   prove every original: List<u8> {
@@ -148,17 +169,5 @@ pub fn restore_from(store: Store, message: [u8]) -> List<u8> {
     notes.needs_no_other_files(message, checked, files, original)
   }
 
-  // Whatever else the folder has with the same digits, only the note's own file can be altered.
-  notes.restore(message, files) catch Problem.missing_file(name) | Problem.altered_file(name) {
-    if store.names.is_taken(name) { fail Problem.altered_file(name) }
-    fail Problem.missing_file(name)
-  }
-}
-
-pub fn Unrestored.reason(self) -> LogLine {
-  match @problem {
-    :damaged_note => "its notes are damaged"
-    :missing_file(name) => "{name} is missing"
-    :altered_file(name) => "{name} has been altered"
-  }
+  notes.restore(message, files)
 }

@@ -197,9 +197,9 @@ pub fn restores_to(original: [u8], slim_message: [u8], attachments: [Attachment]
 }
 
 pub fn files_of(attachments: [Attachment]) -> Files {
-  claim every digest, content in result {
-    any file in attachments { file.digest == digest and file.content == content }
+  claim every digest, hashed in result {
+    any file in attachments { file.digest == digest and file.content == hashed.content }
   }
 
-  Map.of(attachments, file => (file.digest, copy file.content))
+  Map.of(attachments, file => (file.digest, file.hashed()))
 }

@@ -1,7 +1,7 @@
 // The folder of distinct files. A file is only ever added to it, and is never changed or removed.
 import io
 import sha256
-import ./attachment { Attachment, Digest, FileNames, PlannedNames }
+import ./attachment { Attachment, Digest, FileNames, Hashed, PlannedNames }
 
 // A person who opens a file from the folder shouldn't be able to save over it by accident.
 const read_only = 0o400
@@ -138,54 +138,41 @@ fn is_intact(folder: io.Folder, name: Str, digest: Digest) -> Bool {
   sha256.sha256(folder.read(name)) == digest
 }
 
-// Returns the name of the file that has these contents, or else of one whose long name only seems
-// to stand for them. Restoring checks what it reads, so that saves it reading each file twice.
-fn Store.find(self, digest: Digest) -> Text? {
-  claim if succeeds and result is some(name) {
-    attachment.is_name_for(name, digest)
-      and (@names.by_digest.get(digest) == name or @names.short_for(digest).has(name))
+pub data Found { name: Text, file: Hashed }
+
+// Returns the file that has just these contents, if there is one. No name is taken on trust.
+pub fn Store.find(self, digest: Digest) -> Found? {
+  claim if succeeds and result is some(found) {
+    sha256.sha256(found.file.content) == digest
+      and attachment.is_name_for(found.name, digest)
+      and (@names.by_digest.get(digest) == found.name or @names.short_for(digest).has(found.name))
+      and was_read(found.name, found.file.content)
   }
 
-  claim if succeeds and @names.has(digest) { result is not none }
+  // Where no short name has these eight digits, no file is read but the one with the long name.
+  claim if @names.short_for(digest).is_empty() { io.Folder.read.calls.size <= 1 }
 
-  // Where no short name has these eight digits, the long name settles it, and nothing is read.
-  claim if @names.short_for(digest).is_empty() {
-    succeeds and result == @names.by_digest.get(digest) and io.Folder.read never called
-  }
-
-  // If nothing changes meanwhile, a short name is found if its file has the whole digest, and is
-  // never taken on its eight digits alone.
+  // If nothing changes meanwhile, an intact file is never passed over.
   claim every disk: Map<Text, List<u8>> {
-    if succeeds and reads_agree_with(disk) {
-      if result is some(name) {
-        @names.by_digest.get(digest) == name or holds(disk, name, digest)
-      } else {
-        not has_short_copy(@names, disk, digest)
-      }
-    }
+    if succeeds and reads_agree_with(disk) and has_copy(@names, disk, digest) { result is not none }
   }
 
-  // Nor is an intact file passed over for one that isn't.
-  claim every disk: Map<Text, List<u8>> {
-    if succeeds and reads_agree_with(disk) and has_copy(@names, disk, digest) {
-      result is some(name) and (@confirmed.has(digest) or holds(disk, name, digest))
-    }
-  }
-
-  known = @names.by_digest.get(digest)
-  short = @names.short_for(digest)
-  if known is some(name) {
-    if short.is_empty() or @confirmed.has(digest) or is_intact(@folder, name, digest) {
-      return name
-    }
+  if @names.by_digest.get(digest) is some(name) {
+    file = Hashed(@folder.read(name))
+    if file.digest == digest { return Found { name, file } }
   }
 
   // Of several intact copies the last is used, as with long names.
-  for name in reverse short {
-    if is_intact(@folder, name, digest) { return name }
+  for name in reverse @names.short_for(digest) {
+    file = Hashed(@folder.read(name))
+    if file.digest == digest { return Found { name, file } }
   }
 
-  known
+  none
+}
+
+spec fn was_read(name: Str, content: [u8]) -> Bool {
+  any io.Folder.read(_, read_name, _) returned data { read_name == name and data == content }
 }
 
 spec fn has_copy(names: FileNames, disk: Map<Text, List<u8>>, digest: Digest) -> Bool {
@@ -197,23 +184,13 @@ spec fn has_short_copy(names: FileNames, disk: Map<Text, List<u8>>, digest: Dige
   any name in names.short_for(digest) { holds(disk, name, digest) }
 }
 
-// Like `find`, but a file with other contents doesn't count, since it may be the user's own.
-fn Store.find_intact(self, digest: Digest) -> Text? {
-  claim if succeeds and result is some(name) { attachment.is_name_for(name, digest) }
-  claim if succeeds and @confirmed.has(digest) { result is not none }
-  claim every disk: Map<Text, List<u8>> {
-    if succeeds and reads_agree_with(disk) and has_copy(@names, disk, digest) { result is not none }
-  }
-
-  name = try @find(digest)
-  if @confirmed.has(digest) or is_intact(@folder, name, digest) { name } else { none }
-}
-
 // Gives the attachment the name that its contents already have in the folder. New contents keep
 // their long name if a different file has the short one, there or in `planned`.
 pub fn Store.choose_name(self, edit file: Attachment, planned: PlannedNames) {
-  if @find_intact(file.digest) is some(name) {
+  if @confirmed.has(file.digest) and @names.by_digest.get(file.digest) is some(name) {
     file.rename(name)
+  } else if @find(file.digest) is some(found) {
+    file.rename(found.name)
   } else if @uses_short_names {
     short = file.short_name()
     if not planned.has(short) and not @has_different_file(short) { file.rename(short) }
@@ -255,7 +232,8 @@ pub fn Store.keep(edit self, file: Attachment) -> Kept {
     (old @confirmed).has(digest) or (succeeds and digest == file.digest)
   }
 
-  name = @find_intact(file.digest) else {
+  if @confirmed.has(file.digest) { return :repeated }
+  found = @find(file.digest) else {
     if @names.is_taken(file.file_name) {
       fail AlteredFile { path: @folder.name_of(file.file_name) }
     }
@@ -266,13 +244,12 @@ pub fn Store.keep(edit self, file: Attachment) -> Kept {
     return :added
   }
 
-  if @confirmed.has(file.digest) { return :repeated }
-  if @folder.read(name) != file.content { fail @folder.error(name, :changed) }
+  if found.file.content != file.content { fail @folder.error(found.name, :changed) }
 
   // Whatever put it there may have been stopped before it synced.
-  @folder.sync(name)
+  @folder.sync(found.name)
   @folder.sync()
-  @names.assign(file.digest, name)
+  @names.assign(file.digest, found.name)
   @confirmed.add(file.digest)
   :found
 }
@@ -280,28 +257,7 @@ pub fn Store.keep(edit self, file: Attachment) -> Kept {
 spec fn is_safely_in(name: Str, content: [u8]) -> Bool {
   (any io.Folder.save_new(_, saved, data, _, durable) returned _ {
     saved == name and data == content and durable
-  })
-    or ((any io.Folder.read(_, read_name, _) returned data {
-      read_name == name and data == content
-    })
-      and (any io.Folder.sync(_, synced) returned _ { synced == name })
-      and (any io.Folder.sync(_, synced) returned _ { synced == "" }))
-}
-
-// Returns none if the folder has no file by that digest.
-pub fn Store.read(self, digest: Digest) -> List<u8>? {
-  claim if succeeds {
-    any Store.find(_, sought) returned found {
-      sought == digest
-        and if result is some(content) {
-          any io.Folder.read(_, name, _) returned data { found == name and data == content }
-        } else {
-          found is none
-        }
-    }
-  }
-
-  @folder.read(try @find(digest))
+  }) or (was_read(name, content) and was_synced(name) and was_synced(""))
 }
 
 // Makes sure that the files it has by these digests will still be there after a power cut.

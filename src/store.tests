@@ -8,6 +8,8 @@ fn keep_all(files: [Attachment]) -> List<Kept> {
   files.map(file => store.keep(file))
 }
 
+fn Store.contents_of(self, digest: Digest) -> List<u8>? { @find(digest)?.file.content }
+
 test "the same contents are stored once, across names and runs" {
   (first, renamed) = (Attachment("a.pdf", "abc".bytes), Attachment("b.doc", "abc".bytes))
   revised = Attachment("a.pdf", "abcd".bytes)
@@ -16,8 +18,8 @@ test "the same contents are stored once, across names and runs" {
   expect io.list_names("files") == [copy first.file_name, copy revised.file_name].sorted()
 
   store = Store.open_to_read("files")
-  expect store.read(renamed.digest) == copy "abc".bytes
-  expect store.read(Attachment("", []).digest) is none
+  expect store.contents_of(renamed.digest) == copy "abc".bytes
+  expect store.contents_of(Attachment("", []).digest) is none
 }
 
 test "a file that someone has edited is neither trusted nor replaced" {
@@ -37,16 +39,16 @@ test "something of the user's that is named after a file isn't taken for it" {
 
   expect keep_all([file]) == [:found]
   store = Store.open_to_read("files")
-  expect store.names.by_digest.get(file.digest) == name and store.read(file.digest) == file.content
+  expect store.find(file.digest)?.name == name and store.contents_of(file.digest) == file.content
   expect Fs.files["files/{mine}"] == "my own".bytes
 }
 
 test "a folder that an archive was unpacked into isn't taken for the archive" {
   file = Attachment("photos.zip", "abc".bytes)
   io.make_folders("files/{file.file_name.replace(".zip", each("", ".zip_files"))}")
-  expect Store.open_to_read("files").read(file.digest) is none
+  expect Store.open_to_read("files").contents_of(file.digest) is none
   expect keep_all([file]) == [:added]
-  expect Store.open_to_read("files").read(file.digest) == file.content
+  expect Store.open_to_read("files").contents_of(file.digest) == file.content
 }
 
 test "an intact copy stands in for a file that has been edited" {
@@ -55,7 +57,7 @@ test "an intact copy stands in for a file that has been edited" {
   Fs.files["files/{file.file_name}"] = "edited".bytes
   Fs.files["files/{each("Copy of ", "saved ")}{file.file_name}"] = "abc".bytes
   expect keep_all([file]) == [:found]
-  expect Store.open_to_read("files").read(file.digest) == file.content
+  expect Store.open_to_read("files").contents_of(file.digest) == file.content
 }
 
 test "a file that was found, and had never been synced, survives a power cut" {
@@ -79,12 +81,13 @@ test "files that share eight digits are told apart by their contents" {
   (first, second) = (Attachment("a.csv", twins().0.bytes), Attachment("b.csv", twins().1.bytes))
   io.make_folders("files")
   io.save("files/a.fd8f5df3.csv", first.content)
-  expect Store.open_to_read("files").read(second.digest) is none
+  expect Store.open_to_read("files").contents_of(second.digest) is none
 
   io.save("files/b.fd8f5df3.csv", second.content)
   io.save("files/~$b.fd8f5df3.csv", "my own")
   store = Store.open_to_read("files")
-  expect store.read(first.digest) == first.content and store.read(second.digest) == second.content
+  expect store.contents_of(first.digest) == first.content
+    and store.contents_of(second.digest) == second.content
 }
 
 test "an intact file stands in for an edited one, whichever has the short name" {
@@ -93,7 +96,7 @@ test "an intact file stands in for an edited one, whichever has the short name" 
   io.make_folders("files")
   io.save("files/a.ba7816bf.pdf", short)
   io.save("files/{file.file_name}", long)
-  expect Store.open_to_read("files").read(file.digest) == file.content
+  expect Store.open_to_read("files").contents_of(file.digest) == file.content
 }
 
 test "the user's dated files aren't read, though their names look short" {
@@ -105,7 +108,7 @@ test "the user's dated files aren't read, though their names look short" {
   }
 
   store = Store.open_to_read("files")
-  expect store.read(file.digest) == file.content
+  expect store.contents_of(file.digest) == file.content
   expect folder.read("scan.20240101.pdf") fails io.Error { reason: :denied, .. }
 }
 
@@ -131,7 +134,7 @@ test "a different file with the same eight digits is neither used nor called alt
   io.save("files/a.fd8f5df3.csv", twins().0)
   file = Attachment("a.csv", twins().1.bytes)
   expect keep_all([file]) == [:added]
-  expect Store.open_to_read("files").read(file.digest) == file.content
+  expect Store.open_to_read("files").contents_of(file.digest) == file.content
 }
 
 test "a file of the user's that has an attachment's eight digits doesn't hold up its long name" {
