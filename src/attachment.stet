@@ -10,50 +10,6 @@ const short_sum_bytes = 4  // That's eight digits.
 // A SHA-256 sum. Files are told apart by this alone.
 pub type Digest = [u8; 32]
 
-// The name of each file in a folder. A short name doesn't tell which contents its file has, since
-// different ones can have the same eight digits.
-pub type FileNames {
-  pub readonly by_digest: Map<Digest, Text> = Map(),
-  pub readonly by_short_sum: Map<List<u8>, List<Text>> = Map(),
-  taken: Set<Text> = Set(),  // every name, even one whose digest another name stands for
-}
-  claim every digest, name in @by_digest { is_name_for(name, digest) }
-  claim every sum, names in @by_short_sum {
-    every name in names { short_sum_in(name) == sum }
-  }
-
-pub fn FileNames.new() -> FileNames { FileNames {} }
-pub fn FileNames.has(self, digest: Digest) -> Bool { @by_digest.has(digest) }
-pub fn FileNames.is_taken(self, name: Str) -> Bool { @taken.has(name) }
-
-// Records a name without having it stand for any contents.
-pub fn FileNames.mark_taken(edit self, name: Str) { @taken.add(name) }
-
-// A long name stands for the digest that it has in it, in place of any other name. A short one
-// joins those that have the same digits.
-pub fn FileNames.add(edit self, name: Str) {
-  @mark_taken(name)
-  if digest_in(name) is some(digest) { @by_digest[digest] = name }
-  if short_sum_in(name) is some(sum) { @by_short_sum.get_or_insert(sum, []).push(name) }
-}
-
-// Records that the file by this name has the contents with this digest.
-pub fn FileNames.assign(edit self, digest: Digest, name: Str) {
-  proved require is_name_for(name, digest)
-
-  if not @has_short(name) { @add(name) }
-  @by_digest[digest] = name
-}
-
-// Returns the short names that have this digest's first eight digits.
-pub fn FileNames.short_for(self, digest: Digest) -> List<Text> {
-  @by_short_sum.get(digest[..short_sum_bytes]) else []
-}
-
-pub fn FileNames.has_short(self, name: Str) -> Bool {
-  short_sum_in(name) is some(sum) and @by_short_sum.get(sum) is some(names) and names.has(name)
-}
-
 // A file's contents with their true digest, so that whoever is given one needn't work it out again.
 pub type Hashed { pub readonly content: List<u8>, pub readonly digest: Digest }
   claim @digest == sha256.sha256(@content)
@@ -90,7 +46,7 @@ pub fn Attachment.rename(edit self, file_name: Str) {
 pub fn Attachment.short_name(self) -> Text {
   claim is_name_for(result, @digest)
 
-  file_name_for(@name, @digest[..short_sum_bytes])
+  file_name_for(@name, short_sum_of(@digest))
 }
 
 // The names that one message's attachments have been given so far. The folder may not have their
@@ -154,6 +110,8 @@ fn sum_in(file_name: Str) -> List<u8>? {
 
 pub fn digest_in(file_name: Str) -> Digest? { as_digest(try sum_in(file_name)) }
 
+pub fn short_sum_of(digest: Digest) -> [u8] { digest[..short_sum_bytes] }
+
 pub fn short_sum_in(file_name: Str) -> List<u8>? {
   sum = try sum_in(file_name)
   if sum.size == short_sum_bytes { sum } else { none }
@@ -162,7 +120,7 @@ pub fn short_sum_in(file_name: Str) -> List<u8>? {
 // Whether the name has all of the digest's digits, or else just the first eight.
 pub fn is_name_for(file_name: Str, digest: Digest) -> Bool {
   digest_in(file_name) == digest
-    or (short_sum_in(file_name) is some(sum) and sum == digest[..short_sum_bytes])
+    or (short_sum_in(file_name) is some(sum) and sum == short_sum_of(digest))
 }
 
 fn as_digest(sum: [u8]) -> Digest? {

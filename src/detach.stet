@@ -111,10 +111,6 @@ fn slim_and_store(
   edit report: Report,
 ) -> Slimming {
   // A message's files are in the folder before its notes are written anywhere.
-  claim if succeeds {
-    every file in result.attachments { store.names.has(file.digest) }
-  }
-
   claim if succeeds and is_chosen {
     are_kept(result.attachments)
       and any slimming.slim(given, _, _) returned made { given == message and made == result }
