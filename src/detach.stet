@@ -9,8 +9,10 @@ import ./restore { Unrestored }
 import ./slimming { Slimming }
 import ./store { Store }
 
-// Also returns the messages that were already slim, and that the folder can't restore. Anyone can
-// send such a message, so it doesn't stop the run.
+// `unrestorable` has the messages that were already slim, and that the folder can't restore. Anyone
+// can send such a message, so it doesn't stop the run.
+pub data Detached { report: Report, unrestorable: List<Unrestored> }
+
 pub fn detach(
   original: Path,
   slim: Path,
@@ -18,7 +20,7 @@ pub fn detach(
   min_size: Size,
   filters: Filters = Filters {},
   uses_short_names: Bool = false,
-) -> (Report, List<Unrestored>) {
+) -> Detached {
   // What's written in a chosen message's place is what `slim` made of it, and its files are kept
   // first. Any other is written as it was read.
   claim before mbox.write_message(written, _) {
@@ -38,8 +40,8 @@ pub fn detach(
 
   // Messages that were already slim are checked before the mailbox appears, and no failure is lost.
   claim before check_already_slim(_, _) { file_changes.SaveBatch.commit never called }
-  claim if succeeds and (result.0.has(:already_slim) or result.0.has(:not_chosen)) {
-    any check_already_slim(_, _) returned failed { failed == result.1 }
+  claim if succeeds and (result.report.has(:already_slim) or result.report.has(:not_chosen)) {
+    any check_already_slim(_, _) returned failed { failed == result.unrestorable }
   }
 
   mailbox = Mbox.open(original)
@@ -55,7 +57,7 @@ pub fn detach(
     if may_have_slim { check_already_slim(mailbox, store) } else { [] }
   })
 
-  (report, unrestorable)
+  Detached { report, unrestorable }
 }
 
 // Restores each slim message in memory, and returns those that fail. The others' files are synced,

@@ -27,7 +27,7 @@ test "files with short names that already slim messages need survive a power cut
   io.make_folders("files")
   io.save("files/a.fd8f5df3.csv", samples.twins().0, durable: false)
 
-  expect detach("in", "slim", "files", 0).1.is_empty()
+  expect detach("in", "slim", "files", 0).unrestorable.is_empty()
   Disk.restart(each(0..10))
   _ = restore.restore("slim", "out", "files")
   expect io.read_text("out") == mail

@@ -9,8 +9,10 @@ import ./restore { Unrestored }
 import ./slimming { Outcome }
 import ./store { Store }
 
-// If there's a folder, returns the listed messages that it can't restore.
-pub fn list(path: Path, folder: Path?, filters: Filters) -> List<Unrestored> {
+// If there's a folder, `unrestorable` has the listed messages that it can't restore.
+pub data Listed { unrestorable: List<Unrestored> }
+
+pub fn list(path: Path, folder: Path?, filters: Filters) -> Listed {
   claim never uses files except [files.read, io.Folder.lock]
 
   mailbox = Mbox.open(path)
@@ -29,7 +31,7 @@ pub fn list(path: Path, folder: Path?, filters: Filters) -> List<Unrestored> {
     }
   })
 
-  unrestorable
+  Listed { unrestorable }
 }
 
 fn entry(number: Int, message: [u8], size: Int) -> Text {

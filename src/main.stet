@@ -15,7 +15,7 @@ import ./detach
 import ./filters { Filters }
 import ./listing
 import ./mbox
-import ./restore
+import ./restore { Unrestored }
 import ./store
 
 // Files are written in just two ways, and with each the system itself refuses a name that's taken.
@@ -64,11 +64,11 @@ fn run(command: Command) -> u8 {
   }
 
   claim if succeeds and result == 0 {
-    every detach.detach returned detached { detached.1.is_empty() }
+    every detach.detach returned detached { detached.unrestorable.is_empty() }
   }
 
   claim if succeeds and result == 0 {
-    every listing.list returned unrestorable { unrestorable.is_empty() }
+    every listing.list returned listed { listed.unrestorable.is_empty() }
   }
 
   claim if succeeds and result == 0 {
@@ -77,7 +77,7 @@ fn run(command: Command) -> u8 {
 
   match command {
     :detach(mailbox, slim, folder, options, filters) => {
-      (report, unrestorable) = detach.detach(
+      detached = detach.detach(
         mailbox.path(),
         slim.path(),
         folder.path(),
@@ -85,39 +85,40 @@ fn run(command: Command) -> u8 {
         filters,
         options.short_names,
       )
-      for message in unrestorable { complain(message, "is already slim and can't be restored") }
-      io.write_stdout(report.text())
-      if unrestorable.is_empty() { 0 } else { 1 }
+      finish(detached.unrestorable, "is already slim and can't be restored", detached.report.text())
     }
     :restore(slim, restored, folder) =>
-      report_restored(restore.restore(slim.path(), restored.path(), folder.path()))
+      finish_restoring(restore.restore(slim.path(), restored.path(), folder.path()))
     :list(mailbox, folder, filters) => {
-      unrestorable = listing.list(mailbox.path(), folder?.path(), filters)
-      for message in unrestorable { complain(message, "can't be restored") }
-      if unrestorable.is_empty() { 0 } else { 1 }
+      listed = listing.list(mailbox.path(), folder?.path(), filters)
+      finish(listed.unrestorable, "can't be restored")
     }
     :fetch(mailbox, out, folder, filters) => {
       fetched = restore.fetch(mailbox.path(), out.path(), folder.path(), filters)
       io.write_stdout(
         "Fetched {fetched.chosen.with_commas()} of {fetched.messages.with_noun("message")}.\n"
       )
-      report_restored(fetched.summary)
+      finish_restoring(fetched.summary)
     }
   }
 }
 
-// Returns the exit code.
-fn report_restored(summary: restore.Summary) -> u8 {
-  for message in summary.unrestored { complain(message, "wasn't restored") }
+fn finish_restoring(summary: restore.Summary) -> u8 {
   slim_count = summary.restored + summary.unrestored.size
-  io.write_stdout(
-    "Restored {summary.restored.with_commas()} of {slim_count.with_noun("slim message", "slim messages")}.\n"
-  )
-  if summary.unrestored.is_empty() { 0 } else { 1 }
+  slim_messages = slim_count.with_noun("slim message", "slim messages")
+  report = "Restored {summary.restored.with_commas()} of {slim_messages}.\n"
+  finish(summary.unrestored, "wasn't restored", report)
 }
 
-fn complain(message: restore.Unrestored, verdict: LogLine) {
-  _ = io.report(1, "detacher: message {message.number} {verdict}: {message.explanation()}")
+// Every command ends here. It names each message that failed, prints any report, and returns the
+// exit code.
+fn finish(failed: [Unrestored], verdict: LogLine, report: Str? = none) -> u8 {
+  for message in failed {
+    _ = io.report(1, "detacher: message {message.number} {verdict}: {message.explanation()}")
+  }
+
+  if report is some(text) { io.write_stdout(text) }
+  if failed.is_empty() { 0 } else { 1 }
 }
 
 fn main() -> u8 {
