@@ -1,12 +1,11 @@
 // The list command.
 import io
-import system
 import ./filters { Filters }
 import ./labels
 import ./mbox { Mbox }
 import ./notes { Problem }
 import ./restore { Unrestored }
-import ./slimming { Outcome }
+import ./slimming { State }
 import ./store { Store }
 
 // If there's a folder, `unrestorable` has the listed messages that it can't restore.
@@ -38,9 +37,7 @@ fn entry(number: Int, message: [u8], size: Int) -> Text {
   skeleton = notes.skeleton_of(message)
   headers = labels.headers_of(skeleton)
   day = headers.day?.text() else ""
-
-  // No attachment is this large, so the message is only looked at.
-  state = state_of(slimming.slim(message, min_size: system.no_limit).outcome)
+  state = word_for(slimming.state_of(message))
   var lines = line(["{number}", day, "{size}", state, headers.sender, headers.subject])
   for at, file in labels.moved_from(skeleton) {
     lines.add(line(["{number}.{at + 1}", file.sent_name, file.stored_name]))
@@ -49,11 +46,11 @@ fn entry(number: Int, message: [u8], size: Int) -> Text {
   lines
 }
 
-table state_of(outcome: Outcome) -> Str {
-  :already_slim => "slim"
-  :signed       => "signed"
-  :defective    => "defective"
-  :slimmed or :nothing_to_move or :not_restorable or :not_chosen => "whole"
+table word_for(state: State) -> Str {
+  :whole(_)  => "whole"
+  :slim      => "slim"
+  :signed    => "signed"
+  :defective => "defective"
 }
 
 fn line(fields: [Text]) -> Text {

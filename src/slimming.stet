@@ -23,6 +23,22 @@ pub type Slimming {
   pub readonly attachments: List<Attachment> = [],  // what goes in the folder
 }
 
+// Only a whole message can be slimmed.
+pub type State = whole(List<Part>) | slim | signed | defective
+
+pub fn state_of(message: [u8]) -> State {
+  if notes.is_slim(message) { return :slim }
+
+  // The email module gives up on some messages, such as one that nests a thousand deep.
+  outline = Reader.outline(message) catch _ { return :defective }
+  if choice.is_signed(outline.parts) { return :signed }
+  if not outline.defects.is_empty() or not are_laid_out(message, outline.parts) {
+    return :defective
+  }
+
+  :whole(take outline.parts)
+}
+
 // `choose_name` gives an attachment its name in the folder, so that a note can name the file that's
 // really there. It's asked only about contents that are new to the message, and is given the names
 // of those before them.
@@ -56,16 +72,14 @@ pub fn slim<E>(
     }
   }
 
-  if notes.is_slim(message) { return untouched(message, :already_slim) }
-
-  // The email module gives up on some messages, such as one that nests a thousand deep.
-  outline = Reader.outline(message) catch _ { return untouched(message, :defective) }
-  if choice.is_signed(outline.parts) { return untouched(message, :signed) }
-  if not outline.defects.is_empty() or not are_laid_out(message, outline.parts) {
-    return untouched(message, :defective)
+  parts = match take state_of(message) {
+    :whole(outlined) => outlined
+    :slim => return untouched(message, :already_slim)
+    :signed => return untouched(message, :signed)
+    :defective => return untouched(message, :defective)
   }
 
-  (slim_message, attachments) = take_out(message, outline.parts, min_size, choose_name)
+  (slim_message, attachments) = take_out(message, parts, min_size, choose_name)
   if attachments.is_empty() or slim_message.size >= message.size {
     return untouched(message, :nothing_to_move)
   }

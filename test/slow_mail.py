@@ -39,3 +39,4 @@ with open("containers", "w") as out:
     out.write(f"{FROM}Content-Type: multipart/mixed; boundary=B\n\n{box * 30_000}--B--\n")
 
 subprocess.run([os.environ["PROGRAM"], "list", "containers"], check=True, timeout=60)
+subprocess.run([os.environ["PROGRAM"], "detach", "containers", "same", "files"], check=True, timeout=60)
