@@ -194,8 +194,7 @@ pub fn Mbox.stage_rewritten<E>(
   path: Path,
   change: fn(Size, [u8]) -> List<u8> fails E | io.Error,
 ) {
-  (folder, name) = free_place(path)
-  batch.stage(folder, name, SaveOptions { overwrite: :nothing }, add => @rewrite(add, change))
+  stage_new(edit batch, path, add => @rewrite(add, change))
 }
 
 // Saves just the chosen messages in the same way, each with the blank line that follows it.
@@ -205,15 +204,17 @@ pub fn Mbox.save_chosen<E>(
   chosen: [Bool],
   change: fn(Size, [u8]) -> List<u8> fails E | io.Error,
 ) {
+  file_changes.save_many(batch => stage_new(edit batch, path, add => @extract(chosen, add, change)))
+}
+
+// Every mailbox is written here, under a name that has to be free.
+fn stage_new<E>(
+  edit batch: SaveBatch,
+  path: Path,
+  fill: fn(fn([u8]) fails io.Error) fails E | io.Error,
+) {
   (folder, name) = free_place(path)
-  file_changes.save_many(batch => {
-    batch.stage(
-      folder,
-      name,
-      SaveOptions { overwrite: :nothing },
-      add => @extract(chosen, add, change),
-    )
-  })
+  batch.stage(folder, name, SaveOptions { overwrite: :nothing }, fill)
 }
 
 // Opens the folder that `path` is in, for that one name alone, which is all that our limits allow.
