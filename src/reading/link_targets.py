@@ -18,6 +18,8 @@ UNPARSED_NAME = re.compile(rb'[;\s](?:file)?name\s*=\s*(?:"([^"]*)|([^;]*))', re
 
 def ids(part):
     texts, sent = readings(part, "content-id")
+    if not texts:
+        return []
     texts = [text.rpartition("<")[2].partition(">")[0].strip() for text in texts]
     texts += map(outline_text.from_undeclared, unescaped([text.encode() for text in texts]))
     # In bytes, an angle bracket may be half of a character, so the id may begin at the first or before it.
@@ -28,7 +30,7 @@ def ids(part):
 
 def locations(part):
     texts, sent = readings(part, "content-location")
-    return spellings(map(outline_text.from_header, texts), sent)
+    return spellings(map(outline_text.from_header, texts), sent) if texts else []
 
 
 def other_names(part, names):
@@ -39,6 +41,8 @@ def other_names(part, names):
         if wanted in header.lower():
             sent += [joined(sections)[1] for sections in values_of(header, wanted)]
             sent += [quoted or bare for quoted, bare in UNPARSED_NAME.findall(header)]
+    if not sent:
+        return []
     known = [name.encode() for name in names]
     return [other for other in spellings([], with_words_undone(sent)) if other and other not in known]
 

@@ -1,16 +1,14 @@
 """Undoes a part's transfer encoding, and tells which forwarded messages have to be decoded."""
+import collections
 import email.message
-import typing
 
 from . import outline_text
 
 UNENCODED = ("7bit", "8bit", "binary")
 
-
-class Body(typing.NamedTuple):
-    encoding: str
-    content: bytes  # decoded, or empty for a part that holds others
-    defects: list  # those that only decoding shows
+# The content is decoded, or empty for a part that holds others. The defects are those that only
+# decoding shows.
+Body = collections.namedtuple("Body", ["encoding", "content", "defects"])
 
 
 def read_body(part):
