@@ -14,8 +14,13 @@ type Reason = damaged_note | missing_file(Text) | altered_file(Text)
 
 // Whatever else the folder has with the same digits, only the note's own file can be altered.
 pub fn Unrestored.new(number: Int, problem: Problem, store: Store) -> Unrestored {
-  claim if result.reason is :altered_file(name) { store.is_taken(name) }
-  claim if result.reason is :missing_file(name) { not store.is_taken(name) }
+  claim if result.reason is :altered_file(name) {
+    problem == :needs_file(name) and store.is_taken(name)
+  }
+
+  claim if result.reason is :missing_file(name) {
+    problem == :needs_file(name) and not store.is_taken(name)
+  }
 
   reason: Reason = match problem {
     :damaged_note => :damaged_note
